@@ -1,0 +1,51 @@
+#!/usr/bin/env python3
+"""Plays the built program, $PROGRAM, on a pseudo-terminal."""
+import fcntl
+import os
+import pty
+import re
+import select
+import struct
+import subprocess
+import termios
+
+REDRAW = "\x0c"
+
+keyboard, terminal = pty.openpty()
+fcntl.ioctl(terminal, termios.TIOCSWINSZ, struct.pack("4H", 24, 80, 0, 0))
+program = subprocess.Popen([os.environ["PROGRAM"], "--seed", "1"], stdin=terminal, stdout=terminal)
+os.close(terminal)
+
+
+def read():
+    assert select.select([keyboard], [], [], 20)[0], "the program has stopped drawing"
+    try:
+        return os.read(keyboard, 65536)
+    except OSError:
+        return b""  # On Linux, this is how a read says that the program has closed the terminal.
+
+
+def wait_for(text):
+    # A space may be drawn by moving the cursor, so both are left out of the comparison.
+    wanted, output = text.replace(" ", "").encode(), b""
+    while wanted not in re.sub(rb"\x1b\[[0-9;?]*[A-Za-z]| ", b"", output):
+        more = read()
+        assert more, f"it ended without showing {text!r}"
+        output += more
+
+
+def press(keys, shows):
+    # Only the cells that change are sent, so this asks for the whole screen.
+    os.write(keyboard, (keys + REDRAW).encode())
+    wait_for(shows)
+
+
+try:
+    wait_for("JUST ENOUGH YETI")
+    press("", shows="valley 1")
+    os.write(keyboard, b"q")
+    while read():
+        pass
+    assert program.wait(20) == 0
+finally:
+    program.kill()
