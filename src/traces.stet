@@ -1,0 +1,68 @@
+// What the yeti leaves behind her, and how the snow covers it. Only she and the weather change
+// this.
+import ./geometry { Heading, Spot }
+
+// How many centimeters of new snow it takes to hide each kind of mark.
+pub const brush_mark_depth = 3
+pub const print_depth = 6
+
+pub type Sign = print(Heading) | brush_mark
+
+// Each piece has its own `id`, so a new print is new even where an old one was.
+pub data Evidence { id: Int, spot: Spot, sign: Sign }
+
+// `cover` is the snow that has fallen since the mark was made, in centimeters.
+pub data Mark { evidence: Evidence, cover: Int }
+
+// The snow that it would still take to hide this mark.
+pub fn Mark.depth_left(self) -> Int {
+  (if @evidence.sign is :brush_mark { brush_mark_depth } else { print_depth }) - @cover
+}
+
+// A spot holds one mark at most, and a new one replaces what was there.
+pub type Traces { pub readonly marks: Map<Spot, Mark>, next_id: Int }
+  claim every spot, mark in @marks { mark.evidence.spot == spot and mark.evidence.id < @next_id }
+
+pub fn Traces.new() -> Traces { Traces { marks: Map(), next_id: 0 } }
+
+pub fn Traces.tread(edit self, spot: Spot, heading: Heading) {
+  claim @marks.get(spot) is some(mark) and mark.evidence.sign == :print(heading) and mark.cover == 0
+  claim every other: Spot {
+    if other != spot { @marks.get(other) == (old @marks).get(other) }
+  }
+
+  @mark(spot, :print(heading))
+}
+
+pub fn Traces.sweep(edit self, spot: Spot) {
+  claim @marks.get(spot) is some(mark) and mark.evidence.sign is :brush_mark and mark.cover == 0
+  claim every other: Spot {
+    if other != spot { @marks.get(other) == (old @marks).get(other) }
+  }
+
+  @mark(spot, :brush_mark)
+}
+
+fn Traces.mark(edit self, spot: Spot, sign: Sign) {
+  @marks[spot] = Mark { evidence: Evidence { id: @next_id, spot, sign }, cover: 0 }
+  @next_id += 1
+}
+
+pub fn Traces.snow(edit self, centimeters: Size) {
+  // A brush mark lasts until 3 cm have fallen on it, and a print until 6 cm have. It's the same
+  // evidence until then.
+  claim every spot, before in old @marks {
+    if before.cover + centimeters < (if before.evidence.sign is :brush_mark { 3 } else { 6 }) {
+      @marks.get(spot) is some(after)
+        and after.evidence == before.evidence
+        and after.cover == before.cover + centimeters
+    } else {
+      not @marks.has(spot)
+    }
+  }
+
+  claim every spot, _ in @marks { (old @marks).has(spot) }
+
+  @marks.retain((_, mark) => centimeters < mark.depth_left())
+  for _, edit mark in @marks { mark.cover += centimeters }
+}
