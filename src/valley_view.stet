@@ -1,7 +1,15 @@
-// Draws the valley. Each spot is two columns wide, so that it's about square.
-import extra/tui { Color, Frame, Style }
-import ./geometry { Spot }
-import ./valley { Ground, Valley }
+// Draws the valley. Each spot is two columns wide, so that it's about square. Everything has a
+// glyph of its own, so the game can be played without color.
+import extra/tui { Frame, Style }
+import ./geometry { Heading, Spot }
+import ./traces { Evidence }
+import ./valley { Ground }
+import ./winter { Gait, Winter }
+
+// These are from the terminal's 256 colors.
+const black = 16
+const white = 231
+const snow_color = 189
 
 data Tile { glyph: Text, style: Style }
 
@@ -9,27 +17,58 @@ fn tile(glyph: Str, color: u8, background: u8) -> Tile {
   Tile { glyph, style: Style { color: :numbered(color), background: :numbered(background) } }
 }
 
+table arrow(heading: Heading) -> Str {
+  :north => "↑"
+  :east  => "→"
+  :south => "↓"
+  :west  => "←"
+}
+
 fn ground_tile(ground: Ground) -> Tile {
   match ground {
-    :snow => tile("  ", 16, 189)
+    :snow => tile("  ", black, snow_color)
     :ice => tile("==", 195, 74)
     :rock => tile("∙:", 239, 247)
-    :pine => tile("▲▲", 22, 189)
+    :pine => tile("▲▲", 22, snow_color)
     :cliff => tile("▒▒", 238, 235)
   }
 }
 
-pub fn draw(edit frame: Frame, land: Valley) {
-  for y in 0..valley.height {
-    for x in 0..valley.width {
-      spot = Spot { x, y }
-      shown = if land.cave_at(spot) is some(cave) {
-        tile("∩{cave.letter}", 231, 16)
-      } else {
-        ground_tile(land.ground_at(spot))
-      }
+fn mark_tile(evidence: Evidence) -> Tile {
+  match evidence.sign {
+    :print(heading) => tile("{arrow(heading)} ", black, snow_color)
+    :brush_mark => tile("~ ", 243, snow_color)
+  }
+}
 
-      frame.put(2 * x, y, shown.glyph, shown.style)
+fn yeti_tile(gait: Gait) -> Tile {
+  glyph = if gait is :sweeping { "ÖΨ" } else { "ÖÖ" }
+  Tile { glyph, style: Style { ..tile(glyph, white, 54).style, bold: true } }
+}
+
+fn night_tile(game: Winter, spot: Spot) -> Tile {
+  if game.valley.cave_at(spot) is some(cave) {
+    return if cave == game.den {
+      tile("⌂{cave.letter}", white, 160)
+    } else {
+      tile("∩{cave.letter}", white, black)
     }
   }
+
+  if game.traces.marks.get(spot) is some(mark) { return mark_tile(mark.evidence) }
+  ground_tile(game.valley.ground_at(spot))
+}
+
+fn put(edit frame: Frame, spot: Spot, shown: Tile) {
+  frame.put(2 * spot.x, spot.y, shown.glyph, shown.style)
+}
+
+pub fn draw_night(edit frame: Frame, game: Winter, gait: Gait) {
+  for y in 0..valley.height {
+    for x in 0..valley.width {
+      put(edit frame, Spot { x, y }, night_tile(game, Spot { x, y }))
+    }
+  }
+
+  put(edit frame, game.yeti, yeti_tile(gait))
 }

@@ -1,13 +1,38 @@
 // A Session runs the view with no terminal.
+import ./almanac { Outlook }
+import ./valley { Valley }
+import ./winter { Winter }
+
+// A game in the bare valley, with no snowfall. The den is G, ten steps west of the middle.
+fn bare_app() -> App {
+  outlooks = List.filled(almanac.nights, Outlook { snowfall: 0 })
+  App { seed: 1, winter: Winter.begin(Valley.bare(), :g, outlooks) }
+}
 
 // Returns the text on the screen after these keys are typed.
 fn screen_after(keys: Str) -> Text {
-  var app = App.new(1), session = ui.Session.new((80, 24))
+  var app = bare_app(), session = ui.Session.new((80, 24))
   session.send_keys(keys)
   frame = session.render((edit provider) => with ui.View = edit provider { show(edit app) })
   frame.text()
 }
 
-test "the screen shows every cave" {
-  expect screen_after("").contains("∩{each("A", "B", "C", "D", "E", "F", "G")}")
+test "the screen shows every cave, and which is the den" {
+  expect screen_after("d").contains(each("∩A", "∩B", "∩C", "∩D", "∩E", "∩F", "⌂G"))
+}
+
+test "the arrows, WASD and HJKL all walk" {
+  expect screen_after("ddwwas")
+    == screen_after(each("llkkhj", "\x1b[C\x1b[C\x1b[A\x1b[A\x1b[D\x1b[B"))
+}
+
+test "Space takes out the broom, and puts it away" {
+  expect screen_after("dd d").contains("⌂G→ ~ ÖΨ")
+  expect screen_after("dd d d").contains("⌂G→ ~ → ÖÖ")
+}
+
+test "Enter sleeps in the den, and elsewhere says why not" {
+  expect screen_after("\r").contains("night 2")
+  expect screen_after("d\r").contains("only sleep in your den")
+  expect not screen_after("d\rd").contains("only sleep in your den")
 }

@@ -1,0 +1,23 @@
+// What each night of the winter holds. It's all settled at the start, so a forecast is never wrong.
+import random { Rng }
+
+pub const nights = 12
+
+// Every winter has these snowfalls, in centimeters, so that none is much luckier than another.
+const snowfalls: List<Size> = [0, 0, 0, 0, 1, 1, 2, 2, 3, 3, 4, 7]
+
+// The snow falls just before dawn, on top of that night's marks.
+pub data Outlook { snowfall: Size }
+
+// The first night is always clear, so that a new player sees what becomes of her tracks.
+pub fn draw(edit rng: Rng) -> List<Outlook> {
+  var falls = snowfalls
+  rng.shuffle(edit falls[1..])
+  falls.map(snowfall => Outlook { snowfall })
+}
+
+test "there's an outlook for every night, and the first is clear" (seed: u32) {
+  var rng = random.new(seed)
+  outlooks = draw(edit rng)
+  expect outlooks.size == nights and outlooks[0].snowfall == 0
+}

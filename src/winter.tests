@@ -1,0 +1,82 @@
+import ./traces { Sign }
+
+// A winter in the bare valley. The den is G, at (3, 11).
+fn winter_with(snowfalls: [Size]) -> Winter {
+  Winter.begin(Valley.bare(), :g, snowfalls.map(snowfall => Outlook { snowfall }))
+}
+
+table heading_of(letter: Char) -> Heading {
+  'n'  => :north
+  'e'  => :east
+  's'  => :south
+  else => :west
+}
+
+// Each letter is a step to the north, east, south or west, and a capital is a sweeping one.
+fn Winter.go(edit self, steps: Str) {
+  for letter in steps.chars {
+    @step(heading_of(letter.lower_ascii()), if letter is 'A'..='Z' { :sweeping } else { :walking })
+  }
+}
+
+fn Winter.sign_at(self, x: Int, y: Int) -> Sign? { @traces.marks.get(Spot { x, y })?.evidence.sign }
+
+test "walking leaves prints, sweeping leaves brush marks, and rock takes neither" {
+  var winter = winter_with([0])
+  winter.go("EeNe")
+  expect winter.sign_at(3, 11) is none
+  expect winter.sign_at(4, 11) == :print(:east)
+  expect winter.sign_at(5, 11) == :brush_mark
+  expect winter.sign_at(5, 10) == :print(:east)
+  expect winter.time_left == night_length - 3 - sweeping_time
+}
+
+test "a cliff stops her, and costs no time" {
+  var winter = winter_with([0])
+  winter.go("ww")
+  expect winter.go("w") fails :blocked
+  expect winter.time_left == night_length - 2
+}
+
+test "the last pace of the night is enough to walk, but not to sweep" {
+  var winter = winter_with([0])
+  winter.go("e" + "ew".repeat(night_length / 2 - 1))
+  expect winter.go("W") fails :out_of_time
+  winter.go("w")
+  expect winter.go("e") fails :out_of_time
+}
+
+test "she can't sleep outside while it's dark" {
+  var winter = winter_with([0])
+  winter.go("e")
+  expect winter.sleep() fails :far_from_home
+}
+
+test "caught by the dawn, she bolts home and leaves prints all the way" {
+  var winter = winter_with([0, 0])
+  winter.go("eeee" + "ew".repeat(night_length / 2 - 2))
+  winter.sleep()
+  expect winter.is_home() and winter.night == 1 and winter.time_left == night_length
+  expect winter.sign_at(each(4..=7), 11) == :print(:west)
+}
+
+test "each night's snow falls on that night's marks too" {
+  var winter = winter_with([2, 1, 3, 0])
+  winter.go("eewW")
+  winter.sleep()
+  expect winter.sign_at(4, 11) == :brush_mark
+  winter.sleep()
+  expect winter.sign_at(4, 11) is none and winter.sign_at(5, 11) == :print(:west)
+  winter.sleep()
+  expect winter.traces.marks.is_empty()
+}
+
+test "spring comes after the last night, and then nothing moves" {
+  var winter = winter_with([0, 0])
+  winter.sleep()
+  expect winter.ending is none
+  winter.sleep()
+  expect winter.ending == :spring
+  expect winter.go("e") fails :winter_is_over
+  expect winter.sleep() fails :winter_is_over
+}
