@@ -6,14 +6,20 @@ pub const nights = 12
 // Every winter has these snowfalls, in centimeters, so that none is much luckier than another.
 const snowfalls: List<Size> = [0, 0, 0, 0, 1, 1, 2, 2, 3, 3, 4, 7]
 
+// The first morning costs the scientists this much interest, and each one after it costs more.
+const first_boredom = 12
+
 // The snow falls just before dawn, on top of that night's marks.
-pub data Outlook { snowfall: Size }
+pub data Outlook { snowfall: Size, boredom: Size }
 
 // The first night is always clear, so that a new player sees what becomes of her tracks.
 pub fn draw(edit rng: Rng) -> List<Outlook> {
   var falls = snowfalls
   rng.shuffle(edit falls[1..])
-  falls.map(snowfall => Outlook { snowfall })
+  List.filled_by(nights, night => Outlook {
+    snowfall: falls[night],
+    boredom: first_boredom + night,
+  })
 }
 
 test "there's an outlook for every night, and the first is clear" (seed: u32) {

@@ -24,7 +24,7 @@ pub fn App.toggle_broom(edit self) {
 
 pub fn App.sleep(edit self) {
   @refusal = none
-  @winter.sleep() catch refusal {
+  _ = @winter.sleep() catch refusal {
     @refusal = refusal
     return
   }

@@ -25,6 +25,16 @@ pub type Traces { pub readonly marks: Map<Spot, Mark>, next_id: Int }
 
 pub fn Traces.new() -> Traces { Traces { marks: Map(), next_id: 0 } }
 
+pub spec fn Traces.has(self, evidence: Evidence) -> Bool {
+  @marks.get(evidence.spot) is some(mark) and mark.evidence == evidence
+}
+
+pub fn Traces.lying_in(self, spots: [Spot]) -> List<Evidence> {
+  claim every evidence in result { spots.has(evidence.spot) and @has(evidence) }
+
+  spots.filter_map(spot => @marks.get(spot)?.evidence)
+}
+
 pub fn Traces.tread(edit self, spot: Spot, heading: Heading) {
   claim @marks.get(spot) is some(mark) and mark.evidence.sign == :print(heading) and mark.cover == 0
   claim every other: Spot {

@@ -5,7 +5,7 @@ import ./winter { Winter }
 
 // A game in the bare valley, with no snowfall. The den is G, ten steps west of the middle.
 fn bare_app() -> App {
-  outlooks = List.filled(almanac.nights, Outlook { snowfall: 0 })
+  outlooks = List.filled(almanac.nights, Outlook { snowfall: 0, boredom: 10 })
   App { seed: 1, winter: Winter.begin(Valley.bare(), :g, outlooks) }
 }
 

@@ -1,6 +1,7 @@
 // One game: the yeti's nights, and what comes of them.
 import random
 import ./almanac { Outlook }
+import ./expedition { Expedition, Report }
 import ./geometry { Heading, Spot }
 import ./traces { Traces }
 import ./valley { Cave, Valley }
@@ -11,13 +12,14 @@ pub const sweeping_time = 2
 
 pub type Gait = walking | sweeping
 pub type Refusal = blocked | out_of_time | far_from_home | winter_is_over
-pub type Ending = spring
+pub type Ending = spring | discovered | abandoned
 
 pub type Winter {
   pub readonly valley: Valley,
   pub readonly den: Cave,
   pub readonly outlooks: List<Outlook>,
   pub readonly traces: Traces,
+  pub readonly team: Expedition,
   pub readonly yeti: Spot,
   // This counts from 0.
   pub readonly night: Size = 0,
@@ -33,7 +35,14 @@ pub fn Winter.new(seed: u32) -> Winter {
 }
 
 pub fn Winter.begin(take land: Valley, den: Cave, take outlooks: List<Outlook>) -> Winter {
-  Winter { yeti: land.mouth(den), valley: land, den, outlooks, traces: Traces.new() }
+  Winter {
+    yeti: land.mouth(den),
+    valley: land,
+    den,
+    outlooks,
+    traces: Traces.new(),
+    team: Expedition.arrive(),
+  }
 }
 
 pub fn Winter.tonight(self) -> Outlook { @outlooks[@night] }
@@ -69,8 +78,9 @@ fn Winter.move(edit self, heading: Heading, gait: Gait) {
   @yeti = @yeti.step(heading)
 }
 
-// Ends the night. If dawn has caught her outside, she bolts for home without sweeping.
-pub fn Winter.sleep(edit self) {
+// Ends the night, and plays out the morning. If dawn has caught her outside, she bolts for home
+// without sweeping.
+pub fn Winter.sleep(edit self) -> Report {
   claim if fails { identical(self, old self) }
 
   if @ending is not none { fail Refusal.winter_is_over }
@@ -78,10 +88,19 @@ pub fn Winter.sleep(edit self) {
 
   for heading in @way_home() { @move(heading, :walking) }
   @traces.snow(@tonight().snowfall)
-  if @night + 1 == @outlooks.size {
-    @ending = :spring
-  } else {
+  report = @team.search(@valley, @traces, @tonight().boredom)
+  @ending = @ending_after(report)
+  if @ending is none {
     @night += 1
     @time_left = night_length
   }
+
+  report
+}
+
+fn Winter.ending_after(self, report: Report) -> Ending? {
+  if report.entered == @den { return :discovered }
+  if @team.interest == 0 { return :abandoned }
+  if @night + 1 == @outlooks.size { return :spring }
+  none
 }

@@ -1,8 +1,8 @@
 import ./traces { Sign }
 
 // A winter in the bare valley. The den is G, at (3, 11).
-fn winter_with(snowfalls: [Size]) -> Winter {
-  Winter.begin(Valley.bare(), :g, snowfalls.map(snowfall => Outlook { snowfall }))
+fn winter_with(snowfalls: [Size], boredom: Size = 0) -> Winter {
+  Winter.begin(Valley.bare(), :g, snowfalls.map(snowfall => Outlook { snowfall, boredom }))
 }
 
 table heading_of(letter: Char) -> Heading {
@@ -55,7 +55,7 @@ test "she can't sleep outside while it's dark" {
 test "caught by the dawn, she bolts home and leaves prints all the way" {
   var winter = winter_with([0, 0])
   winter.go("eeee" + "ew".repeat(night_length / 2 - 2))
-  winter.sleep()
+  _ = winter.sleep()
   expect winter.is_home() and winter.night == 1 and winter.time_left == night_length
   expect winter.sign_at(each(4..=7), 11) == :print(:west)
 }
@@ -63,20 +63,46 @@ test "caught by the dawn, she bolts home and leaves prints all the way" {
 test "each night's snow falls on that night's marks too" {
   var winter = winter_with([2, 1, 3, 0])
   winter.go("eewW")
-  winter.sleep()
+  _ = winter.sleep()
   expect winter.sign_at(4, 11) == :brush_mark
-  winter.sleep()
+  _ = winter.sleep()
   expect winter.sign_at(4, 11) is none and winter.sign_at(5, 11) == :print(:west)
-  winter.sleep()
+  _ = winter.sleep()
   expect winter.traces.marks.is_empty()
 }
 
 test "spring comes after the last night, and then nothing moves" {
   var winter = winter_with([0, 0])
-  winter.sleep()
+  _ = winter.sleep()
   expect winter.ending is none
-  winter.sleep()
+  _ = winter.sleep()
   expect winter.ending == :spring
   expect winter.go("e") fails :winter_is_over
   expect winter.sleep() fails :winter_is_over
+}
+
+test "with no fresh evidence, the scientists go home" {
+  var winter = winter_with([0, 0, 0], boredom: 25)
+  _ = winter.sleep()
+  expect winter.ending is none
+  _ = winter.sleep()
+  expect winter.ending == :abandoned
+}
+
+test "walking straight home from the camp, night after night, brings them to the door" {
+  // The trail there uses up some of their stamina, so they get to 6 far prints and 3 near ones.
+  var winter = winter_with([0, 0, 0, 0])
+  for night in 0..3 {
+    expect winter.ending is none and winter.team.notebook.suspicion(:g) == 24 * night
+    winter.go("nneeeeeeeeee" + "sswwwwwwwwww")
+    _ = winter.sleep()
+  }
+
+  expect winter.ending == :discovered
+}
+
+test "prints that the snow has buried by dawn are never found" {
+  var winter = winter_with([6, 0])
+  winter.go("nneeeeeeeeee" + "sswwwwwwwwww")
+  expect winter.sleep().clues.is_empty()
 }

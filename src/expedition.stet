@@ -1,0 +1,93 @@
+// The scientists, and what they do each morning. They're never told where the den is.
+import ./geometry { Spot }
+import ./notebook { Clue, Notebook, interest_in }
+import ./traces { Traces }
+import ./valley { Cave, Valley }
+
+pub const max_interest = 100
+const first_interest = 50
+
+// They go into a cave once it has this much suspicion.
+pub const certainty = 50
+
+// Their round covers this many steps from the camp.
+const camp_range = 3
+
+// From a fresh print they look this many steps around for the next. They do that for every print
+// on their round, and for `stamina` more.
+pub const tracking_range = 2
+pub const stamina = 10
+
+// One morning's work. `reached` is in the order that they got there.
+pub data Report { reached: List<Spot>, clues: List<Clue>, entered: Cave? }
+
+pub type Expedition {
+  pub readonly camp: Spot,
+  pub readonly notebook: Notebook,
+  pub readonly interest: Size,
+}
+
+pub fn Expedition.arrive() -> Expedition {
+  Expedition { camp: valley.center, notebook: Notebook.new(), interest: first_interest }
+}
+
+// The spots that they'll look at in the morning, whatever the night brings.
+pub fn Expedition.round(self, land: Valley) -> Set<Spot> {
+  Set.of(land.steps_from(@camp, camp_range).keys())
+}
+
+// Their round, and wherever fresh prints lead them from it. Brush marks are too faint to follow.
+fn Expedition.reach(self, land: Valley, left: Traces) -> List<Spot> {
+  var reached = @round(land).keys(), done = 0, followed = 0
+  round_size = reached.size
+  while done < reached.size and followed < stamina {
+    if @is_fresh_print(left, reached[done]) {
+      if done >= round_size { followed += 1 }
+      for near, _ in land.steps_from(reached[done], tracking_range) { reached.push_unique(near) }
+    }
+
+    done += 1
+  }
+
+  reached
+}
+
+fn Expedition.is_fresh_print(self, left: Traces, spot: Spot) -> Bool {
+  left.marks.get(spot) is some(mark)
+    and mark.evidence.sign is :print(_)
+    and not @notebook.has(mark.evidence)
+}
+
+// They have time for one cave a day.
+fn cave_to_enter(notes: Notebook) -> Cave? {
+  claim if result is some(cave) { notes.suspicion(cave) >= certainty }
+
+  likeliest = try notes.suspects().first()
+  if notes.suspicion(likeliest) >= certainty { likeliest } else { none }
+}
+
+// Examines what's in reach, and enters a cave if they're sure of it. `boredom` is the interest that
+// the day costs them.
+pub fn Expedition.search(edit self, land: Valley, left: Traces, boredom: Size) -> Report {
+  // The notebook gains only what really lies where they went, and that it didn't have.
+  claim @notebook.clues == (old @notebook).clues + result.clues
+  claim every clue in result.clues {
+    result.reached.has(clue.evidence.spot)
+      and left.has(clue.evidence)
+      and not (old @notebook).has(clue.evidence)
+  }
+
+  // Only those new clues earn interest.
+  claim @interest == max(0, min(old @interest + earned(result.clues) - boredom, max_interest))
+  claim if result.entered is some(cave) { @notebook.suspicion(cave) >= certainty }
+
+  reached = @reach(land, left)
+  clues = @notebook.examine(left.lying_in(reached), land)
+  @interest = (@interest + earned(clues) - boredom).clamp(0, max_interest)
+
+  entered = cave_to_enter(@notebook)
+  if entered is some(cave) { @notebook.rule_out(cave) }
+  Report { reached, clues, entered }
+}
+
+pub fn earned(clues: [Clue]) -> Int { clues.sum(clue => interest_in(clue.evidence.sign)) }

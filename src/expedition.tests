@@ -1,0 +1,68 @@
+import ./geometry { Heading }
+
+// The camp is at (13, 9), so its round reaches west as far as (10, 9).
+const land = Valley.bare()
+
+// Prints along row 9, at these columns.
+fn trail(columns: [Int], heading: Heading = :west) -> Traces {
+  var left = Traces.new()
+  for x in columns { left.tread(Spot { x, y: 9 }, heading) }
+  left
+}
+
+fn columns_found(left: Traces) -> List<Int> {
+  var team = Expedition.arrive()
+  team.search(land, left, 0).clues.map(clue => clue.evidence.spot.x)
+}
+
+test "prints that they don't reach earn nothing, and stay off the map" {
+  var team = Expedition.arrive()
+  expect team.search(land, trail([9, 8, 7]), 10).clues.is_empty()
+  expect team.interest == first_interest - 10 and team.notebook.suspects().is_empty()
+}
+
+test "they follow a trail out of their round, over a gap of one but not of two" {
+  expect columns_found(trail([10, 9, 7, 6, 3, 2])) == [10, 9, 7, 6]
+}
+
+test "they note a brush mark, but don't follow it" {
+  var left = trail([10, 9, 8, 7])
+  left.sweep(Spot { x: 10, y: 9 })
+  expect columns_found(left) == [10]
+}
+
+test "they tire of a long trail" {
+  var left = trail([10, 9, 8, 7, 6, 5, 4, 3, 2])
+  for y in 1..9 { left.tread(Spot { x: 1, y }, :north) }
+
+  // They follow 8 prints along the row and 2 up the column, and see 2 more from the last.
+  expect columns_found(left).size == 1 + stamina + tracking_range
+}
+
+test "a print earns interest on the morning that it's found, and never again" {
+  var team = Expedition.arrive(), left = trail([12, 11, 10])
+  _ = team.search(land, left, 0)
+  expect team.interest == first_interest + 6
+  left.snow(1)
+  expect team.search(land, left, 0).clues.is_empty()
+  expect team.interest == first_interest + 6 and team.notebook.suspicion(:g) == 6
+}
+
+test "sweeping a print that they've examined doesn't take it off their map" {
+  var team = Expedition.arrive(), left = trail([12])
+  _ = team.search(land, left, 0)
+  left.sweep(Spot { x: 12, y: 9 })
+  _ = team.search(land, left, 0)
+  expect team.notebook.suspicion(:g) == 2 and team.interest == first_interest + 2
+}
+
+test "they enter a cave on the morning that they become sure of it, and only then" {
+  var team = Expedition.arrive(), left = Traces.new()
+  for morning in 1..=certainty / 2 + 1 {
+    left.tread(Spot { x: 12, y: 9 }, :west)
+    entered = team.search(land, left, 0).entered
+    expect entered == if morning == certainty / 2 { Cave.g } else { none }
+  }
+
+  expect team.notebook.ruled_out == [:g] and team.interest == max_interest
+}
