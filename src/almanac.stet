@@ -9,16 +9,34 @@ const snowfalls: List<Size> = [0, 0, 0, 0, 1, 1, 2, 2, 3, 3, 4, 7]
 // The first morning costs the scientists this much interest, and each one after it costs more.
 const first_boredom = 12
 
+// What's in the pantry. Each dish is served once in a winter.
+pub table Dish  | title: Str         | meals: Size {
+  noodles       | "instant noodles"  | 2
+  sardines      | "tinned sardines"  | 2
+  cocoa         | "a tin of cocoa"   | 2
+  mint_cake     | "mint cake"        | 2
+  momos         | "a tray of momos"  | 3
+  lentils       | "a pot of dal"     | 3
+  pancakes      | "cold pancakes"    | 3
+  marmalade     | "marmalade"        | 3
+  salami        | "a yard of salami" | 3
+  cheese        | "a whole cheese"   | 4
+  ham           | "a smoked ham"     | 4
+  birthday_cake | "a birthday cake"  | 4
+}
+
 // The snow falls just before dawn, on top of that night's marks.
-pub data Outlook { snowfall: Size, boredom: Size }
+pub data Outlook { snowfall: Size, boredom: Size, dish: Dish }
 
 // The first night is always clear, so that a new player sees what becomes of her tracks.
 pub fn draw(edit rng: Rng) -> List<Outlook> {
-  var falls = snowfalls
+  var falls = snowfalls, menu = Dish.all.map(dish => dish)
+  rng.shuffle(edit menu)
   rng.shuffle(edit falls[1..])
   List.filled_by(nights, night => Outlook {
     snowfall: falls[night],
     boredom: first_boredom + night,
+    dish: menu[night],
   })
 }
 

@@ -55,6 +55,7 @@ fn night_tile(game: Winter, spot: Spot) -> Tile {
     }
   }
 
+  if spot == game.team.camp { return tile("/\\", black, 208) }
   if game.traces.marks.get(spot) is some(mark) { return mark_tile(mark.evidence) }
   ground_tile(game.valley.ground_at(spot))
 }

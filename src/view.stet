@@ -21,7 +21,7 @@ pub fn show(edit app: App) {
     valley_view.draw_night(edit frame, app.winter, app.gait)
   })
 
-  ui.label("Dawn in {app.winter.time_left}")
+  ui.label("Dawn in {app.winter.time_left}  Larder {app.winter.larder} +{app.winter.loot()}")
   if app.refusal is some(refusal) { ui.text(words.refusal(refusal)) }
   ui.spacer()
 

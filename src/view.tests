@@ -5,7 +5,7 @@ import ./winter { Winter }
 
 // A game in the bare valley, with no snowfall. The den is G, ten steps west of the middle.
 fn bare_app() -> App {
-  outlooks = List.filled(almanac.nights, Outlook { snowfall: 0, boredom: 10 })
+  outlooks = List.filled(almanac.nights, Outlook { snowfall: 0, boredom: 10, dish: :momos })
   App { seed: 1, winter: Winter.begin(Valley.bare(), :g, outlooks) }
 }
 
@@ -35,4 +35,9 @@ test "Enter sleeps in the den, and elsewhere says why not" {
   expect screen_after("\r").contains("night 2")
   expect screen_after("d\r").contains("only sleep in your den")
   expect not screen_after("d\rd").contains("only sleep in your den")
+}
+
+test "the camp is on the screen, and a raid shows what she carries" {
+  expect screen_after("").contains("/\\")
+  expect screen_after("wwdddddddddd").contains("Larder 3 +3")
 }

@@ -10,9 +10,13 @@ import ./valley { Cave, Valley }
 pub const night_length = 60
 pub const sweeping_time = 2
 
+// She eats this many meals at the end of each night.
+pub const appetite = 2
+const first_larder = 3
+
 pub type Gait = walking | sweeping
 pub type Refusal = blocked | out_of_time | far_from_home | winter_is_over
-pub type Ending = spring | discovered | abandoned
+pub type Ending = spring | discovered | abandoned | starved
 
 pub type Winter {
   pub readonly valley: Valley,
@@ -24,6 +28,8 @@ pub type Winter {
   // This counts from 0.
   pub readonly night: Size = 0,
   pub readonly time_left: Size = night_length,
+  pub readonly larder: Size = first_larder,
+  pub readonly has_raided: Bool = false,
   pub readonly ending: Ending? = none,
 }
 
@@ -51,11 +57,20 @@ pub fn Winter.is_home(self) -> Bool { @yeti == @valley.mouth(@den) }
 
 pub fn Winter.way_home(self) -> List<Heading> { @valley.route(@yeti, @valley.mouth(@den)) }
 
+// The meals that she's carrying.
+pub fn Winter.loot(self) -> Size {
+  if @has_raided { @tonight().dish.meals } else { 0 }
+}
+
 // Ice and rock take no prints, so there's nothing on them to sweep.
 fn Winter.is_on_snow(self) -> Bool { @valley.ground_at(@yeti) is :snow }
 
 pub fn Winter.step(edit self, heading: Heading, gait: Gait) {
   claim if fails { identical(self, old self) }
+
+  // Loot only comes from the camp, and nothing goes into the larder until she sleeps.
+  claim if succeeds { @has_raided == (old @has_raided or @yeti == @team.camp) }
+  claim @larder == old @larder
 
   time = if gait is :sweeping and @is_on_snow() { sweeping_time } else { 1 }
   if @ending is not none { fail Refusal.winter_is_over }
@@ -64,6 +79,7 @@ pub fn Winter.step(edit self, heading: Heading, gait: Gait) {
 
   @time_left -= time
   @move(heading, gait)
+  if @yeti == @team.camp { @has_raided = true }
 }
 
 // The mark goes on the spot that she leaves, so a print points at where she went next.
@@ -79,17 +95,34 @@ fn Winter.move(edit self, heading: Heading, gait: Gait) {
 }
 
 // Ends the night, and plays out the morning. If dawn has caught her outside, she bolts for home
-// without sweeping.
+// without sweeping, and drops her loot.
 pub fn Winter.sleep(edit self) -> Report {
   claim if fails { identical(self, old self) }
+  spec meals = old @larder
+    + if (old self).is_home() and old @has_raided { (old self).tonight().dish.meals } else { 0 }
+  claim if succeeds { @larder == max(meals - appetite, 0) and not @has_raided }
+
+  // She loses only for one of these reasons.
+  claim if succeeds {
+    match @ending {
+      some(:starved) => meals < appetite
+      some(:abandoned) => @team.interest == 0
+      some(:discovered) => @team.notebook.suspicion(@den) >= expedition.certainty
+      else => meals >= appetite and @team.interest > 0 and result.entered != @den
+    }
+  }
 
   if @ending is not none { fail Refusal.winter_is_over }
   if not @is_home() and @time_left > 0 { fail Refusal.far_from_home }
 
+  food = @larder + if @is_home() { @loot() } else { 0 }
+  @larder = max(food - appetite, 0)
+  @has_raided = false
+
   for heading in @way_home() { @move(heading, :walking) }
   @traces.snow(@tonight().snowfall)
   report = @team.search(@valley, @traces, @tonight().boredom)
-  @ending = @ending_after(report)
+  @ending = if food < appetite { :starved } else { @ending_after(report) }
   if @ending is none {
     @night += 1
     @time_left = night_length

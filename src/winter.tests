@@ -1,8 +1,12 @@
 import ./traces { Sign }
 
-// A winter in the bare valley. The den is G, at (3, 11).
-fn winter_with(snowfalls: [Size], boredom: Size = 0) -> Winter {
-  Winter.begin(Valley.bare(), :g, snowfalls.map(snowfall => Outlook { snowfall, boredom }))
+const to_camp = "nneeeeeeeeee"
+const from_camp = "sswwwwwwwwww"
+
+// A winter in the bare valley. The den is G, at (3, 11), and the pantry always has 3 meals.
+fn winter_with(snowfalls: [Size], boredom: Size = 0, larder: Size = 20) -> Winter {
+  outlooks = snowfalls.map(snowfall => Outlook { snowfall, boredom, dish: :momos })
+  Winter { ..Winter.begin(Valley.bare(), :g, outlooks), larder }
 }
 
 table heading_of(letter: Char) -> Heading {
@@ -94,7 +98,7 @@ test "walking straight home from the camp, night after night, brings them to the
   var winter = winter_with([0, 0, 0, 0])
   for night in 0..3 {
     expect winter.ending is none and winter.team.notebook.suspicion(:g) == 24 * night
-    winter.go("nneeeeeeeeee" + "sswwwwwwwwww")
+    winter.go(to_camp + from_camp)
     _ = winter.sleep()
   }
 
@@ -103,6 +107,29 @@ test "walking straight home from the camp, night after night, brings them to the
 
 test "prints that the snow has buried by dawn are never found" {
   var winter = winter_with([6, 0])
-  winter.go("nneeeeeeeeee" + "sswwwwwwwwww")
+  winter.go(to_camp + from_camp)
   expect winter.sleep().clues.is_empty()
+}
+
+test "a raid brings home one dish, however often she steps into the camp" {
+  var winter = winter_with([0, 0], larder: 0)
+  winter.go(to_camp + "ewew" + from_camp)
+  expect winter.loot() == 3
+  _ = winter.sleep()
+  expect winter.larder == 1 and winter.loot() == 0 and winter.ending is none
+}
+
+test "bolting home drops the loot, and steals nothing on the way through the camp" {
+  var winter = winter_with([0, 0], larder: 5)
+  winter.go(to_camp + "ee" + "ew".repeat(night_length / 2 - 7))
+  _ = winter.sleep()
+  expect winter.larder == 3 and winter.loot() == 0
+}
+
+test "she starves when the larder can't give her a night's meals" {
+  var winter = winter_with([0, 0], larder: each(2, 3))
+  _ = winter.sleep()
+  expect winter.ending is none
+  _ = winter.sleep()
+  expect winter.ending == :starved
 }
