@@ -1,6 +1,7 @@
 // The scientists, and what they do each morning. They're never told where the den is.
 import ./geometry { Spot }
 import ./notebook { Clue, Notebook, interest_in }
+import ./site { Site }
 import ./traces { Traces }
 import ./valley { Cave, Valley }
 
@@ -9,9 +10,6 @@ const first_interest = 50
 
 // They go into a cave once it has this much suspicion.
 pub const certainty = 50
-
-// Their round covers this many steps from the camp.
-const camp_range = 3
 
 // From a fresh print they look this many steps around for the next. They do that for every print
 // on their round, and for `stamina` more.
@@ -22,23 +20,18 @@ pub const stamina = 10
 pub data Report { reached: List<Spot>, clues: List<Clue>, entered: Cave? }
 
 pub type Expedition {
-  pub readonly camp: Spot,
+  pub readonly site: Site,
   pub readonly notebook: Notebook,
   pub readonly interest: Size,
 }
 
-pub fn Expedition.arrive() -> Expedition {
-  Expedition { camp: valley.center, notebook: Notebook.new(), interest: first_interest }
-}
-
-// The spots that they'll look at in the morning, whatever the night brings.
-pub fn Expedition.round(self, land: Valley) -> Set<Spot> {
-  Set.of(land.steps_from(@camp, camp_range).keys())
+pub fn Expedition.arrive(take site: Site) -> Expedition {
+  Expedition { site, notebook: Notebook.new(), interest: first_interest }
 }
 
 // Their round, and wherever fresh prints lead them from it. Brush marks are too faint to follow.
 fn Expedition.reach(self, land: Valley, left: Traces) -> List<Spot> {
-  var reached = @round(land).keys(), done = 0, followed = 0
+  var reached = @site.round, done = 0, followed = 0
   round_size = reached.size
   while done < reached.size and followed < stamina {
     if @is_fresh_print(left, reached[done]) {
@@ -88,6 +81,12 @@ pub fn Expedition.search(edit self, land: Valley, left: Traces, boredom: Size) -
   entered = cave_to_enter(@notebook)
   if entered is some(cave) { @notebook.rule_out(cave) }
   Report { reached, clues, entered }
+}
+
+// The afternoon's work, after the morning that `report` describes.
+pub fn Expedition.move_on(edit self, land: Valley, report: Report) {
+  trail_end = report.clues.last_where(clue => clue.evidence.sign is :print(_))?.evidence.spot
+  @site = @site.follow(land, @notebook.suspects(), trail_end)
 }
 
 pub fn earned(clues: [Clue]) -> Int { clues.sum(clue => interest_in(clue.evidence.sign)) }

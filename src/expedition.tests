@@ -1,7 +1,9 @@
 import ./geometry { Heading }
 
-// The camp is at (13, 9), so its round reaches west as far as (10, 9).
 const land = Valley.bare()
+
+// The camp is at (13, 9), so its round reaches west as far as (10, 9).
+fn without_cameras() -> Expedition { Expedition.arrive(Site.pitch(land, valley.center, [])) }
 
 // Prints along row 9, at these columns.
 fn trail(columns: [Int], heading: Heading = :west) -> Traces {
@@ -11,12 +13,12 @@ fn trail(columns: [Int], heading: Heading = :west) -> Traces {
 }
 
 fn columns_found(left: Traces) -> List<Int> {
-  var team = Expedition.arrive()
+  var team = without_cameras()
   team.search(land, left, 0).clues.map(clue => clue.evidence.spot.x)
 }
 
 test "prints that they don't reach earn nothing, and stay off the map" {
-  var team = Expedition.arrive()
+  var team = without_cameras()
   expect team.search(land, trail([9, 8, 7]), 10).clues.is_empty()
   expect team.interest == first_interest - 10 and team.notebook.suspects().is_empty()
 }
@@ -40,7 +42,7 @@ test "they tire of a long trail" {
 }
 
 test "a print earns interest on the morning that it's found, and never again" {
-  var team = Expedition.arrive(), left = trail([12, 11, 10])
+  var team = without_cameras(), left = trail([12, 11, 10])
   _ = team.search(land, left, 0)
   expect team.interest == first_interest + 6
   left.snow(1)
@@ -49,7 +51,7 @@ test "a print earns interest on the morning that it's found, and never again" {
 }
 
 test "sweeping a print that they've examined doesn't take it off their map" {
-  var team = Expedition.arrive(), left = trail([12])
+  var team = without_cameras(), left = trail([12])
   _ = team.search(land, left, 0)
   left.sweep(Spot { x: 12, y: 9 })
   _ = team.search(land, left, 0)
@@ -57,7 +59,7 @@ test "sweeping a print that they've examined doesn't take it off their map" {
 }
 
 test "they enter a cave on the morning that they become sure of it, and only then" {
-  var team = Expedition.arrive(), left = Traces.new()
+  var team = without_cameras(), left = Traces.new()
   for morning in 1..=certainty / 2 + 1 {
     left.tread(Spot { x: 12, y: 9 }, :west)
     entered = team.search(land, left, 0).entered
@@ -65,4 +67,17 @@ test "they enter a cave on the morning that they become sure of it, and only the
   }
 
   expect team.notebook.ruled_out == [:g] and team.interest == max_interest
+}
+
+test "they find prints beside the path to a camera" {
+  var team = Expedition.arrive(Site.pitch(land, valley.center, [Spot { x: 6, y: 9 }]))
+  expect team.search(land, trail([7]), 0).clues.size == 1
+}
+
+test "after a morning's trail, the camp and cameras move after it" {
+  var team = without_cameras()
+  report = team.search(land, trail([10, 9, 8, 7, 6]), 0)
+  team.move_on(land, report)
+  expect team.site.camp.distance(land.mouth(:g)) == valley.center.distance(land.mouth(:g)) - 3
+  expect team.site.cameras.size == 2
 }

@@ -153,3 +153,10 @@ pub fn Valley.route(self, from: Spot, to: Spot) -> List<Heading> {
 
   route
 }
+
+// The spots along `route`, which include `to` but not `from`.
+pub fn Valley.path(self, from: Spot, to: Spot) -> List<Spot> {
+  var path = List<Spot>()
+  for heading in @route(from, to) { path.push((path.last() else from).step(heading)) }
+  path
+}

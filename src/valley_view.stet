@@ -2,6 +2,7 @@
 // glyph of its own, so the game can be played without color.
 import extra/tui { Frame, Style }
 import ./geometry { Heading, Spot }
+import ./site
 import ./traces { Evidence }
 import ./valley { Ground }
 import ./winter { Gait, Winter }
@@ -10,11 +11,22 @@ import ./winter { Gait, Winter }
 const black = 16
 const white = 231
 const snow_color = 189
+const round_color = 223
+const watched_color = 217
 
 data Tile { glyph: Text, style: Style }
 
 fn tile(glyph: Str, color: u8, background: u8) -> Tile {
   Tile { glyph, style: Style { color: :numbered(color), background: :numbered(background) } }
+}
+
+// `blank` takes the place of untouched snow.
+fn Tile.tint(edit self, background: u8, blank: Str) {
+  @style.background = :numbered(background)
+  if @glyph.is_blank() {
+    @glyph = blank
+    @style.color = :numbered(137)
+  }
 }
 
 table arrow(heading: Heading) -> Str {
@@ -55,9 +67,23 @@ fn night_tile(game: Winter, spot: Spot) -> Tile {
     }
   }
 
-  if spot == game.team.camp { return tile("/\\", black, 208) }
-  if game.traces.marks.get(spot) is some(mark) { return mark_tile(mark.evidence) }
-  ground_tile(game.valley.ground_at(spot))
+  if spot == game.team.site.camp { return tile("/\\", black, 208) }
+  if game.team.site.cameras.has(spot) { return tile("[o", white, 124) }
+
+  ground = game.valley.ground_at(spot)
+  var shown = if game.traces.marks.get(spot) is some(mark) {
+    mark_tile(mark.evidence)
+  } else {
+    ground_tile(ground)
+  }
+
+  if ground.is_walkable and game.team.site.cameras.any(camera => site.can_see(camera, spot)) {
+    shown.tint(watched_color, "* ")
+  } else if ground is :snow and game.team.site.round.has(spot) {
+    shown.tint(round_color, "· ")
+  }
+
+  shown
 }
 
 fn put(edit frame: Frame, spot: Spot, shown: Tile) {

@@ -3,6 +3,7 @@ import random
 import ./almanac { Outlook }
 import ./expedition { Expedition, Report }
 import ./geometry { Heading, Spot }
+import ./site { Site }
 import ./traces { Traces }
 import ./valley { Cave, Valley }
 
@@ -43,11 +44,11 @@ pub fn Winter.new(seed: u32) -> Winter {
 pub fn Winter.begin(take land: Valley, den: Cave, take outlooks: List<Outlook>) -> Winter {
   Winter {
     yeti: land.mouth(den),
+    team: Expedition.arrive(Site.first(land)),
     valley: land,
     den,
     outlooks,
     traces: Traces.new(),
-    team: Expedition.arrive(),
   }
 }
 
@@ -69,7 +70,7 @@ pub fn Winter.step(edit self, heading: Heading, gait: Gait) {
   claim if fails { identical(self, old self) }
 
   // Loot only comes from the camp, and nothing goes into the larder until she sleeps.
-  claim if succeeds { @has_raided == (old @has_raided or @yeti == @team.camp) }
+  claim if succeeds { @has_raided == (old @has_raided or @yeti == @team.site.camp) }
   claim @larder == old @larder
 
   time = if gait is :sweeping and @is_on_snow() { sweeping_time } else { 1 }
@@ -79,7 +80,7 @@ pub fn Winter.step(edit self, heading: Heading, gait: Gait) {
 
   @time_left -= time
   @move(heading, gait)
-  if @yeti == @team.camp { @has_raided = true }
+  if @yeti == @team.site.camp { @has_raided = true }
 }
 
 // The mark goes on the spot that she leaves, so a print points at where she went next.
@@ -124,6 +125,7 @@ pub fn Winter.sleep(edit self) -> Report {
   report = @team.search(@valley, @traces, @tonight().boredom)
   @ending = if food < appetite { :starved } else { @ending_after(report) }
   if @ending is none {
+    @team.move_on(@valley, report)
     @night += 1
     @time_left = night_length
   }

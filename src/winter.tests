@@ -94,10 +94,10 @@ test "with no fresh evidence, the scientists go home" {
 }
 
 test "walking straight home from the camp, night after night, brings them to the door" {
-  // The trail there uses up some of their stamina, so they get to 6 far prints and 3 near ones.
+  // The path to a camera leads them to the whole trail home, which is 6 far prints and 4 near ones.
   var winter = winter_with([0, 0, 0, 0])
-  for night in 0..3 {
-    expect winter.ending is none and winter.team.notebook.suspicion(:g) == 24 * night
+  for night in 0..2 {
+    expect winter.ending is none and winter.team.notebook.suspicion(:g) == 28 * night
     winter.go(to_camp + from_camp)
     _ = winter.sleep()
   }

@@ -1,0 +1,76 @@
+// Where the scientists put their camp and cameras, and the round that they walk between them.
+import ./geometry { Spot }
+import ./valley { Cave, Valley }
+
+pub const camera_count = 3
+
+// The camp moves this many steps in a day at most, and stays this far from every cave.
+const camp_pace = 3
+const camp_clearance = 5
+
+// A camera is this far from the camp, the caves and the other cameras, so that it sees none of
+// them.
+const camera_clearance = 3
+
+// The round covers this many steps from the camp, and from the path to each camera.
+const camp_range = 3
+const path_range = 1
+
+// `round` is what they'll look at in the morning, whatever the night brings.
+pub type Site {
+  pub readonly camp: Spot,
+  pub readonly cameras: List<Spot>,
+  pub readonly round: List<Spot>,
+}
+
+// Each camera goes as near as it can to one of the `wanted` spots, in order.
+pub fn Site.pitch(land: Valley, camp: Spot, wanted: [Spot]) -> Site {
+  var cameras = List<Spot>(), round = Set.of(land.steps_from(camp, camp_range).keys())
+  landmarks = Cave.all.map(cave => land.mouth(cave)) + [camp]
+  for wish in wanted.first_items(camera_count) {
+    hidden = copy cameras + landmarks
+    camera = nearest_clear_spot(land, wish, hidden, camp)
+    cameras.push(camera)
+    for spot in land.path(camp, camera) { round.extend(land.steps_from(spot, path_range).keys()) }
+  }
+
+  Site { camp, cameras, round: round.keys() }
+}
+
+fn nearest_clear_spot(land: Valley, wish: Spot, hidden: [Spot], toward: Spot) -> Spot {
+  steps = land.steps_from(wish)
+  clear = steps.keys().filter(spot => hidden.all(other => spot.distance(other) >= camera_clearance))
+  clear.min_by(spot => (steps[spot], spot.distance(toward)))
+    else panic("a valley has far more room than the cameras need")
+}
+
+// They begin in the middle of the valley, with a camera out in each of three directions.
+pub fn Site.first(land: Valley) -> Site {
+  posts = [Cave.a, :c, :f].map(cave => {
+    path = land.path(valley.center, land.mouth(cave))
+    path[path.size / 2]
+  })
+
+  Site.pitch(land, valley.center, posts)
+}
+
+// The camp heads for the likeliest cave. Cameras go to the two likeliest and to the end of the
+// morning's trail, and any that are left over stay about where they are.
+pub fn Site.follow(self, land: Valley, suspects: [Cave], trail_end: Spot?) -> Site {
+  var camp = @camp
+  if suspects.first() is some(likeliest) {
+    for spot in land.path(@camp, land.mouth(likeliest)).first_items(camp_pace) {
+      if Cave.all.all(cave => spot.distance(land.mouth(cave)) >= camp_clearance) { camp = spot }
+    }
+  }
+
+  var wanted = suspects.first_items(2).map(cave => land.mouth(cave))
+  if trail_end is some(spot) { wanted.push(spot) }
+  wanted.extend(@cameras)
+  Site.pitch(land, camp, wanted)
+}
+
+// A camera sees its own spot, and the eight around it.
+pub fn can_see(camera: Spot, spot: Spot) -> Bool {
+  (spot.x - camera.x).abs() <= 1 and (spot.y - camera.y).abs() <= 1
+}
