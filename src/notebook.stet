@@ -9,11 +9,13 @@ pub const doorstep = 4
 pub table interest_in(sign: Sign) -> Size {
   :print(_)   => 2
   :brush_mark => 0
+  :photo(_)   => 12
 }
 
 pub table weight_of(sign: Sign) -> Size {
   :print(_)   => 2
   :brush_mark => 1
+  :photo(_)   => 8
 }
 
 // `weight` is the suspicion that the evidence casts on `cave`, if it points to one.
@@ -42,13 +44,14 @@ pub fn Notebook.suspects(self) -> List<Cave> {
   @open_caves().filter(cave => @suspicion(cave) > 0).sorted_by(cave => -@suspicion(cave))
 }
 
-// What they would make of this evidence. A print points to the nearest open cave that it faces. A
-// brush mark has no direction, so it points to the nearest open cave of all.
+// What they would make of this evidence. A print or a photo points to the nearest open cave that it
+// faces. A brush mark has no direction, so it points to the nearest open cave of all.
 pub fn Notebook.interpret(self, evidence: Evidence, land: Valley) -> Clue {
   claim result.evidence == evidence
 
   candidates = match evidence.sign {
-    :print(heading) => @open_caves().filter(cave => evidence.spot.faces(heading, land.mouth(cave)))
+    :print(heading) | :photo(heading) =>
+      @open_caves().filter(cave => evidence.spot.faces(heading, land.mouth(cave)))
     :brush_mark => @open_caves()
   }
 

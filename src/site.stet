@@ -26,11 +26,11 @@ pub type Site {
 // Each camera goes as near as it can to one of the `wanted` spots, in order.
 pub fn Site.pitch(land: Valley, camp: Spot, wanted: [Spot]) -> Site {
   var cameras = List<Spot>(), round = Set.of(land.steps_from(camp, camp_range).keys())
-  landmarks = Cave.all.map(cave => land.mouth(cave)) + [camp]
+  var hidden = Cave.all.map(cave => land.mouth(cave)) + [camp]
   for wish in wanted.first_items(camera_count) {
-    hidden = copy cameras + landmarks
     camera = nearest_clear_spot(land, wish, hidden, camp)
     cameras.push(camera)
+    hidden.push(camera)
     for spot in land.path(camp, camera) { round.extend(land.steps_from(spot, path_range).keys()) }
   }
 

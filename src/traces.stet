@@ -6,7 +6,7 @@ import ./geometry { Heading, Spot }
 pub const brush_mark_depth = 3
 pub const print_depth = 6
 
-pub type Sign = print(Heading) | brush_mark
+pub type Sign = print(Heading) | brush_mark | photo(Heading)
 
 // Each piece has its own `id`, so a new print is new even where an old one was.
 pub data Evidence { id: Int, spot: Spot, sign: Sign }
@@ -19,20 +19,28 @@ pub fn Mark.depth_left(self) -> Int {
   (if @evidence.sign is :brush_mark { brush_mark_depth } else { print_depth }) - @cover
 }
 
-// A spot holds one mark at most, and a new one replaces what was there.
-pub type Traces { pub readonly marks: Map<Spot, Mark>, next_id: Int }
+// A spot holds one mark at most, and a new one replaces what was there. `photos` are kept by
+// their camera's spot, where neither a broom nor the snow affects them.
+pub type Traces {
+  pub readonly marks: Map<Spot, Mark>,
+  pub readonly photos: Map<Spot, Evidence>,
+  next_id: Int,
+}
+  claim every spot, photo in @photos { photo.spot == spot and photo.id < @next_id }
   claim every spot, mark in @marks { mark.evidence.spot == spot and mark.evidence.id < @next_id }
 
-pub fn Traces.new() -> Traces { Traces { marks: Map(), next_id: 0 } }
+pub fn Traces.new() -> Traces { Traces { marks: Map(), photos: Map(), next_id: 0 } }
 
 pub spec fn Traces.has(self, evidence: Evidence) -> Bool {
-  @marks.get(evidence.spot) is some(mark) and mark.evidence == evidence
+  (@marks.get(evidence.spot) is some(mark) and mark.evidence == evidence)
+    or @photos.get(evidence.spot) == evidence
 }
 
 pub fn Traces.lying_in(self, spots: [Spot]) -> List<Evidence> {
   claim every evidence in result { spots.has(evidence.spot) and @has(evidence) }
 
-  spots.filter_map(spot => @marks.get(spot)?.evidence)
+  marks = spots.filter_map(spot => @marks.get(spot)?.evidence)
+  marks + spots.filter_map(spot => copy @photos.get(spot))
 }
 
 pub fn Traces.tread(edit self, spot: Spot, heading: Heading) {
@@ -57,6 +65,15 @@ fn Traces.mark(edit self, spot: Spot, sign: Sign) {
   @marks[spot] = Mark { evidence: Evidence { id: @next_id, spot, sign }, cover: 0 }
   @next_id += 1
 }
+
+// A camera takes one picture, and then has to be reloaded.
+pub fn Traces.photograph(edit self, camera: Spot, heading: Heading) {
+  if @photos.has(camera) { return }
+  @photos[camera] = Evidence { id: @next_id, spot: camera, sign: :photo(heading) }
+  @next_id += 1
+}
+
+pub fn Traces.reload_cameras(edit self) { @photos.clear() }
 
 pub fn Traces.snow(edit self, centimeters: Size) {
   // A brush mark lasts until 3 cm have fallen on it, and a print until 6 cm have. It's the same

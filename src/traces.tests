@@ -40,3 +40,11 @@ test "a print on top of an old one is new evidence" {
   traces.tread(here, :east)
   expect traces.marks[here].evidence.id != first.id
 }
+
+test "a camera keeps its first picture" {
+  var traces = Traces.new()
+  traces.photograph(here, :east)
+  traces.photograph(here, :west)
+  expect traces.lying_in([here]).map(evidence => evidence.sign) == [:photo(:east)]
+  expect traces.lying_in([here.step(:east)]).is_empty()
+}

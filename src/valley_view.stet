@@ -49,6 +49,7 @@ fn ground_tile(ground: Ground) -> Tile {
 fn mark_tile(evidence: Evidence) -> Tile {
   match evidence.sign {
     :print(heading) => tile("{arrow(heading)} ", black, snow_color)
+    :photo(heading) => tile("[{arrow(heading)}", white, 124)
     :brush_mark => tile("~ ", 243, snow_color)
   }
 }
@@ -68,6 +69,7 @@ fn night_tile(game: Winter, spot: Spot) -> Tile {
   }
 
   if spot == game.team.site.camp { return tile("/\\", black, 208) }
+  if game.traces.photos.get(spot) is some(photo) { return mark_tile(photo) }
   if game.team.site.cameras.has(spot) { return tile("[o", white, 124) }
 
   ground = game.valley.ground_at(spot)

@@ -93,6 +93,9 @@ fn Winter.move(edit self, heading: Heading, gait: Gait) {
   }
 
   @yeti = @yeti.step(heading)
+  for camera in @team.site.cameras {
+    if site.can_see(camera, @yeti) { @traces.photograph(camera, heading) }
+  }
 }
 
 // Ends the night, and plays out the morning. If dawn has caught her outside, she bolts for home
@@ -126,6 +129,7 @@ pub fn Winter.sleep(edit self) -> Report {
   @ending = if food < appetite { :starved } else { @ending_after(report) }
   if @ending is none {
     @team.move_on(@valley, report)
+    @traces.reload_cameras()
     @night += 1
     @time_left = night_length
   }

@@ -133,3 +133,18 @@ test "she starves when the larder can't give her a night's meals" {
   _ = winter.sleep()
   expect winter.ending == :starved
 }
+
+fn Winter.sweep_to(edit self, goal: Spot) {
+  for heading in @valley.route(@yeti, goal) { @step(heading, :sweeping) }
+}
+
+test "a camera takes one photo a night, which no broom or blizzard hides" {
+  var winter = winter_with([9, 9, 9], boredom: 20)
+  camera = winter.team.site.cameras[0]
+  winter.sweep_to(camera)
+  winter.sweep_to(winter.valley.mouth(:g))
+  [clue] = winter.sleep().clues else panic("expected one clue")
+  expect clue.evidence.spot == camera and clue.evidence.sign is :photo(_)
+  expect winter.team.interest == 50 + 12 - 20
+  expect winter.traces.photos.is_empty() and winter.sleep().clues.is_empty()
+}
