@@ -7,7 +7,7 @@ pub const nights = 12
 const snowfalls: List<Size> = [0, 0, 0, 0, 1, 1, 2, 2, 3, 3, 4, 7]
 
 // The first morning costs the scientists this much interest, and each one after it costs more.
-const first_boredom = 12
+const first_boredom = 20
 
 // What's in the pantry. Each dish is served once in a winter.
 pub table Dish  | title: Str         | meals: Size {
