@@ -35,8 +35,10 @@ pub fn Notebook.has(self, evidence: Evidence) -> Bool {
 
 pub fn Notebook.open_caves(self) -> List<Cave> { Cave.all.filter(cave => not @ruled_out.has(cave)) }
 
-pub fn Notebook.suspicion(self, cave: Cave) -> Int {
-  @clues.sum(clue => if clue.cave == cave { clue.weight } else { 0 })
+pub fn Notebook.suspicion(self, cave: Cave) -> Int { weight_on(cave, @clues) }
+
+pub fn weight_on(cave: Cave, clues: [Clue]) -> Int {
+  clues.sum(clue => if clue.cave == cave { clue.weight } else { 0 })
 }
 
 // The open caves that any clue points to, likeliest first. Ties are in the order of their letters.

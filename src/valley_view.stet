@@ -2,9 +2,10 @@
 // glyph of its own, so the game can be played without color.
 import extra/tui { Frame, Style }
 import ./geometry { Heading, Spot }
+import ./notebook { Clue }
 import ./site
-import ./traces { Evidence }
-import ./valley { Ground }
+import ./traces { Evidence, Sign }
+import ./valley { Cave, Ground }
 import ./winter { Gait, Winter }
 
 // These are from the terminal's 256 colors.
@@ -12,7 +13,8 @@ const black = 16
 const white = 231
 const snow_color = 189
 const round_color = 223
-const watched_color = 217
+const camera_color = 90
+const watched_color = 218
 
 data Tile { glyph: Text, style: Style }
 
@@ -40,18 +42,37 @@ fn ground_tile(ground: Ground) -> Tile {
   match ground {
     :snow => tile("  ", black, snow_color)
     :ice => tile("==", 195, 74)
-    :rock => tile("∙:", 239, 247)
+    :rock => tile("::", 239, 247)
     :pine => tile("▲▲", 22, snow_color)
     :cliff => tile("▒▒", 238, 235)
   }
 }
 
-fn mark_tile(evidence: Evidence) -> Tile {
-  match evidence.sign {
-    :print(heading) => tile("{arrow(heading)} ", black, snow_color)
-    :photo(heading) => tile("[{arrow(heading)}", white, 124)
-    :brush_mark => tile("~ ", 243, snow_color)
+table symbol(sign: Sign) -> Str {
+  :print(heading) or :photo(heading) => arrow(heading)
+  :brush_mark                        => "~"
+}
+
+// Evidence that the scientists get to is bold, with a capital for the cave that it points to.
+fn clue_tile(clue: Clue, den: Cave, is_found: Bool) -> Tile {
+  letter = clue.cave?.letter else " "
+  glyph = symbol(clue.evidence.sign) + if is_found { "{letter}" } else { letter.lower_ascii() }
+  color: u8 = match (clue.cave == den, is_found) {
+    (true, true) => 160
+    (true, false) => 168
+    (false, true) => black
+    (false, false) => 61
   }
+
+  Tile { glyph, style: Style { ..tile(glyph, color, snow_color).style, bold: is_found } }
+}
+
+// Once evidence has been examined, it's just a dent in the snow.
+fn evidence_tile(game: Winter, evidence: Evidence, found: [Clue]) -> Tile {
+  notes = game.team.notebook
+  if notes.has(evidence) { return tile("{symbol(evidence.sign)} ", 247, snow_color) }
+  is_found = found.any(clue => clue.evidence == evidence)
+  clue_tile(notes.interpret(evidence, game.valley), game.den, is_found)
 }
 
 fn yeti_tile(gait: Gait) -> Tile {
@@ -59,22 +80,30 @@ fn yeti_tile(gait: Gait) -> Tile {
   Tile { glyph, style: Style { ..tile(glyph, white, 54).style, bold: true } }
 }
 
-fn night_tile(game: Winter, spot: Spot) -> Tile {
-  if game.valley.cave_at(spot) is some(cave) {
-    return if cave == game.den {
-      tile("⌂{cave.letter}", white, 160)
-    } else {
-      tile("∩{cave.letter}", white, black)
-    }
+fn cave_tile(game: Winter, cave: Cave) -> Tile {
+  if cave == game.den { return tile("⌂{cave.letter}", white, 160) }
+  if game.team.notebook.ruled_out.has(cave) { return tile("×{cave.letter}", 245, 238) }
+  tile("∩{cave.letter}", white, black)
+}
+
+// The caves, the camp and the cameras, which hide whatever is under them.
+fn landmark_tile(game: Winter, spot: Spot) -> Tile? {
+  if game.valley.cave_at(spot) is some(cave) { return cave_tile(game, cave) }
+  if spot == game.team.site.camp { return tile("/\\", black, 208) }
+  if game.team.site.cameras.has(spot) { return tile("[o", white, camera_color) }
+  none
+}
+
+fn night_tile(game: Winter, found: [Clue], spot: Spot) -> Tile {
+  if game.traces.photos.get(spot) is some(photo) {
+    return tile(evidence_tile(game, photo, found).glyph, white, camera_color)
   }
 
-  if spot == game.team.site.camp { return tile("/\\", black, 208) }
-  if game.traces.photos.get(spot) is some(photo) { return mark_tile(photo) }
-  if game.team.site.cameras.has(spot) { return tile("[o", white, 124) }
+  if landmark_tile(game, spot) is some(landmark) { return landmark }
 
   ground = game.valley.ground_at(spot)
   var shown = if game.traces.marks.get(spot) is some(mark) {
-    mark_tile(mark.evidence)
+    evidence_tile(game, mark.evidence, found)
   } else {
     ground_tile(ground)
   }
@@ -92,10 +121,11 @@ fn put(edit frame: Frame, spot: Spot, shown: Tile) {
   frame.put(2 * spot.x, spot.y, shown.glyph, shown.style)
 }
 
-pub fn draw_night(edit frame: Frame, game: Winter, gait: Gait) {
+// `found` is what the scientists are set to find in the morning.
+pub fn draw_night(edit frame: Frame, game: Winter, found: [Clue], gait: Gait) {
   for y in 0..valley.height {
     for x in 0..valley.width {
-      put(edit frame, Spot { x, y }, night_tile(game, Spot { x, y }))
+      put(edit frame, Spot { x, y }, night_tile(game, found, Spot { x, y }))
     }
   }
 

@@ -27,17 +27,32 @@ test "the arrows, WASD and HJKL all walk" {
 }
 
 test "Space takes out the broom, and puts it away" {
-  expect screen_after("dd d").contains("⌂G→ ~ ÖΨ")
-  expect screen_after("dd d d").contains("⌂G→ ~ → ÖÖ")
+  expect screen_after("dd d").contains("⌂G→f~gÖΨ")
+  expect screen_after("dd d d").contains("⌂G→f~g→fÖÖ")
 }
 
 test "Enter sleeps in the den, and elsewhere says why not" {
-  expect screen_after("\r").contains("night 2")
+  expect screen_after("\r").contains("Night 2 of 12")
   expect screen_after("d\r").contains("only sleep in your den")
   expect not screen_after("d\rd").contains("only sleep in your den")
 }
 
 test "the camp is on the screen, and a raid shows what she carries" {
   expect screen_after("").contains("/\\")
-  expect screen_after("wwdddddddddd").contains("Larder 3 +3")
+  expect screen_after("wwdddddddddd").contains("Larder   3 +3")
+}
+
+test "a print shows its cave, in capitals if they'll find it, and the gauges show the effect" {
+  screen = screen_after("ssdddddddwwwwaa")
+  expect screen.contains("ÖÖ←G←G") and screen_after("dd").contains("→fÖÖ")
+
+  // There are 14 prints, of which 2 point to the den.
+  expect screen.contains("Interest 50→68") and screen.contains("⌂G ▒▒············ 0→4")
+}
+
+test "she's warned before she starves, or is caught by the dawn" {
+  expect not screen_after("").contains("starve")
+  expect screen_after("\r").contains("You'll starve")
+  expect screen_after("dddd" + "da".repeat(27)).contains("can't get home before dawn")
+  expect screen_after("dddd" + "da".repeat(28)).contains("Dawn!")
 }

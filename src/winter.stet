@@ -19,6 +19,8 @@ pub type Gait = walking | sweeping
 pub type Refusal = blocked | out_of_time | far_from_home | winter_is_over
 pub type Ending = spring | discovered | abandoned | starved
 
+pub data Preview { report: Report, interest: Size }
+
 pub type Winter {
   pub readonly valley: Valley,
   pub readonly den: Cave,
@@ -96,6 +98,14 @@ fn Winter.move(edit self, heading: Heading, gait: Gait) {
   for camera in @team.site.cameras {
     if site.can_see(camera, @yeti) { @traces.photograph(camera, heading) }
   }
+}
+
+// What the morning would bring if she left no more traces.
+pub fn Winter.preview(self) -> Preview {
+  var left = copy @traces, team = copy @team
+  left.snow(@tonight().snowfall)
+  report = team.search(@valley, left, @tonight().boredom)
+  Preview { report, interest: team.interest }
 }
 
 // Ends the night, and plays out the morning. If dawn has caught her outside, she bolts for home

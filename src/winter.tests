@@ -148,3 +148,10 @@ test "a camera takes one photo a night, which no broom or blizzard hides" {
   expect winter.team.interest == 50 + 12 - 20
   expect winter.traces.photos.is_empty() and winter.sleep().clues.is_empty()
 }
+
+test "the preview in the den is just what the morning brings" {
+  var winter = winter_with([each(0, 3, 6), 0], boredom: 5)
+  winter.go(to_camp + "sswwwwwwWWWW")
+  preview = winter.preview()
+  expect winter.sleep() == preview.report and winter.team.interest == preview.interest
+}
