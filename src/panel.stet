@@ -72,6 +72,11 @@ pub fn draw_yeti(edit frame: Frame, game: Winter, gait: Gait) {
   frame.put_row(0, 4, [label("Snow"), Run { text: "{snowfalls[0]} cm{later}" }])
 }
 
+pub fn draw_sleeper(edit frame: Frame, larder: Int) {
+  frame.put_row(0, 1, [label("Den"), Run { text: "z z Z" }])
+  frame.put_row(0, 3, [label("Larder"), Run { text: "{larder}" }])
+}
+
 // Shows where `team` stands, and where these clues and this `interest` would leave it.
 pub fn draw_team(edit frame: Frame, team: Expedition, den: Cave, clues: [Clue], interest: Int) {
   frame.put_row(0, 6, [label("Interest"), Run { text: change(team.interest, interest) }])

@@ -2,6 +2,7 @@
 // glyph of its own, so the game can be played without color.
 import extra/tui { Frame, Style }
 import ./geometry { Heading, Spot }
+import ./morning { Morning }
 import ./notebook { Clue }
 import ./site
 import ./traces { Evidence, Sign }
@@ -12,6 +13,7 @@ import ./winter { Gait, Winter }
 const black = 16
 const white = 231
 const snow_color = 189
+const daylight_color = 255
 const round_color = 223
 const camera_color = 90
 const watched_color = 218
@@ -117,17 +119,56 @@ fn night_tile(game: Winter, found: [Clue], spot: Spot) -> Tile {
   shown
 }
 
+// The scientists' map has only these clues on it, and shades the ground that they covered.
+fn map_tile(game: Winter, clues: [Clue], covered: [Spot], spot: Spot) -> Tile {
+  clue = clues.last_where(each => each.evidence.spot == spot)
+  if clue is some(found) and found.evidence.sign is :photo(_) {
+    return tile(clue_tile(found, game.den, true).glyph, white, camera_color)
+  }
+
+  if landmark_tile(game, spot) is some(landmark) { return landmark }
+
+  ground = game.valley.ground_at(spot)
+  var shown = if clue is some(found) {
+    clue_tile(found, game.den, true)
+  } else {
+    ground_tile(ground)
+  }
+
+  if ground is :snow | :pine { shown.style.background = :numbered(daylight_color) }
+  if ground is :snow and covered.has(spot) { shown.tint(round_color, "· ") }
+  shown
+}
+
 fn put(edit frame: Frame, spot: Spot, shown: Tile) {
   frame.put(2 * spot.x, spot.y, shown.glyph, shown.style)
 }
 
+fn fill(edit frame: Frame, tile_at: fn(Spot) -> Tile) {
+  for y in 0..valley.height {
+    for x in 0..valley.width { put(edit frame, Spot { x, y }, tile_at(Spot { x, y })) }
+  }
+}
+
 // `found` is what the scientists are set to find in the morning.
 pub fn draw_night(edit frame: Frame, game: Winter, found: [Clue], gait: Gait) {
-  for y in 0..valley.height {
-    for x in 0..valley.width {
-      put(edit frame, Spot { x, y }, night_tile(game, found, Spot { x, y }))
-    }
-  }
-
+  fill(edit frame, spot => night_tile(game, found, spot))
   put(edit frame, game.yeti, yeti_tile(gait))
 }
+
+pub fn draw_morning(edit frame: Frame, replay: Morning) {
+  (game, clues, covered) = (replay.dusk, replay.clues_so_far(), replay.reached_so_far())
+  fill(edit frame, spot => map_tile(game, clues, covered, spot))
+
+  // They finish at the cave that they search, or else back in the camp.
+  party = if not replay.is_over() {
+    covered.last()
+  } else {
+    replay.report.entered.map(cave => beside(game, game.valley.mouth(cave)))
+  }
+
+  if party is some(spot) { put(edit frame, spot, tile("@@", black, 208)) }
+}
+
+// The last spot before `goal` on the way from the camp.
+fn beside(game: Winter, goal: Spot) -> Spot { game.valley.path(goal, game.team.site.camp)[0] }

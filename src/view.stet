@@ -1,12 +1,18 @@
 // What the screen shows, and what each key does.
 import extra/term_ui as ui
-import extra/tui { Key, Run, Style }
+import extra/tui { Frame, Key, Run, Style }
 import ./app { App }
 import ./geometry { Heading }
+import ./morning { Morning }
 import ./panel
 import ./valley
 import ./valley_view
 import ./words
+
+const replay_beat = 40ms
+
+const quiet = Style { dim: true }
+const alarm = Style { color: :red, bold: true }
 
 table keys_for(heading: Heading) -> [Key; 3] {
   :north => [:up, :char('w'), :char('k')]
@@ -17,32 +23,53 @@ table keys_for(heading: Heading) -> [Key; 3] {
 
 // This runs again after every key or timer, so it changes the state only inside a handler.
 pub fn show(edit app: App) {
-  game = app.winter
-  preview = game.preview()
-  header(app, "Night {game.night + 1} of {game.outlooks.size}")
-  ui.row(height: :fixed(valley.height), gap: 1, () => {
-    ui.canvas(width: :fixed(2 * valley.width), (edit frame) => {
-      valley_view.draw_night(edit frame, game, preview.report.clues, app.gait)
-    })
-
-    ui.canvas(width: :fixed(panel.width), (edit frame) => {
-      panel.draw_yeti(edit frame, game, app.gait)
-      panel.draw_team(edit frame, game.team, game.den, preview.report.clues, preview.interest)
-    })
-  })
-
-  ui.label(words.errand(game))
-  ui.label(words.weather(game.tonight().snowfall), style: Style { dim: true })
-  if words.warning(game, preview) is some(warning) {
-    ui.label(warning, style: Style { color: :red, bold: true })
+  if app.morning is some(replay) {
+    morning_screen(app, replay)
+    morning_keys(edit app)
+  } else {
+    night_screen(app)
+    night_keys(edit app)
   }
 
+  if ui.is_pressed(:char('q'), help: "quit") { ui.quit() }
+  ui.spacer()
+  ui.key_help()
+}
+
+fn board(seed: u32, title: Str, draw_valley: fn(edit Frame), draw_panel: fn(edit Frame)) {
+  ui.styled_text([
+    Run { text: "JUST ENOUGH YETI", style: Style { bold: true, color: :cyan } },
+    Run { text: "  valley {seed}".pad_end(2 * valley.width - 15), style: quiet },
+    Run { text: title, style: Style { bold: true } },
+  ])
+  ui.row(height: :fixed(valley.height), gap: 1, () => {
+    ui.canvas(width: :fixed(2 * valley.width), (edit frame) => draw_valley(edit frame))
+    ui.canvas(width: :fixed(panel.width), (edit frame) => draw_panel(edit frame))
+  })
+}
+
+fn night_screen(app: App) {
+  game = app.winter
+  preview = game.preview()
+  board(
+    app.seed,
+    "Night {game.night + 1} of {game.outlooks.size}",
+    (edit frame) => valley_view.draw_night(edit frame, game, preview.report.clues, app.gait),
+    (edit frame) => {
+      panel.draw_yeti(edit frame, game, app.gait)
+      panel.draw_team(edit frame, game.team, game.den, preview.report.clues, preview.interest)
+    },
+  )
+
+  ui.label(words.errand(game))
+  ui.label(words.weather(game.tonight().snowfall), style: quiet)
+  if words.warning(game, preview) is some(warning) { ui.label(warning, style: alarm) }
   if app.refusal is some(refusal) {
     ui.label(words.refusal(refusal), style: Style { color: :yellow })
   }
+}
 
-  ui.spacer()
-
+fn night_keys(edit app: App) {
   for heading in Heading.all {
     for key in keys_for(heading) {
       if ui.is_pressed(key) { app.step(heading) }
@@ -51,14 +78,40 @@ pub fn show(edit app: App) {
 
   if ui.is_pressed(:char(' '), help: "broom") { app.toggle_broom() }
   if ui.is_pressed(:enter, help: "sleep") { app.sleep() }
-  if ui.is_pressed(:char('q'), help: "quit") { ui.quit() }
-  ui.key_help()
 }
 
-fn header(app: App, title: Str) {
-  ui.styled_text([
-    Run { text: "JUST ENOUGH YETI", style: Style { bold: true, color: :cyan } },
-    Run { text: "  valley {app.seed}".pad_end(2 * valley.width - 15), style: Style { dim: true } },
-    Run { text: title, style: Style { bold: true } },
-  ])
+fn morning_screen(app: App, replay: Morning) {
+  (dusk, dawn) = (replay.dusk, app.winter)
+  interest = if replay.is_over() { dawn.team.interest } else { dusk.team.interest }
+  board(
+    app.seed,
+    "Morning {dusk.night + 1} of {dusk.outlooks.size}",
+    (edit frame) => valley_view.draw_morning(edit frame, replay),
+    (edit frame) => {
+      panel.draw_sleeper(edit frame, dawn.larder)
+      panel.draw_team(edit frame, dusk.team, dusk.den, replay.clues_so_far(), interest)
+    },
+  )
+
+  if not replay.is_over() { return ui.label("The scientists set out...") }
+  ui.label(words.findings(dusk, replay.report))
+  ending = dawn.ending else return ui.label(words.camp_news(dusk, replay.report, dawn))
+  (headline, story) = words.verdict(ending)
+  ui.label(
+    headline,
+    style: if ending is :spring { Style { color: :green, bold: true } } else { alarm },
+  )
+  ui.label(story)
+}
+
+fn morning_keys(edit app: App) {
+  edit replay = app.morning else return
+  if not replay.is_over() and ui.every("replay", replay_beat) { replay.advance() }
+
+  if replay.is_over() and app.winter.ending is not none {
+    if ui.is_pressed(:char('r'), help: "try this valley again") { app = App.new(app.seed) }
+    if ui.is_pressed(:char('n'), help: "next valley") { app = App.new(app.seed +% 1) }
+  } else if ui.is_pressed(:enter, help: "go on") {
+    app.go_on()
+  }
 }

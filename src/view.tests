@@ -9,12 +9,18 @@ fn bare_app() -> App {
   App { seed: 1, winter: Winter.begin(Valley.bare(), :g, outlooks) }
 }
 
+// Enter sleeps, skips the morning's replay, and goes on.
+const to_next_night = "\r\r\r"
+
+fn render(edit session: ui.Session, edit app: App) -> Text {
+  session.render((edit provider) => with ui.View = edit provider { show(edit app) }).text()
+}
+
 // Returns the text on the screen after these keys are typed.
 fn screen_after(keys: Str) -> Text {
   var app = bare_app(), session = ui.Session.new((80, 24))
   session.send_keys(keys)
-  frame = session.render((edit provider) => with ui.View = edit provider { show(edit app) })
-  frame.text()
+  render(edit session, edit app)
 }
 
 test "the screen shows every cave, and which is the den" {
@@ -32,7 +38,7 @@ test "Space takes out the broom, and puts it away" {
 }
 
 test "Enter sleeps in the den, and elsewhere says why not" {
-  expect screen_after("\r").contains("Night 2 of 12")
+  expect screen_after("\r").contains("Morning 1 of 12")
   expect screen_after("d\r").contains("only sleep in your den")
   expect not screen_after("d\rd").contains("only sleep in your den")
 }
@@ -52,7 +58,34 @@ test "a print shows its cave, in capitals if they'll find it, and the gauges sho
 
 test "she's warned before she starves, or is caught by the dawn" {
   expect not screen_after("").contains("starve")
-  expect screen_after("\r").contains("You'll starve")
+  expect screen_after(to_next_night).contains("You'll starve")
   expect screen_after("dddd" + "da".repeat(27)).contains("can't get home before dawn")
   expect screen_after("dddd" + "da".repeat(28)).contains("Dawn!")
+}
+
+test "the morning replays by itself, and then waits" {
+  var app = bare_app(), session = ui.Session.new((80, 24))
+  session.send_keys("d".repeat(9) + "a".repeat(9) + "\r")
+  expect render(edit session, edit app).contains("The scientists set out")
+  for _ in 0..100 {
+    session.advance(replay_beat)
+    _ = render(edit session, edit app)
+  }
+
+  expect render(edit session, edit app).contains("They find 9 fresh prints")
+  session.send_keys("\r")
+  expect render(edit session, edit app).contains("Night 2 of 12")
+}
+
+test "the morning's map leaves out prints that they didn't reach" {
+  screen = screen_after("ddaa\r\r")
+  expect screen.contains("They find nothing new") and not screen.contains("←")
+}
+
+test "the last morning stays on the screen until she starts again" {
+  lost = to_next_night.repeat(4)
+  expect screen_after(lost).contains("STARVED OUT")
+  expect screen_after(lost + "r").contains("valley 1 ")
+    and screen_after(lost + "r").contains("Night 1 of")
+  expect screen_after(lost + "n").contains("valley 2 ")
 }

@@ -1,6 +1,7 @@
 // What the game says.
+import ./expedition { Report }
 import ./traces
-import ./winter { Preview, Refusal, Winter }
+import ./winter { Ending, Preview, Refusal, Winter }
 
 pub table refusal(reason: Refusal) -> Str {
   :blocked        => "Even a yeti has to go around that."
@@ -56,4 +57,68 @@ pub fn weather(snowfall: Size) -> Text {
   }
 
   "{snowfall} cm falls before dawn. {effect}"
+}
+
+// What they found, and how the yeti got home if that went badly.
+pub fn findings(dusk: Winter, report: Report) -> Text {
+  counts = [
+    (report.clues.count(clue => clue.evidence.sign is :print(_)), "fresh print"),
+    (report.clues.count(clue => clue.evidence.sign is :brush_mark), "brush mark"),
+    (report.clues.count(clue => clue.evidence.sign is :photo(_)), "photo"),
+  ]
+  found = counts
+    .filter(((count, _)) => count > 0)
+    .map(((count, noun)) => count.with_noun(noun, "{noun}s"))
+  summary = if found.is_empty() {
+    "They find nothing new."
+  } else {
+    "They find {found.join(", ")}."
+  }
+
+  if dusk.is_home() { return summary }
+  if dusk.has_raided {
+    "You bolted, and lost the loot. {summary}"
+  } else {
+    "You bolted home. {summary}"
+  }
+}
+
+const gossip = [
+  "Dr. Rai measures a stride, and then measures it again in a whisper.",
+  "Professor Holt runs out of plaster, and starts on the porridge.",
+  "The student has named you Margaret.",
+  "Dr. Okafor says that it's a bear. Nobody sits with him at lunch.",
+  "Someone has started on the title of the paper.",
+]
+
+const complaints = [
+  "The cook counts the tins twice, and blames the student.",
+  "The cook puts a padlock on the pantry. The pantry is a tent.",
+  "The cook wants to know who has been eating with their whole hand.",
+]
+
+// A line from the camp, which also says how things stand. `dawn` is the game after the morning.
+pub fn camp_news(dusk: Winter, report: Report, dawn: Winter) -> Text {
+  if report.entered is some(cave) {
+    return "They creep into cave {cave.letter}, startle a marmot, and cross it off their map."
+  }
+
+  if dawn.team.notebook.suspects().first() == dawn.den {
+    return "Professor Holt draws a ring around cave {dawn.den.letter}. That's your cave."
+  }
+
+  if dawn.team.interest < expedition.max_interest / 4 {
+    return "Someone is reading the bus timetable aloud."
+  }
+
+  if dusk.has_raided and dusk.night % 3 == 1 { return complaints[dusk.night / 3 % complaints.size] }
+  if expedition.earned(report.clues) == 0 { return "They play cards, and nobody mentions yetis." }
+  gossip[dusk.night % gossip.size]
+}
+
+pub table verdict(ending: Ending) -> (Str, Str) {
+  :spring     => ("SPRING! You were just enough yeti.", "They leave with no proof, and a grant to come back next year with more cheese.")
+  :discovered => ("DISCOVERED. Too much yeti.", "A torch shines into your den. You're going to be on television.")
+  :abandoned  => ("ABANDONED. Not enough yeti.", "They agree that it was a bear, and take the pantry home with them.")
+  :starved    => ("STARVED OUT. Not enough dinner.", "Your larder is bare, so you trudge over the pass to live with your sister.")
 }
