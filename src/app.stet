@@ -8,6 +8,11 @@ pub data App {
   winter: Winter,
   // While this is replayed, `winter` has already moved on to the next night.
   morning: Morning? = none,
+  // The game before each of tonight's steps.
+  earlier: List<Winter> = [],
+  is_reading_map: Bool = false,
+  is_reading_help: Bool = false,
+  is_confirming_quit: Bool = false,
   gait: Gait = :walking,
   // Why the last key did nothing.
   refusal: Refusal? = none,
@@ -15,9 +20,27 @@ pub data App {
 
 pub fn App.new(seed: u32) -> App { App { seed, winter: Winter.new(seed) } }
 
+// Nothing is saved, so quitting now would lose the player's progress.
+pub fn App.is_midwinter(self) -> Bool {
+  @winter.ending is none and (@winter.night > 0 or not @earlier.is_empty())
+}
+
 pub fn App.step(edit self, heading: Heading) {
   @refusal = none
-  @winter.step(heading, @gait) catch refusal { @refusal = refusal }
+  before = @winter
+  @winter.step(heading, @gait) catch refusal {
+    @refusal = refusal
+    return
+  }
+
+  @earlier.push(before)
+  @is_reading_map = false
+}
+
+// Takes back a step. Nothing is hidden during a night, so this only saves the player from slips.
+pub fn App.undo(edit self) {
+  @refusal = none
+  if @earlier.pop() is some(before) { @winter = before }
 }
 
 pub fn App.toggle_broom(edit self) {
@@ -34,6 +57,8 @@ pub fn App.sleep(edit self) {
   }
 
   @gait = :walking
+  @earlier.clear()
+  @is_reading_map = false
   @morning = Morning.new(dusk, report)
 }
 

@@ -22,10 +22,13 @@ Options is cli.Cli { seed as "--seed N" }
 // How long the program has to finish after a signal such as SIGTERM.
 const time_to_stop = 5s
 
+// The game only reads single keys, so Esc is never the start of Alt and a letter.
+const ui_options = ui.Options { uses_mouse: false, uses_alt: false }
+
 // Takes over the terminal, runs the view until it ends, and then puts the terminal back.
 fn run_on_screen(edit app: App) -> ui.Ending {
   (ending, received) = terminal.full_screen(time_to_stop, screen => with ScreenIo = screen.io() {
-    ui.run(edit app, (edit draft, edit provider) => with ui.View = edit provider {
+    ui.run(edit app, ui_options, (edit draft, edit provider) => with ui.View = edit provider {
       view.show(edit draft)
     })
   })
@@ -38,6 +41,7 @@ fn run_on_screen(edit app: App) -> ui.Ending {
 fn main() -> u8 {
   options = cli.read<Options>("yeti") catch e { return cli.report(e) }
   var app = App.new(options.seed else u32(Random.below(random_seeds)))
+  app.is_reading_help = true
   ending = run_on_screen(edit app) catch e {
     return io.report(1, "yeti: can't use the terminal: {e}")
   }

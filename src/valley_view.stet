@@ -1,6 +1,6 @@
 // Draws the valley. Each spot is two columns wide, so that it's about square. Everything has a
 // glyph of its own, so the game can be played without color.
-import extra/tui { Frame, Style }
+import extra/tui { Frame, Run, Style }
 import ./geometry { Heading, Spot }
 import ./morning { Morning }
 import ./notebook { Clue }
@@ -32,6 +32,11 @@ fn Tile.tint(edit self, background: u8, blank: Str) {
     @style.color = :numbered(137)
   }
 }
+
+const camp_tile = tile("/\\", black, 208)
+const camera_tile = tile("[o", white, camera_color)
+
+fn den_tile(den: Cave) -> Tile { tile("⌂{den.letter}", white, 160) }
 
 table arrow(heading: Heading) -> Str {
   :north => "↑"
@@ -83,16 +88,16 @@ fn yeti_tile(gait: Gait) -> Tile {
 }
 
 fn cave_tile(game: Winter, cave: Cave) -> Tile {
-  if cave == game.den { return tile("⌂{cave.letter}", white, 160) }
+  if cave == game.den { return den_tile(cave) }
   if game.team.notebook.ruled_out.has(cave) { return tile("×{cave.letter}", 245, 238) }
   tile("∩{cave.letter}", white, black)
 }
 
-// The caves, the camp and the cameras, which hide whatever is under them.
+// The caves, the camp and the cameras, which are drawn in place of the ground.
 fn landmark_tile(game: Winter, spot: Spot) -> Tile? {
   if game.valley.cave_at(spot) is some(cave) { return cave_tile(game, cave) }
-  if spot == game.team.site.camp { return tile("/\\", black, 208) }
-  if game.team.site.cameras.has(spot) { return tile("[o", white, camera_color) }
+  if spot == game.team.site.camp { return camp_tile }
+  if game.team.site.cameras.has(spot) { return camera_tile }
   none
 }
 
@@ -126,7 +131,9 @@ fn map_tile(game: Winter, clues: [Clue], covered: [Spot], spot: Spot) -> Tile {
     return tile(clue_tile(found, game.den, true).glyph, white, camera_color)
   }
 
-  if landmark_tile(game, spot) is some(landmark) { return landmark }
+  if clue is none or spot == game.team.site.camp {
+    if landmark_tile(game, spot) is some(landmark) { return landmark }
+  }
 
   ground = game.valley.ground_at(spot)
   var shown = if clue is some(found) {
@@ -156,6 +163,11 @@ pub fn draw_night(edit frame: Frame, game: Winter, found: [Clue], gait: Gait) {
   put(edit frame, game.yeti, yeti_tile(gait))
 }
 
+// Every clue of the winter so far, including those that have since been swept or buried.
+pub fn draw_map(edit frame: Frame, game: Winter) {
+  fill(edit frame, spot => map_tile(game, game.team.notebook.clues, [], spot))
+}
+
 pub fn draw_morning(edit frame: Frame, replay: Morning) {
   (game, clues, covered) = (replay.dusk, replay.clues_so_far(), replay.reached_so_far())
   fill(edit frame, spot => map_tile(game, clues, covered, spot))
@@ -172,3 +184,28 @@ pub fn draw_morning(edit frame: Frame, replay: Morning) {
 
 // The last spot before `goal` on the way from the camp.
 fn beside(game: Winter, goal: Spot) -> Spot { game.valley.path(goal, game.team.site.camp)[0] }
+
+pub fn legend() -> List<(Run, Text)> {
+  entries = [
+    (
+      yeti_tile(:walking),
+      "You. Your den is the cave marked ⌂, and the ones marked ∩ are your decoys.",
+    ),
+    (camp_tile, "The camp. Step in to steal dinner. Each day it moves toward the top suspect."),
+    (
+      tile("· ", 137, round_color),
+      "Their morning round. They examine all of it, and follow trails out of it.",
+    ),
+    (camera_tile, "A camera. It takes one photo a night, as you step onto a * around it."),
+    (
+      tile("→B", black, snow_color),
+      "A print that points to cave B. It's →b if they won't find it tomorrow.",
+    ),
+    (
+      tile("~B", black, snow_color),
+      "A brush mark, which is what sweeping leaves in place of a print.",
+    ),
+    (ground_tile(:ice), "Ice takes no prints, and nor does rock, ::. Pines, ▲▲, are in the way."),
+  ]
+  entries.map(((shown, meaning)) => (Run { text: shown.glyph, style: shown.style }, "{meaning}"))
+}

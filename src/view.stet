@@ -3,12 +3,15 @@ import extra/term_ui as ui
 import extra/tui { Frame, Key, Run, Style }
 import ./app { App }
 import ./geometry { Heading }
+import ./help
 import ./morning { Morning }
 import ./panel
 import ./valley
 import ./valley_view
 import ./words
 
+const screen_width = 80
+const screen_height = 24
 const replay_beat = 40ms
 
 const quiet = Style { dim: true }
@@ -23,17 +26,60 @@ table keys_for(heading: Heading) -> [Key; 3] {
 
 // This runs again after every key or timer, so it changes the state only inside a handler.
 pub fn show(edit app: App) {
-  if app.morning is some(replay) {
-    morning_screen(app, replay)
-    morning_keys(edit app)
+  ui.with_size((columns, rows) => {
+    if columns < screen_width or rows < screen_height {
+      ui.text(
+        "The valley needs {screen_width} by {screen_height}, and this terminal is {columns} by {rows}."
+      )
+      quit_key(edit app)
+      return ui.key_help()
+    }
+
+    margins = ((columns - screen_width) / 2, (rows - screen_height) / 2)
+    ui.column(height: :fill, padding: margins, () => screen(edit app))
+  })
+
+  if app.is_confirming_quit { quit_dialog(edit app) }
+}
+
+fn screen(edit app: App) {
+  if app.is_reading_help {
+    help.show()
+    if ui.is_pressed(:enter, help: "play") or ui.is_pressed(:escape) or ui.is_pressed(:char('?')) {
+      app.is_reading_help = false
+    }
   } else {
-    night_screen(app)
-    night_keys(edit app)
+    if app.morning is some(replay) {
+      morning_screen(app, replay)
+      morning_keys(edit app)
+    } else {
+      night_screen(app)
+      night_keys(edit app)
+    }
+
+    if ui.is_pressed(:char('?'), help: "help") { app.is_reading_help = true }
   }
 
-  if ui.is_pressed(:char('q'), help: "quit") { ui.quit() }
+  quit_key(edit app)
   ui.spacer()
   ui.key_help()
+}
+
+fn quit_key(edit app: App) {
+  if ui.is_pressed(:char('q'), help: "quit") {
+    if app.is_midwinter() { app.is_confirming_quit = true } else { ui.quit() }
+  }
+}
+
+fn quit_dialog(edit app: App) {
+  ui.dialog("quit", "Give up this winter? It isn't saved.", () => {
+    if ui.is_pressed(:char('y'), help: "quit") { ui.quit() }
+    if ui.is_pressed(:char('n'), help: "keep playing") or ui.is_pressed(:escape) {
+      app.is_confirming_quit = false
+    }
+
+    ui.key_help()
+  })
 }
 
 fn board(seed: u32, title: Str, draw_valley: fn(edit Frame), draw_panel: fn(edit Frame)) {
@@ -54,13 +100,18 @@ fn night_screen(app: App) {
   board(
     app.seed,
     "Night {game.night + 1} of {game.outlooks.size}",
-    (edit frame) => valley_view.draw_night(edit frame, game, preview.report.clues, app.gait),
+    (edit frame) => if app.is_reading_map {
+      valley_view.draw_map(edit frame, game)
+    } else {
+      valley_view.draw_night(edit frame, game, preview.report.clues, app.gait)
+    },
     (edit frame) => {
       panel.draw_yeti(edit frame, game, app.gait)
       panel.draw_team(edit frame, game.team, game.den, preview.report.clues, preview.interest)
     },
   )
 
+  if app.is_reading_map { return ui.label(words.map_caption(game)) }
   ui.label(words.errand(game))
   ui.label(words.weather(game.tonight().snowfall), style: quiet)
   if words.warning(game, preview) is some(warning) { ui.label(warning, style: alarm) }
@@ -78,6 +129,8 @@ fn night_keys(edit app: App) {
 
   if ui.is_pressed(:char(' '), help: "broom") { app.toggle_broom() }
   if ui.is_pressed(:enter, help: "sleep") { app.sleep() }
+  if ui.is_pressed(:char('u'), help: "undo") or ui.is_pressed(:backspace) { app.undo() }
+  if ui.is_pressed(:char('m'), help: "their map") { app.is_reading_map = not app.is_reading_map }
 }
 
 fn morning_screen(app: App, replay: Morning) {

@@ -89,3 +89,49 @@ test "the last morning stays on the screen until she starts again" {
     and screen_after(lost + "r").contains("Night 1 of")
   expect screen_after(lost + "n").contains("valley 2 ")
 }
+
+test "undo takes back steps, with their prints, photos and loot" {
+  there = "wwwdddsddddddd"
+  expect screen_after(there).contains("You've stolen")
+  expect screen_after(there + "u".repeat(there.size + each(0, 3))) == screen_after("")
+  expect screen_after("ddd\x7f") == screen_after("dd")
+}
+
+test "undo doesn't reach back past a morning" {
+  expect screen_after("da" + to_next_night + "u") == screen_after("da" + to_next_night)
+}
+
+test "their map has yesterday's clues, and none of tonight's prints" {
+  expect screen_after("wwddddddddm").contains("with 0 clues")
+  expect not screen_after("wwddddddddm").contains("↑")
+  screen = screen_after("d".repeat(9) + "a".repeat(9) + to_next_night + "m")
+  expect screen.contains("with 9 clues") and screen.contains("⌂G" + "←G".repeat(9))
+}
+
+test "the help fits on the screen, and the game waits behind it" {
+  screen = screen_after("?")
+  expect screen.contains("anywhere but home.") and screen.contains("Enter to sleep.")
+  expect screen.contains("Brush mark  +0        +1         3 cm snow") and not screen.contains("…")
+  expect screen_after("d?dd" + each("\r", "?")) == screen_after("d")
+}
+
+fn quits_after(keys: Str) -> Bool {
+  var app = bare_app(), session = ui.Session.new((80, 24))
+  session.send_keys(keys)
+  _ = render(edit session, edit app)
+  session.has_quit()
+}
+
+test "q asks first if there's a winter to lose" {
+  expect quits_after("q") and quits_after("dqy") and quits_after(to_next_night.repeat(2) + "q")
+  expect not quits_after("dq") and not quits_after("dqny")
+  expect screen_after("dqddn") == screen_after("d")
+}
+
+test "a terminal that's too small says so, and the game waits" {
+  var app = bare_app(), session = ui.Session.new(each((79, 24), (80, 23)))
+  session.send_keys("dd")
+  expect render(edit session, edit app).contains("needs 80 by 24")
+  session.resize((120, 40))
+  expect render(edit session, edit app).contains("you're in it")
+}

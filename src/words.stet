@@ -43,6 +43,11 @@ pub fn errand(game: Winter) -> Text {
   "You've stolen {dish.title}! {next}"
 }
 
+pub fn map_caption(game: Winter) -> Text {
+  clues = game.team.notebook.clues.size.with_noun("clue", "clues")
+  "The scientists' map, with {clues} so far. Press m to put it down."
+}
+
 pub fn weather(snowfall: Size) -> Text {
   if snowfall == 0 {
     return "No snow tonight. A brush mark needs {traces.brush_mark_depth} cm to hide it, and a print {traces.print_depth} cm."

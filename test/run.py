@@ -42,7 +42,7 @@ def press(keys, shows):
 
 try:
     wait_for("JUST ENOUGH YETI")
-    press("", shows="valley 1")
+    press("\r", shows="valley 1")
     os.write(keyboard, b"q")
     while read():
         pass
