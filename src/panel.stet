@@ -1,6 +1,6 @@
 // The gauges beside the valley: the yeti's night above, and the scientists' state of mind below.
 import extra/tui { Color, Frame, Run, Style }
-import ./expedition { Expedition, certainty, max_interest }
+import ./expedition { certainty, max_interest }
 import ./notebook { Clue }
 import ./valley { Cave }
 import ./winter { Gait, Winter, appetite, night_length }
@@ -77,9 +77,16 @@ pub fn draw_sleeper(edit frame: Frame, larder: Int) {
   frame.put_row(0, 3, [label("Larder"), Run { text: "{larder}" }])
 }
 
-// Shows where `team` stands, and where these clues and this `interest` would leave it.
-pub fn draw_team(edit frame: Frame, team: Expedition, den: Cave, clues: [Clue], interest: Int) {
-  frame.put_row(0, 6, [label("Interest"), Run { text: change(team.interest, interest) }])
+// Shows where the scientists stand in `game`, and where these clues and this `interest` would leave
+// them.
+pub fn draw_team(edit frame: Frame, game: Winter, clues: [Clue], interest: Int) {
+  (team, den) = (game.team, game.den)
+  boredom = Run { text: "-{game.tonight().boredom}/day", style: label_style }
+  frame.put_row(0, 6, [
+    label("Interest"),
+    Run { text: change(team.interest, interest).pad_end(8) },
+    boredom,
+  ])
   mood: Color = if interest < max_interest / 4 { :red } else { :green }
   frame.put_row(0, 7, bar(team.interest, interest, max_interest, width - 1, mood))
 

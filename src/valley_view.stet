@@ -24,16 +24,12 @@ fn tile(glyph: Str, color: u8, background: u8) -> Tile {
   Tile { glyph, style: Style { color: :numbered(color), background: :numbered(background) } }
 }
 
-// `blank` takes the place of untouched snow.
-fn Tile.tint(edit self, background: u8, blank: Str) {
-  @style.background = :numbered(background)
-  if @glyph.is_blank() {
-    @glyph = blank
-    @style.color = :numbered(137)
-  }
+fn Tile.shade_as_round(edit self) {
+  if @glyph.is_blank() { self = round_tile } else { @style.background = :numbered(round_color) }
 }
 
 const camp_tile = tile("/\\", black, 208)
+const round_tile = tile("· ", 137, round_color)
 const camera_tile = tile("[o", white, camera_color)
 
 fn den_tile(den: Cave) -> Tile { tile("⌂{den.letter}", white, 160) }
@@ -84,7 +80,7 @@ fn evidence_tile(game: Winter, evidence: Evidence, found: [Clue]) -> Tile {
 
 fn yeti_tile(gait: Gait) -> Tile {
   glyph = if gait is :sweeping { "ÖΨ" } else { "ÖÖ" }
-  Tile { glyph, style: Style { ..tile(glyph, white, 54).style, bold: true } }
+  Tile { glyph, style: Style { ..tile(glyph, white, 19).style, bold: true } }
 }
 
 fn cave_tile(game: Winter, cave: Cave) -> Tile {
@@ -109,16 +105,20 @@ fn night_tile(game: Winter, found: [Clue], spot: Spot) -> Tile {
   if landmark_tile(game, spot) is some(landmark) { return landmark }
 
   ground = game.valley.ground_at(spot)
+  is_watched =
+    ground.is_walkable and game.team.site.cameras.any(camera => site.can_see(camera, spot))
   var shown = if game.traces.marks.get(spot) is some(mark) {
     evidence_tile(game, mark.evidence, found)
+  } else if is_watched {
+    tile("*" + ground_tile(ground).glyph.last_bytes(1), camera_color, watched_color)
   } else {
     ground_tile(ground)
   }
 
-  if ground.is_walkable and game.team.site.cameras.any(camera => site.can_see(camera, spot)) {
-    shown.tint(watched_color, "* ")
+  if is_watched {
+    shown.style.background = :numbered(watched_color)
   } else if ground is :snow and game.team.site.round.has(spot) {
-    shown.tint(round_color, "· ")
+    shown.shade_as_round()
   }
 
   shown
@@ -143,7 +143,7 @@ fn map_tile(game: Winter, clues: [Clue], covered: [Spot], spot: Spot) -> Tile {
   }
 
   if ground is :snow | :pine { shown.style.background = :numbered(daylight_color) }
-  if ground is :snow and covered.has(spot) { shown.tint(round_color, "· ") }
+  if ground is :snow and covered.has(spot) { shown.shade_as_round() }
   shown
 }
 
@@ -192,10 +192,7 @@ pub fn legend() -> List<(Run, Text)> {
       "You. Your den is the cave marked ⌂, and the ones marked ∩ are your decoys.",
     ),
     (camp_tile, "The camp. Step in to steal dinner. Each day it moves toward the top suspect."),
-    (
-      tile("· ", 137, round_color),
-      "Their morning round. They examine all of it, and follow trails out of it.",
-    ),
+    (round_tile, "Their morning round. They examine all of it, and follow trails out of it."),
     (camera_tile, "A camera. It takes one photo a night, as you step onto a * around it."),
     (
       tile("→B", black, snow_color),

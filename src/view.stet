@@ -107,7 +107,7 @@ fn night_screen(app: App) {
     },
     (edit frame) => {
       panel.draw_yeti(edit frame, game, app.gait)
-      panel.draw_team(edit frame, game.team, game.den, preview.report.clues, preview.interest)
+      panel.draw_team(edit frame, game, preview.report.clues, preview.interest)
     },
   )
 
@@ -142,7 +142,7 @@ fn morning_screen(app: App, replay: Morning) {
     (edit frame) => valley_view.draw_morning(edit frame, replay),
     (edit frame) => {
       panel.draw_sleeper(edit frame, dawn.larder)
-      panel.draw_team(edit frame, dusk.team, dusk.den, replay.clues_so_far(), interest)
+      panel.draw_team(edit frame, dusk, replay.clues_so_far(), interest)
     },
   )
 

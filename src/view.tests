@@ -53,7 +53,7 @@ test "a print shows its cave, in capitals if they'll find it, and the gauges sho
   expect screen.contains("ÖÖ←G←G") and screen_after("dd").contains("→fÖÖ")
 
   // There are 14 prints, of which 2 point to the den.
-  expect screen.contains("Interest 50→68") and screen.contains("⌂G ▒▒············ 0→4")
+  expect screen.contains("Interest 50→68   -10/day") and screen.contains("⌂G ▒▒············ 0→4")
 }
 
 test "she's warned before she starves, or is caught by the dawn" {
@@ -134,4 +134,9 @@ test "a terminal that's too small says so, and the game waits" {
   expect render(edit session, edit app).contains("needs 80 by 24")
   session.resize((120, 40))
   expect render(edit session, edit app).contains("you're in it")
+}
+
+test "rock and ice that a camera watches are marked, and not only by color" {
+  var app = App.new(3), session = ui.Session.new((80, 24))
+  expect render(edit session, edit app).contains(each("*:", "*="))
 }
