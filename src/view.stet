@@ -147,7 +147,8 @@ fn morning_screen(app: App, replay: Morning) {
   )
 
   if not replay.is_over() { return ui.label("The scientists set out...") }
-  ui.label(words.findings(dusk, replay.report))
+  if words.bolting(dusk) is some(mishap) { ui.label(mishap) }
+  ui.label(words.findings(replay.report))
   ending = dawn.ending else return ui.label(words.camp_news(dusk, replay.report, dawn))
   (headline, story) = words.verdict(ending)
   ui.label(

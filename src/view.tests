@@ -140,3 +140,31 @@ test "rock and ice that a camera watches are marked, and not only by color" {
   var app = App.new(3), session = ui.Session.new((80, 24))
   expect render(edit session, edit app).contains(each("*:", "*="))
 }
+
+type Choices = List<u8> where it.size <= 60
+
+// A panic in the view would fail this.
+test "any keys leave a whole screen, with nothing cut off" (seed: u32, choices: Choices) {
+  set_time_limit(120s)
+  var app = App.new(seed), session = ui.Session.new((80, 24))
+  keys = [
+    "wwww",
+    "dddd",
+    "ssss",
+    "aaaa",
+    "da".repeat(30),
+    " ",
+    "\r",
+    "\r\r",
+    "u",
+    "m",
+    "?",
+    "n",
+    "r",
+  ]
+  for choice in choices {
+    session.send_keys(keys[choice % keys.size])
+    screen = render(edit session, edit app)
+    expect screen.contains("q quit") and not screen.contains("…")
+  }
+}

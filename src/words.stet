@@ -54,7 +54,7 @@ pub fn weather(snowfall: Size) -> Text {
   }
 
   effect = if snowfall >= traces.print_depth {
-    "That buries every track, so only a photo will interest them."
+    "That buries every track, so only photos count."
   } else if snowfall >= traces.brush_mark_depth {
     "That hides brush marks, but not new prints."
   } else {
@@ -64,8 +64,7 @@ pub fn weather(snowfall: Size) -> Text {
   "{snowfall} cm falls before dawn. {effect}"
 }
 
-// What they found, and how the yeti got home if that went badly.
-pub fn findings(dusk: Winter, report: Report) -> Text {
+pub fn findings(report: Report) -> Text {
   counts = [
     (report.clues.count(clue => clue.evidence.sign is :print(_)), "fresh print"),
     (report.clues.count(clue => clue.evidence.sign is :brush_mark), "brush mark"),
@@ -74,17 +73,15 @@ pub fn findings(dusk: Winter, report: Report) -> Text {
   found = counts
     .filter(((count, _)) => count > 0)
     .map(((count, noun)) => count.with_noun(noun, "{noun}s"))
-  summary = if found.is_empty() {
-    "They find nothing new."
-  } else {
-    "They find {found.join(", ")}."
-  }
+  if found.is_empty() { "They find nothing new." } else { "They find {found.join(", ")}." }
+}
 
-  if dusk.is_home() { return summary }
+pub fn bolting(dusk: Winter) -> Text? {
+  if dusk.is_home() { return none }
   if dusk.has_raided {
-    "You bolted, and lost the loot. {summary}"
+    "You bolted home, and dropped {dusk.tonight().dish.title}."
   } else {
-    "You bolted home. {summary}"
+    "You bolted home."
   }
 }
 
@@ -127,3 +124,5 @@ pub table verdict(ending: Ending) -> (Str, Str) {
   :abandoned  => ("ABANDONED. Not enough yeti.", "They agree that it was a bear, and take the pantry home with them.")
   :starved    => ("STARVED OUT. Not enough dinner.", "Your larder is bare, so you trudge over the pass to live with your sister.")
 }
+
+test "the weather fits on one line" { expect weather(each(0..=7)).size <= 80 }
