@@ -70,6 +70,11 @@ pub fn Expedition.search(edit self, land: Valley, left: Traces, boredom: Size) -
       and not (old @notebook).has(clue.evidence)
   }
 
+  // They overlook no mark in a spot that they reach.
+  claim every spot in result.reached {
+    if left.marks.get(spot) is some(mark) { @notebook.has(mark.evidence) }
+  }
+
   // Only those new clues earn interest.
   claim @interest == max(0, min(old @interest + earned(result.clues) - boredom, max_interest))
   claim if result.entered is some(cave) { @notebook.suspicion(cave) >= certainty }

@@ -75,6 +75,16 @@ pub fn Winter.step(edit self, heading: Heading, gait: Gait) {
   claim if succeeds { @has_raided == (old @has_raided or @yeti == @team.site.camp) }
   claim @larder == old @larder
 
+  // The scientists learn nothing while she's out.
+  claim identical(@team, old @team)
+
+  // A sweeping step on snow leaves a new brush mark where she stood, and so no print.
+  claim if succeeds and gait is :sweeping and (old self).is_on_snow() {
+    @traces.marks.get(old @yeti) is some(mark)
+      and mark.evidence.sign is :brush_mark
+      and mark.cover == 0
+  }
+
   time = if gait is :sweeping and @is_on_snow() { sweeping_time } else { 1 }
   if @ending is not none { fail Refusal.winter_is_over }
   if time > @time_left { fail Refusal.out_of_time }
@@ -100,12 +110,22 @@ fn Winter.move(edit self, heading: Heading, gait: Gait) {
   }
 }
 
-// What the morning would bring if she left no more traces.
+// What the morning would bring if she left no more traces, other than in a bolt that dawn has
+// forced.
 pub fn Winter.preview(self) -> Preview {
-  var left = copy @traces, team = copy @team
-  left.snow(@tonight().snowfall)
-  report = team.search(@valley, left, @tonight().boredom)
-  Preview { report, interest: team.interest }
+  var trial = copy self
+  if @time_left == 0 { trial.bolt() }
+  report = trial.break_day()
+  Preview { report, interest: trial.team.interest }
+}
+
+fn Winter.bolt(edit self) {
+  for heading in @way_home() { @move(heading, :walking) }
+}
+
+fn Winter.break_day(edit self) -> Report {
+  @traces.snow(@tonight().snowfall)
+  @team.search(@valley, @traces, @tonight().boredom)
 }
 
 // Ends the night, and plays out the morning. If dawn has caught her outside, she bolts for home
@@ -115,6 +135,12 @@ pub fn Winter.sleep(edit self) -> Report {
   spec meals = old @larder
     + if (old self).is_home() and old @has_raided { (old self).tonight().dish.meals } else { 0 }
   claim if succeeds { @larder == max(meals - appetite, 0) and not @has_raided }
+
+  // The morning's finds are all that the scientists gain.
+  claim if succeeds {
+    @team.notebook.clues == (old @team).notebook.clues + result.clues
+      and @team.interest <= (old @team).interest + expedition.earned(result.clues)
+  }
 
   // She loses only for one of these reasons.
   claim if succeeds {
@@ -133,9 +159,8 @@ pub fn Winter.sleep(edit self) -> Report {
   @larder = max(food - appetite, 0)
   @has_raided = false
 
-  for heading in @way_home() { @move(heading, :walking) }
-  @traces.snow(@tonight().snowfall)
-  report = @team.search(@valley, @traces, @tonight().boredom)
+  @bolt()
+  report = @break_day()
   @ending = if food < appetite { :starved } else { @ending_after(report) }
   if @ending is none {
     @team.move_on(@valley, report)

@@ -155,3 +155,10 @@ test "the preview in the den is just what the morning brings" {
   preview = winter.preview()
   expect winter.sleep() == preview.report and winter.team.interest == preview.interest
 }
+
+test "once dawn has caught her, the preview includes the prints of her bolt" {
+  var winter = winter_with([0, 0])
+  winter.go(to_camp + "ew".repeat(night_length / 2 - 6))
+  preview = winter.preview()
+  expect winter.sleep() == preview.report
+}
