@@ -1,5 +1,5 @@
 #!/usr/bin/env python3
-"""Plays the built program, $PROGRAM, on a pseudo-terminal."""
+"""Plays a whole winter in the built program, $PROGRAM, on a pseudo-terminal."""
 import fcntl
 import os
 import pty
@@ -10,6 +10,22 @@ import subprocess
 import termios
 
 REDRAW = "\x0c"
+
+# A way through valley 1, one night to a line. A capital is a step with the broom out.
+NIGHTS = [
+    "wwwwwaawwwaSasaSSSADDDDSDSDS",
+    "AAAWWAWAwwDwdwdSSaSaSasaDDDDDSDS",
+    "wwawawawawaadsDsDSDSDSDS",
+    "WWWAWAWAWAWAAWsddsdSSSDSDSDS",
+    "awwaawawawawdsssaDDDDSDSDS",
+    "wawawawawawawassDsDDDSDSDSDS",
+    "wwwawawawawaawssssDDDSDSDSDS",
+    "wwwwwaawwawaSaaSdSDSDSDSDSDS",
+    "wawawawawawawawawawawawaddddsdsdSSSSdSDSDSDSDSDs",
+    "wwwwwaawwwawawwwaaaaadsdsdSSSSdSDSDSDSDSDS",
+    "wawawawawawawawawadddSSddddwdddddwdwdssssSSASASAassa",
+    "wwwwawawawaaawwSSSdSDSDSDSDSDS",
+]
 
 keyboard, terminal = pty.openpty()
 fcntl.ioctl(terminal, termios.TIOCSWINSZ, struct.pack("4H", 24, 80, 0, 0))
@@ -43,6 +59,13 @@ def press(keys, shows):
 try:
     wait_for("JUST ENOUGH YETI")
     press("\r", shows="valley 1")
+    for number, steps in enumerate(NIGHTS, 1):
+        keys = re.sub("[A-Z]+", lambda run: f" {run[0].lower()} ", steps)
+        press(keys, shows="Press Enter to sleep")
+        press("\r\r", shows="They find")  # The second Enter skips the replay.
+        if number < len(NIGHTS):
+            press("\r", shows=f"Night {number + 1} of 12")
+    press("", shows="SPRING!")
     os.write(keyboard, b"q")
     while read():
         pass
