@@ -22,7 +22,7 @@ pub type Ending = spring | discovered | abandoned | starved
 pub data Preview { report: Report, interest: Size }
 
 pub type Winter {
-  pub readonly valley: Valley,
+  pub readonly valley: Frozen<Valley>,
   pub readonly den: Cave,
   pub readonly outlooks: List<Outlook>,
   pub readonly traces: Traces,
@@ -47,7 +47,7 @@ pub fn Winter.begin(take land: Valley, den: Cave, take outlooks: List<Outlook>) 
   Winter {
     yeti: land.mouth(den),
     team: Expedition.arrive(Site.first(land)),
-    valley: land,
+    valley: Frozen.of(land),
     den,
     outlooks,
     traces: Traces.new(),
