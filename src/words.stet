@@ -1,4 +1,5 @@
 // What the game says.
+import ./almanac
 import ./expedition { Report }
 import ./traces
 import ./winter { Ending, Preview, Refusal, Winter }
@@ -85,18 +86,19 @@ pub fn bolting(dusk: Winter) -> Text? {
   }
 }
 
+// There's a line for each morning but the last.
 const gossip = [
-  "Dr. Rai measures a stride, and then measures it again in a whisper.",
-  "Professor Holt runs out of plaster, and starts on the porridge.",
+  "Dr. Rai checks every measurement, and then reads them out in a whisper.",
+  "The cook takes stock twice, and gives the student a long look.",
   "The student has named you Margaret.",
   "Dr. Okafor says that it's a bear. Nobody sits with him at lunch.",
-  "Someone has started on the title of the paper.",
-]
-
-const complaints = [
-  "The cook counts the tins twice, and blames the student.",
   "The cook puts a padlock on the pantry. The pantry is a tent.",
-  "The cook wants to know who has been eating with their whole hand.",
+  "Professor Holt runs out of plaster, and starts on the porridge.",
+  "Someone has written the title of the paper, and nothing else.",
+  "Dr. Okafor now says that it's two bears.",
+  "The student has begun to knit something very large.",
+  "Dr. Rai and Professor Holt aren't speaking. It's about whose name goes first.",
+  "The cook has taken to laying an extra place.",
 ]
 
 // A line from the camp, which also says how things stand. `dawn` is the game after the morning.
@@ -113,9 +115,8 @@ pub fn camp_news(dusk: Winter, report: Report, dawn: Winter) -> Text {
     return "Someone is reading the bus timetable aloud."
   }
 
-  if dusk.has_raided and dusk.night % 3 == 1 { return complaints[dusk.night / 3 % complaints.size] }
   if expedition.earned(report.clues) == 0 { return "They play cards, and nobody mentions yetis." }
-  gossip[dusk.night % gossip.size]
+  gossip[dusk.night]
 }
 
 pub table verdict(ending: Ending) -> (Str, Str) {
@@ -126,3 +127,7 @@ pub table verdict(ending: Ending) -> (Str, Str) {
 }
 
 test "the weather fits on one line" { expect weather(each(0..=7)).size <= 80 }
+
+test "every morning's gossip is there, and fits on one line" {
+  expect gossip[each(0..almanac.nights - 1)].size <= 80
+}
