@@ -1,7 +1,12 @@
 # Notes
 
 ## Open questions
-SPEC.md is a brief, so every number in the game is our choice.
+SPEC.md is a brief, so the length of the winter and every other number are our choices. So are these:
+- Is it a loss if the scientists leave while the larder could last until spring? We say yes, even on
+  the last morning.
+- Should the player know what the scientists will find? We show it exactly, so a night is a puzzle
+  about time and direction, and not a gamble.
+- Is a raid evidence? We say no. Only prints, brush marks and photos are.
 
 ## Rules that must always hold
 1. The scientists' map holds only evidence that they reached and examined. They never peek at where
@@ -13,3 +18,26 @@ SPEC.md is a brief, so every number in the game is our choice.
    den, or my larder was bare.
 5. Food only comes from their pantry, once a night.
 6. I can always walk to the pantry and back to my den.
+
+## Other rules
+- A night is 60 paces. A step takes 1, or 2 if it sweeps snow. Ice, rock and cave mouths take no marks.
+- A mark goes on the spot that she leaves, and replaces any mark there. A new print on an old one is
+  new evidence, and sweeping again starts the 3 cm over.
+- If dawn catches her outside, she bolts home by a shortest way, leaving prints and dropping her loot.
+- Snow falls after her walk and before the search. Every winter has the same snowfalls and dishes, in
+  a shuffled order, and the first night is clear.
+- She starts with 3 meals and eats 2 a night. A dish is 2 to 4.
+- Interest starts at 50 and stops at 100. The first morning costs 20, and each later one costs 1 more.
+  A print earns 2, a photo 12, and a brush mark nothing.
+- A print casts 2 suspicion and a photo 8, on the nearest unsearched cave within 45 degrees of its
+  heading. If there's none, it earns interest and casts nothing. A brush mark casts 1 on the nearest
+  unsearched cave. All are doubled within 4 steps of the cave, ignoring what's in the way.
+- Suspicion never fades, even if the evidence is later swept or buried.
+- The scientists' round covers 3 steps from the camp, and 1 from the path to each camera. They look 2
+  steps around each fresh print on it, and around 10 more beyond it. They don't follow brush marks.
+- They search one cave a morning at most: the likeliest, if it has 50 suspicion. Any tie between caves
+  goes to the earlier letter.
+- The camp moves up to 3 steps a day toward the likeliest cave, and keeps 5 from every cave. The three
+  cameras go near the two likeliest caves and the end of the morning's trail.
+- A camera photographs her first step onto or beside it each night, and the photo lies at the camera.
+- If several endings fall on one morning, starving comes first, then discovery, then abandonment.
