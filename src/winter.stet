@@ -75,8 +75,8 @@ pub fn Winter.step(edit self, heading: Heading, gait: Gait) {
   claim if succeeds { @has_raided == (old @has_raided or @yeti == @team.site.camp) }
   claim @larder == old @larder
 
-  // The scientists learn nothing while she's out.
-  claim identical(@team, old @team)
+  // The scientists learn nothing while she's out, and only a morning can end the winter.
+  claim identical(@team, old @team) and @ending == old @ending
 
   // A sweeping step on snow leaves a new brush mark where she stood, and so no print.
   claim if succeeds and gait is :sweeping and (old self).is_on_snow() {
