@@ -70,6 +70,9 @@ pub fn Expedition.search(edit self, land: Valley, left: Traces, boredom: Size) -
       and not (old @notebook).has(clue.evidence)
   }
 
+  // Each new clue points where its evidence does, with the weight that it deserves.
+  claim every clue in result.clues { (old @notebook).is_right_reading(clue, land) }
+
   // They overlook no mark in a spot that they reach.
   claim every spot in result.reached {
     if left.marks.get(spot) is some(mark) { @notebook.has(mark.evidence) }

@@ -19,6 +19,23 @@ test reading {
   2, 11, :print(:west)  => (none, 0)
   13, 9, :brush_mark    => (:b, 1)
   4, 11, :brush_mark    => (:g, 2)
+  13, 9, :photo(:east)  => (:d, 8)
+  13, 9, :photo(:south) => (:f, 8)
+  8, 11, :photo(:west)  => (:g, 8)
+  7, 11, :photo(:west)  => (:g, 16)
+  2, 11, :photo(:west)  => (none, 0)
+}
+
+test "evidence that's as near to one cave as another points to the earlier letter" {
+  // This is 5 steps from both A and B.
+  expect reading(8, 3, :brush_mark) == (:a, 1)
+}
+
+test "once every cave has been searched, evidence points nowhere" {
+  var notebook = Notebook.new()
+  for cave in Cave.all { notebook.rule_out(cave) }
+  clue = notebook.interpret(evidence_at(13, 9, each(Sign.brush_mark, :print(:west))), Valley.bare())
+  expect clue.cave is none and clue.weight == 0
 }
 
 test "a print is written down once, even if it's found twice in a morning" {

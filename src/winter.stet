@@ -142,6 +142,10 @@ pub fn Winter.sleep(edit self) -> Report {
       and @team.interest <= (old @team).interest + expedition.earned(result.clues)
   }
 
+  claim if succeeds {
+    every clue in result.clues { (old @team).notebook.is_right_reading(clue, @valley) }
+  }
+
   // She loses only for one of these reasons.
   claim if succeeds {
     match @ending {
