@@ -1,6 +1,6 @@
 // The scientists, and what they do each morning. They're never told where the den is.
 import ./geometry { Spot }
-import ./notebook { Clue, Notebook, interest_in }
+import ./notebook { Clue, Notebook, cast_on, interest_in, leads }
 import ./site { Site }
 import ./traces { Traces }
 import ./valley { Cave, Valley }
@@ -51,9 +51,19 @@ fn Expedition.is_fresh_print(self, left: Traces, spot: Spot) -> Bool {
     and not @notebook.has(mark.evidence)
 }
 
+// They search the likeliest cave that they haven't `ruled_out`, as soon as it has 50 suspicion.
+pub spec fn is_right_search(entered: Cave?, clues: [Clue], ruled_out: [Cave]) -> Bool {
+  cave = entered
+    else return every other: Cave { ruled_out.has(other) or cast_on(other, clues) < 50 }
+  not ruled_out.has(cave)
+    and cast_on(cave, clues) >= 50
+    and every other: Cave { ruled_out.has(other) or leads(cave, other, clues) }
+}
+
 // They have time for one cave a day.
 fn cave_to_enter(notes: Notebook) -> Cave? {
   claim if result is some(cave) { notes.suspicion(cave) >= certainty }
+  claim is_right_search(result, notes.clues, notes.ruled_out)
 
   likeliest = try notes.suspects().first()
   if notes.suspicion(likeliest) >= certainty { likeliest } else { none }
@@ -81,6 +91,13 @@ pub fn Expedition.search(edit self, land: Valley, left: Traces, boredom: Size) -
   // Only those new clues earn interest.
   claim @interest == max(0, min(old @interest + earned(result.clues) - boredom, max_interest))
   claim if result.entered is some(cave) { @notebook.suspicion(cave) >= certainty }
+
+  // A cave is searched when it's due, and crossed off only when it's searched.
+  claim is_right_search(result.entered, @notebook.clues, (old @notebook).ruled_out)
+  claim @notebook.ruled_out == match result.entered {
+    some(cave) => (old @notebook).ruled_out + [cave]
+    none => (old @notebook).ruled_out
+  }
 
   reached = @reach(land, left)
   clues = @notebook.examine(left.lying_in(reached), land)

@@ -69,6 +69,26 @@ test "they enter a cave on the morning that they become sure of it, and only the
   expect team.notebook.ruled_out == [:g] and team.interest == max_interest
 }
 
+// The caves that they search on three mornings, with this much suspicion on B and on G.
+fn searches(on_b: Int, on_g: Int) -> List<Cave?> {
+  var team = without_cameras(), next_id = 1000
+  for (spot, count) in [(valley.center, on_b), (Spot { x: 8, y: 10 }, on_g)] {
+    marks = List.filled_by(count, i => traces.Evidence { id: next_id + i, spot, sign: :brush_mark })
+    _ = team.notebook.examine(marks, land)
+    next_id += count
+  }
+
+  List.filled_by(3, _ => team.search(land, Traces.new(), 0).entered)
+}
+
+test searches {
+  49, 49 => [none, none, none]
+  49, 50 => [:g, none, none]
+  50, 51 => [:g, :b, none]
+  51, 50 => [:b, :g, none]
+  50, 50 => [:b, :g, none]
+}
+
 test "they find prints beside the path to a camera" {
   var team = Expedition.arrive(Site.pitch(land, valley.center, [Spot { x: 6, y: 9 }]))
   expect team.search(land, trail([7]), 0).clues.size == 1

@@ -59,6 +59,12 @@ pub spec fn cast_on(cave: Cave, clues: [Clue]) -> Int {
   clues.filter(clue => clue.cave == cave).sum(clue => clue.weight)
 }
 
+// Whether `cave` has more suspicion than `other`, or as much and no later a letter.
+pub spec fn leads(cave: Cave, other: Cave, clues: [Clue]) -> Bool {
+  cast_on(cave, clues) > cast_on(other, clues)
+    or (cast_on(cave, clues) == cast_on(other, clues) and Int(cave) <= Int(other))
+}
+
 pub type Notebook { pub readonly clues: List<Clue>, pub readonly ruled_out: List<Cave> }
   // Nothing is written down twice.
   claim every i in 0..@clues.size {
@@ -98,6 +104,14 @@ pub fn weight_on(cave: Cave, clues: [Clue]) -> Int {
 
 // The open caves that any clue points to, likeliest first. Ties are in the order of their letters.
 pub fn Notebook.suspects(self) -> List<Cave> {
+  claim every cave: Cave {
+    result.has(cave) == (not @ruled_out.has(cave) and cast_on(cave, @clues) > 0)
+  }
+
+  claim every j in 0..result.size {
+    every i in 0..j { leads(result[i], result[j], @clues) }
+  }
+
   @open_caves().filter(cave => @suspicion(cave) > 0).sorted_by(cave => -@suspicion(cave))
 }
 

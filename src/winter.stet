@@ -146,6 +146,10 @@ pub fn Winter.sleep(edit self) -> Report {
     every clue in result.clues { (old @team).notebook.is_right_reading(clue, @valley) }
   }
 
+  claim if succeeds {
+    expedition.is_right_search(result.entered, @team.notebook.clues, (old @team).notebook.ruled_out)
+  }
+
   // She loses only for one of these reasons.
   claim if succeeds {
     match @ending {
