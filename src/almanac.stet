@@ -45,3 +45,19 @@ test "there's an outlook for every night, and the first is clear" (seed: u32) {
   outlooks = draw(edit rng)
   expect outlooks.size == nights and outlooks[0].snowfall == 0
 }
+
+test "every winter has the same snowfalls and dishes, and grows duller by the day" (seed: u32) {
+  var rng = random.new(seed)
+  outlooks = draw(edit rng)
+  expect outlooks.map(each => each.snowfall).sorted() == [0, 0, 0, 0, 1, 1, 2, 2, 3, 3, 4, 7]
+  expect outlooks.map(each => each.dish.meals).sorted() == [2, 2, 2, 2, 3, 3, 3, 3, 3, 4, 4, 4]
+  expect Set.of(outlooks.map(each => each.dish)).size == 12
+  expect outlooks.map(each => Int(each.boredom)) == List.filled_by(12, night => 20 + night)
+}
+
+test "the snowfalls and the dishes are shuffled" {
+  var rng = random.new(1)
+  (first, second) = (draw(edit rng), draw(edit rng))
+  expect first.map(each => each.snowfall) != second.map(each => each.snowfall)
+  expect first.map(each => each.dish) != second.map(each => each.dish)
+}

@@ -51,6 +51,16 @@ fn Expedition.is_fresh_print(self, left: Traces, spot: Spot) -> Bool {
     and not @notebook.has(mark.evidence)
 }
 
+// A print earns 2, a photo 12 and a brush mark nothing, and interest stays between 0 and 100.
+pub spec fn interest_after(before: Int, clues: [Clue], boredom: Int) -> Int {
+  max(0, min(before + worth(clues) - boredom, 100))
+}
+
+spec fn worth(clues: [Clue]) -> Int {
+  2 * clues.count(clue => clue.evidence.sign is :print(_))
+    + 12 * clues.count(clue => clue.evidence.sign is :photo(_))
+}
+
 // They search the likeliest cave that they haven't `ruled_out`, as soon as it has 50 suspicion.
 pub spec fn is_right_search(entered: Cave?, clues: [Clue], ruled_out: [Cave]) -> Bool {
   cave = entered
@@ -89,7 +99,7 @@ pub fn Expedition.search(edit self, land: Valley, left: Traces, boredom: Size) -
   }
 
   // Only those new clues earn interest.
-  claim @interest == max(0, min(old @interest + earned(result.clues) - boredom, max_interest))
+  claim @interest == interest_after(old @interest, result.clues, boredom)
   claim if result.entered is some(cave) { @notebook.suspicion(cave) >= certainty }
 
   // A cave is searched when it's due, and crossed off only when it's searched.
@@ -114,4 +124,8 @@ pub fn Expedition.move_on(edit self, land: Valley, report: Report) {
   @site = @site.follow(land, @notebook.suspects(), trail_end)
 }
 
-pub fn earned(clues: [Clue]) -> Int { clues.sum(clue => interest_in(clue.evidence.sign)) }
+pub fn earned(clues: [Clue]) -> Int {
+  claim result == worth(clues)
+
+  clues.sum(clue => interest_in(clue.evidence.sign))
+}

@@ -35,8 +35,22 @@ pub type Winter {
   pub readonly has_raided: Bool = false,
   pub readonly ending: Ending? = none,
 }
+  // The land, the den and the almanac are settled at the start.
+  claim every method {
+    identical(@valley, old @valley) and @den == old @den and @outlooks == old @outlooks
+  }
+  // Only a morning ends a night or the winter, or changes the larder or the scientists.
+  claim every pub method except [sleep] {
+    @night == old @night
+      and @ending == old @ending
+      and @larder == old @larder
+      and identical(@team, old @team)
+  }
 
 pub fn Winter.new(seed: u32) -> Winter {
+  claim result.night == 0 and result.outlooks.size == 12 and result.ending is none
+  claim result.larder == 3 and not result.has_raided
+
   var rng = random.new(seed)
   land = Valley.generate(edit rng)
   den = Cave.all[rng.below(Cave.all.size)]
@@ -131,6 +145,7 @@ fn Winter.break_day(edit self) -> Report {
 // Ends the night, and plays out the morning. If dawn has caught her outside, she bolts for home
 // without sweeping, and drops her loot.
 pub fn Winter.sleep(edit self) -> Report {
+  claim fails == (old @ending is not none or (not (old self).is_home() and old @time_left > 0))
   claim if fails { identical(self, old self) }
   spec meals = old @larder
     + if (old self).is_home() and old @has_raided { (old self).tonight().dish.meals } else { 0 }
@@ -140,6 +155,11 @@ pub fn Winter.sleep(edit self) -> Report {
   claim if succeeds {
     @team.notebook.clues == (old @team).notebook.clues + result.clues
       and @team.interest <= (old @team).interest + expedition.earned(result.clues)
+      and @team.interest == expedition.interest_after(
+        (old @team).interest,
+        result.clues,
+        @outlooks[old @night].boredom,
+      )
   }
 
   claim if succeeds {
@@ -157,6 +177,21 @@ pub fn Winter.sleep(edit self) -> Report {
       some(:abandoned) => @team.interest == 0
       some(:discovered) => @team.notebook.suspicion(@den) >= expedition.certainty
       else => meals >= appetite and @team.interest > 0 and result.entered != @den
+    }
+  }
+
+  // Starving comes first, then discovery, then abandonment, and spring only after the last night.
+  claim if succeeds {
+    if meals < 2 {
+      @ending == :starved
+    } else if result.entered == @den {
+      @ending == :discovered
+    } else if @team.interest == 0 {
+      @ending == :abandoned
+    } else if old @night == @outlooks.size - 1 {
+      @ending == :spring
+    } else {
+      @ending is none and @night == old @night + 1 and @time_left == 60
     }
   }
 

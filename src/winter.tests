@@ -134,6 +134,30 @@ test "she starves when the larder can't give her a night's meals" {
   expect winter.ending == :starved
 }
 
+// How a winter of two nights ends, if its last morning brings just these troubles.
+fn last_ending(is_hungry: Bool, is_tracked_home: Bool, is_bored: Bool) -> Ending? {
+  var winter = winter_with([0, 0])
+  winter.go(to_camp + from_camp)
+  _ = winter.sleep()
+  winter.outlooks[1].boredom = if is_bored { 999 } else { 0 }
+  if is_hungry { winter.larder = 1 }
+  if is_tracked_home { winter.go("eeeeeeeeewwwwwwwww") }
+  report = winter.sleep()
+  expect (report.entered == :g) == is_tracked_home and (winter.team.interest == 0) == is_bored
+  winter.ending
+}
+
+test last_ending {
+  false, false, false => :spring
+  false, false, true  => :abandoned
+  false, true, false  => :discovered
+  false, true, true   => :discovered
+  true, false, false  => :starved
+  true, false, true   => :starved
+  true, true, false   => :starved
+  true, true, true    => :starved
+}
+
 fn Winter.sweep_to(edit self, goal: Spot) {
   for heading in @valley.route(@yeti, goal) { @step(heading, :sweeping) }
 }
