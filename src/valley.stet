@@ -141,6 +141,8 @@ pub fn Valley.steps_from(self, origin: Spot, limit: Int = width * height) -> Map
 
 // A shortest walk between two walkable spots, which keeps close to the straight line.
 pub fn Valley.route(self, from: Spot, to: Spot) -> List<Heading> {
+  claim if from == to { result.is_empty() }
+
   steps = @steps_from(to)
   var route = List<Heading>(), spot = from
   while spot != to {

@@ -58,6 +58,9 @@ pub fn Winter.new(seed: u32) -> Winter {
 }
 
 pub fn Winter.begin(take land: Valley, den: Cave, take outlooks: List<Outlook>) -> Winter {
+  // Where the scientists begin depends on the land alone.
+  claim identical(result.team, Expedition.arrive(Site.first(old land)))
+
   Winter {
     yeti: land.mouth(den),
     team: Expedition.arrive(Site.first(land)),
@@ -127,6 +130,13 @@ fn Winter.move(edit self, heading: Heading, gait: Gait) {
 // What the morning would bring if she left no more traces, other than in a bolt that dawn has
 // forced.
 pub fn Winter.preview(self) -> Preview {
+  // Whenever she can sleep, this is the same search that `sleep` claims to bring.
+  claim if (@is_home() or @time_left == 0)
+      and @bolted() returns dawn
+      and dawn.next_search() returns search {
+    result.report == search.report and result.interest == search.team.interest
+  }
+
   var trial = copy self
   if @time_left == 0 { trial.bolt() }
   report = trial.break_day()
@@ -134,10 +144,15 @@ pub fn Winter.preview(self) -> Preview {
 }
 
 fn Winter.bolt(edit self) {
+  claim identical(self, Winter { ..old self, yeti: @yeti, traces: @traces })
+  claim if (old self).is_home() { identical(self, old self) }
+
   for heading in @way_home() { @move(heading, :walking) }
 }
 
 fn Winter.break_day(edit self) -> Report {
+  claim identical(Search { team: @team, report: result }, (old self).next_search())
+
   @traces.snow(@tonight().snowfall)
   @team.search(@valley, @traces, @tonight().boredom)
 }
@@ -170,6 +185,16 @@ pub fn Winter.sleep(edit self) -> Report {
     expedition.is_right_search(result.entered, @team.notebook.clues, (old @team).notebook.ruled_out)
   }
 
+  // They never peek: all that they do follows from the land and the traces.
+  spec search = (old self).bolted().next_search()
+  claim if succeeds {
+    result == search.report
+      and identical(
+        @team,
+        if @ending is none { moved_on(search.team, @valley, result) } else { search.team },
+      )
+  }
+
   // She loses only for one of these reasons.
   claim if succeeds {
     match @ending {
@@ -199,11 +224,11 @@ pub fn Winter.sleep(edit self) -> Report {
   if not @is_home() and @time_left > 0 { fail Refusal.far_from_home }
 
   food = @larder + if @is_home() { @loot() } else { 0 }
-  @larder = max(food - appetite, 0)
-  @has_raided = false
-
   @bolt()
   report = @break_day()
+
+  @larder = max(food - appetite, 0)
+  @has_raided = false
   @ending = if food < appetite { :starved } else { @ending_after(report) }
   if @ending is none {
     @team.move_on(@valley, report)
@@ -220,4 +245,38 @@ fn Winter.ending_after(self, report: Report) -> Ending? {
   if @team.interest == 0 { return :abandoned }
   if @night + 1 == @outlooks.size { return :spring }
   none
+}
+
+// What follows is only for the claims above, which can't call a method that edits its receiver.
+
+fn Winter.bolted(self) -> Winter {
+  var after = self
+  after.bolt()
+  after
+}
+
+fn snowed(left: Traces, centimeters: Size) -> Traces {
+  var after = left
+  after.snow(centimeters)
+  after
+}
+
+data Search { team: Expedition, report: Report }
+
+fn Winter.next_search(self) -> Search {
+  searched(@team, @valley, snowed(@traces, @tonight().snowfall), @tonight().boredom)
+}
+
+// Don't pass these the den, or a Winter. The proof that they never peek rests on what they aren't
+// told.
+fn searched(team: Expedition, land: Valley, left: Traces, boredom: Size) -> Search {
+  var after = team
+  report = after.search(land, left, boredom)
+  Search { team: after, report }
+}
+
+fn moved_on(team: Expedition, land: Valley, report: Report) -> Expedition {
+  var after = team
+  after.move_on(land, report)
+  after
 }

@@ -186,3 +186,25 @@ test "once dawn has caught her, the preview includes the prints of her bolt" {
   preview = winter.preview()
   expect winter.sleep() == preview.report
 }
+
+// The same evening, had she lived in another cave and left the same traces.
+fn Winter.moved_to(self, den: Cave) -> Winter { Winter { ..self, den, yeti: @valley.mouth(den) } }
+
+test "with the same evidence, the scientists do the same wherever she lives" (seed: u32) {
+  set_time_limit(120s)
+  var winter = Winter { ..Winter.new(seed), larder: 99 }, rng = random.new(seed)
+  while winter.ending is none {
+    for goal in [winter.team.site.camp, winter.valley.mouth(winter.den)] {
+      for heading in winter.valley.route(winter.yeti, goal) { winter.step(heading, :walking) }
+    }
+
+    // She carries on from either den, so that suspicion builds up on several caves.
+    homes = winter.team.notebook.open_caves()
+    var twin = winter.moved_to(rng.choice(homes) else panic("her den is still open"))
+    expect winter.sleep() == twin.sleep() and winter.team.notebook == twin.team.notebook
+    if twin.ending is none {
+      expect winter.ending is not none or winter.team == twin.team
+      if rng.chance(0.5) { winter = twin }
+    }
+  }
+}
