@@ -70,7 +70,13 @@ pub fn Site.follow(self, land: Valley, suspects: [Cave], trail_end: Spot?) -> Si
   Site.pitch(land, camp, wanted)
 }
 
+pub spec fn is_on_or_beside(camera: Spot, spot: Spot) -> Bool {
+  camera.x - 1 <= spot.x <= camera.x + 1 and camera.y - 1 <= spot.y <= camera.y + 1
+}
+
 // A camera sees its own spot, and the eight around it.
 pub fn can_see(camera: Spot, spot: Spot) -> Bool {
+  claim result == is_on_or_beside(camera, spot)
+
   (spot.x - camera.x).abs() <= 1 and (spot.y - camera.y).abs() <= 1
 }

@@ -66,8 +66,29 @@ fn Traces.mark(edit self, spot: Spot, sign: Sign) {
   @next_id += 1
 }
 
+// Whether the photo at `spot` is the one that was there `before`, or else shows a step that was
+// seen.
+pub spec fn Traces.photo_follows(
+  self,
+  before: Traces,
+  spot: Spot,
+  heading: Heading,
+  is_seen: Bool,
+) -> Bool {
+  if is_seen and not before.photos.has(spot) {
+    @photos.get(spot) is some(photo) and photo.sign == :photo(heading)
+  } else {
+    @photos.get(spot) == before.photos.get(spot)
+  }
+}
+
 // A camera takes one picture, and then has to be reloaded.
 pub fn Traces.photograph(edit self, camera: Spot, heading: Heading) {
+  claim identical(@marks, old @marks)
+  claim every spot: Spot {
+    @photo_follows(old self, spot, heading, is_seen: spot == camera)
+  }
+
   if @photos.has(camera) { return }
   @photos[camera] = Evidence { id: @next_id, spot: camera, sign: :photo(heading) }
   @next_id += 1
@@ -75,20 +96,28 @@ pub fn Traces.photograph(edit self, camera: Spot, heading: Heading) {
 
 pub fn Traces.reload_cameras(edit self) { @photos.clear() }
 
-pub fn Traces.snow(edit self, centimeters: Size) {
-  // A brush mark lasts until 3 cm have fallen on it, and a print until 6 cm have. It's the same
-  // evidence until then.
-  claim every spot, before in old @marks {
+// A brush mark lasts until 3 cm have fallen on it, and a print until 6 cm have. It's the same
+// evidence until then.
+pub spec fn is_after_snow(
+  now: Map<Spot, Mark>,
+  earlier: Map<Spot, Mark>,
+  centimeters: Int,
+) -> Bool {
+  is_weathered = every spot, before in earlier {
     if before.cover + centimeters < (if before.evidence.sign is :brush_mark { 3 } else { 6 }) {
-      @marks.get(spot) is some(after)
+      now.get(spot) is some(after)
         and after.evidence == before.evidence
         and after.cover == before.cover + centimeters
     } else {
-      not @marks.has(spot)
+      not now.has(spot)
     }
   }
 
-  claim every spot, _ in @marks { (old @marks).has(spot) }
+  is_weathered and every spot, _ in now { earlier.has(spot) }
+}
+
+pub fn Traces.snow(edit self, centimeters: Size) {
+  claim is_after_snow(@marks, old @marks, centimeters) and identical(@photos, old @photos)
 
   @marks.retain((_, mark) => centimeters < mark.depth_left())
   for _, edit mark in @marks { mark.cover += centimeters }

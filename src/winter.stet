@@ -86,6 +86,19 @@ pub fn Winter.loot(self) -> Size {
 fn Winter.is_on_snow(self) -> Bool { @valley.ground_at(@yeti) is :snow }
 
 pub fn Winter.step(edit self, heading: Heading, gait: Gait) {
+  spec from = old @yeti
+  spec is_from_snow = (old @valley).ground_at(from) is :snow
+  spec paces = if gait is :sweeping and is_from_snow { 2 } else { 1 }
+
+  // She can take any step onto open ground that she has time for.
+  claim succeeds
+    == (old @ending is none
+      and paces <= old @time_left
+      and @valley.ground_at(from.step(heading)) is :snow | :ice | :rock)
+  claim if succeeds {
+    @yeti == from.step(heading) and @time_left == old @time_left - paces
+  }
+
   claim if fails { identical(self, old self) }
 
   // Loot only comes from the camp, and nothing goes into the larder until she sleeps.
@@ -95,12 +108,19 @@ pub fn Winter.step(edit self, heading: Heading, gait: Gait) {
   // The scientists learn nothing while she's out, and only a morning can end the winter.
   claim identical(@team, old @team) and @ending == old @ending
 
-  // A sweeping step on snow leaves a new brush mark where she stood, and so no print.
-  claim if succeeds and gait is :sweeping and (old self).is_on_snow() {
-    @traces.marks.get(old @yeti) is some(mark)
-      and mark.evidence.sign is :brush_mark
+  // A step on snow leaves a new print where she stood, or if she sweeps, a brush mark and no print.
+  claim if succeeds and is_from_snow {
+    @traces.marks.get(from) is some(mark)
+      and mark.evidence.sign == (if gait is :sweeping { :brush_mark } else { :print(heading) })
       and mark.cover == 0
   }
+
+  claim every spot: Spot {
+    if spot != from or not is_from_snow { @traces.marks.get(spot) == (old @traces).marks.get(spot) }
+  }
+
+  // Each camera photographs her first step onto or beside it, with the heading of that step.
+  claim if succeeds { @photos_follow(old @traces, heading) }
 
   time = if gait is :sweeping and @is_on_snow() { sweeping_time } else { 1 }
   if @ending is not none { fail Refusal.winter_is_over }
@@ -110,6 +130,13 @@ pub fn Winter.step(edit self, heading: Heading, gait: Gait) {
   @time_left -= time
   @move(heading, gait)
   if @yeti == @team.site.camp { @has_raided = true }
+}
+
+spec fn Winter.photos_follow(self, before: Traces, heading: Heading) -> Bool {
+  every spot: Spot {
+    is_seen = @team.site.cameras.has(spot) and site.is_on_or_beside(spot, @yeti)
+    @traces.photo_follows(before, spot, heading, is_seen)
+  }
 }
 
 // The mark goes on the spot that she leaves, so a print points at where she went next.
@@ -147,6 +174,14 @@ fn Winter.bolt(edit self) {
   claim identical(self, Winter { ..old self, yeti: @yeti, traces: @traces })
   claim if (old self).is_home() { identical(self, old self) }
 
+  // She has no time to sweep, so a mark only changes if she treads on it.
+  claim every spot: Spot {
+    @traces.marks.get(spot) == (old @traces).marks.get(spot)
+      or (@traces.marks.get(spot) is some(mark)
+        and mark.evidence.sign is :print(_)
+        and mark.cover == 0)
+  }
+
   for heading in @way_home() { @move(heading, :walking) }
 }
 
@@ -165,6 +200,17 @@ pub fn Winter.sleep(edit self) -> Report {
   spec meals = old @larder
     + if (old self).is_home() and old @has_raided { (old self).tonight().dish.meals } else { 0 }
   claim if succeeds { @larder == max(meals - appetite, 0) and not @has_raided }
+
+  // Just the forecast snow falls, on the marks as she left them. No photo is kept for another day.
+  claim if succeeds {
+    traces.is_after_snow(
+      @traces.marks,
+      (old self).bolted().traces.marks,
+      @outlooks[old @night].snowfall,
+    )
+  }
+
+  claim if succeeds and @ending is none { @traces.photos.is_empty() }
 
   // The morning's finds are all that the scientists gain.
   claim if succeeds {

@@ -173,6 +173,17 @@ test "a camera takes one photo a night, which no broom or blizzard hides" {
   expect winter.traces.photos.is_empty() and winter.sleep().clues.is_empty()
 }
 
+test "a photo has the heading of her first step beside the camera" {
+  var winter = winter_with([0, 0])
+  (camera, heading) = (winter.team.site.cameras[0], each(Heading.all))
+  winter.yeti = Spot { x: camera.x - 3 * heading.dx, y: camera.y - 3 * heading.dy }
+  winter.step(heading, :walking)
+  expect winter.traces.photos.is_empty()
+  winter.step(heading, each(Gait.walking, :sweeping))
+  winter.go("ns")
+  expect winter.traces.photos.get(camera)?.sign == :photo(heading)
+}
+
 test "the preview in the den is just what the morning brings" {
   var winter = winter_with([each(0, 3, 6), 0], boredom: 5)
   winter.go(to_camp + "sswwwwwwWWWW")
