@@ -93,9 +93,13 @@ pub fn Expedition.search(edit self, land: Valley, left: Traces, boredom: Size) -
   // Each new clue points where its evidence does, with the weight that it deserves.
   claim every clue in result.clues { (old @notebook).is_right_reading(clue, land) }
 
-  // They overlook no mark in a spot that they reach.
+  // They overlook no mark or photo in a spot that they reach.
   claim every spot in result.reached {
     if left.marks.get(spot) is some(mark) { @notebook.has(mark.evidence) }
+  }
+
+  claim every spot in result.reached {
+    if left.photos.get(spot) is some(photo) { @notebook.has(photo) }
   }
 
   // Only those new clues earn interest.

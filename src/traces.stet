@@ -28,6 +28,21 @@ pub type Traces {
 }
   claim every spot, photo in @photos { photo.spot == spot and photo.id < @next_id }
   claim every spot, mark in @marks { mark.evidence.spot == spot and mark.evidence.id < @next_id }
+  // No two pieces share an id, even after one of them has gone.
+  claim every _, photo in @photos { @has_issued(photo) }
+  claim every _, mark in @marks { @has_issued(mark.evidence) }
+  claim every method {
+    every evidence: Evidence {
+      if (old self).has_issued(evidence) { @has_issued(evidence) }
+    }
+  }
+
+// Whether this piece's id has been given out, and nothing else that lies here has it.
+pub spec fn Traces.has_issued(self, evidence: Evidence) -> Bool {
+  evidence.id < @next_id
+    and (every _, photo in @photos { photo.id != evidence.id or photo == evidence })
+    and (every _, mark in @marks { mark.evidence.id != evidence.id or mark.evidence == evidence })
+}
 
 pub fn Traces.new() -> Traces { Traces { marks: Map(), photos: Map(), next_id: 0 } }
 
@@ -38,6 +53,9 @@ pub spec fn Traces.has(self, evidence: Evidence) -> Bool {
 
 pub fn Traces.lying_in(self, spots: [Spot]) -> List<Evidence> {
   claim every evidence in result { spots.has(evidence.spot) and @has(evidence) }
+  claim every evidence: Evidence {
+    if spots.has(evidence.spot) and @has(evidence) { result.has(evidence) }
+  }
 
   marks = spots.filter_map(spot => @marks.get(spot)?.evidence)
   marks + spots.filter_map(spot => copy @photos.get(spot))
@@ -94,7 +112,11 @@ pub fn Traces.photograph(edit self, camera: Spot, heading: Heading) {
   @next_id += 1
 }
 
-pub fn Traces.reload_cameras(edit self) { @photos.clear() }
+pub fn Traces.reload_cameras(edit self) {
+  claim @photos.is_empty() and identical(@marks, old @marks)
+
+  @photos.clear()
+}
 
 // A brush mark lasts until 3 cm have fallen on it, and a print until 6 cm have. It's the same
 // evidence until then.

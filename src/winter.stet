@@ -35,6 +35,8 @@ pub type Winter {
   pub readonly has_raided: Bool = false,
   pub readonly ending: Ending? = none,
 }
+  // The notebook goes by ids, so this is why they never take a new print for an old one.
+  claim every clue in @team.notebook.clues { @traces.has_issued(clue.evidence) }
   // The land, the den and the almanac are settled at the start.
   claim every method {
     identical(@valley, old @valley) and @den == old @den and @outlooks == old @outlooks
@@ -113,6 +115,7 @@ pub fn Winter.step(edit self, heading: Heading, gait: Gait) {
     @traces.marks.get(from) is some(mark)
       and mark.evidence.sign == (if gait is :sweeping { :brush_mark } else { :print(heading) })
       and mark.cover == 0
+      and not @team.notebook.has(mark.evidence)
   }
 
   claim every spot: Spot {
@@ -229,6 +232,15 @@ pub fn Winter.sleep(edit self) -> Report {
 
   claim if succeeds {
     expedition.is_right_search(result.entered, @team.notebook.clues, (old @team).notebook.ruled_out)
+  }
+
+  // Every mark in a spot that they reached is itself in the notebook, and not just its id.
+  claim if succeeds {
+    every spot in result.reached {
+      if @traces.marks.get(spot) is some(mark) {
+        any clue in @team.notebook.clues { clue.evidence == mark.evidence }
+      }
+    }
   }
 
   // They never peek: all that they do follows from the land and the traces.
