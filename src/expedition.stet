@@ -1,5 +1,5 @@
 // The scientists, and what they do each morning. They're never told where the den is.
-import ./geometry { Spot }
+import ./geometry { Spot, steps_apart }
 import ./notebook { Clue, Notebook, cast_on, interest_in, leads }
 import ./site { Site }
 import ./traces { Traces }
@@ -29,8 +29,25 @@ pub fn Expedition.arrive(take site: Site) -> Expedition {
   Expedition { site, notebook: Notebook.new(), interest: first_interest }
 }
 
+// They walk their whole round. Each spot after that is within 2 steps of one that they had already
+// reached, and that has a print which is new to them.
+pub spec fn Expedition.is_led_to(self, reached: [Spot], left: Traces) -> Bool {
+  @site.round.is_prefix_of(reached) and every at in @site.round.size..reached.size {
+    any earlier in 0..at { @leads_from(reached[earlier], reached[at], left) }
+  }
+}
+
+spec fn Expedition.leads_from(self, from: Spot, to: Spot, left: Traces) -> Bool {
+  steps_apart(from, to) <= 2
+    and left.marks.get(from) is some(mark)
+    and mark.evidence.sign is :print(_)
+    and every clue in @notebook.clues { clue.evidence != mark.evidence }
+}
+
 // Their round, and wherever fresh prints lead them from it. Brush marks are too faint to follow.
 fn Expedition.reach(self, land: Valley, left: Traces) -> List<Spot> {
+  claim @is_led_to(result, left)
+
   var reached = @site.round, done = 0, followed = 0
   round_size = reached.size
   while done < reached.size and followed < stamina {
@@ -82,6 +99,8 @@ fn cave_to_enter(notes: Notebook) -> Cave? {
 // Examines what's in reach, and enters a cave if they're sure of it. `boredom` is the interest that
 // the day costs them.
 pub fn Expedition.search(edit self, land: Valley, left: Traces, boredom: Size) -> Report {
+  claim (old self).is_led_to(result.reached, left)
+
   // The notebook gains only what really lies where they went, and that it didn't have.
   claim @notebook.clues == (old @notebook).clues + result.clues
   claim every clue in result.clues {

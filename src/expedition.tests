@@ -1,3 +1,4 @@
+import random
 import ./geometry { Heading }
 
 const land = Valley.bare()
@@ -31,6 +32,40 @@ test "they note a brush mark, but don't follow it" {
   var left = trail([10, 9, 8, 7])
   left.sweep(Spot { x: 10, y: 9 })
   expect columns_found(left) == [10]
+}
+
+test "prints on their round don't tire them, and they look around every one" {
+  var left = Traces.new(), team = without_cameras()
+  for spot in team.site.round { left.tread(spot, :north) }
+  reached = team.search(land, left, 0).reached
+  expect Set.of(reached) == Set.of(land.steps_from(valley.center, 5).keys())
+}
+
+test "they don't follow a trail again once they've examined its start" {
+  var team = without_cameras(), left = trail([10])
+  _ = team.search(land, left, 0)
+  left.tread(Spot { x: 9, y: 9 }, :west)
+  expect team.search(land, left, 0).clues.is_empty()
+}
+
+test "evidence that they don't reach changes nothing that they do" (seed: u32) {
+  var rng = random.new(seed), left = Traces.new()
+  everywhere = land.steps_from(valley.center).keys()
+  for spot in everywhere {
+    if rng.chance(0.15) { left.tread(spot, :west) }
+  }
+
+  var team = without_cameras(), twin = without_cameras()
+  report = team.search(land, left, 0)
+  for spot in everywhere.filter(each => not report.reached.has(each)) {
+    match rng.below(3) {
+      0 => left.tread(spot, :east)
+      1 => left.sweep(spot)
+      else => left.photograph(spot, :east)
+    }
+  }
+
+  expect twin.search(land, left, 0) == report and twin == team
 }
 
 test "they tire of a long trail" {

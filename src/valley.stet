@@ -1,7 +1,7 @@
 // The lie of the land, which everyone knows and nothing changes. It doesn't say which cave is the
 // den, so the scientists can be given all of it.
 import random { Rng }
-import ./geometry { Heading, Spot }
+import ./geometry { Heading, Spot, steps_apart }
 
 pub const width = 27
 pub const height = 18
@@ -125,6 +125,8 @@ pub fn Valley.cave_at(self, spot: Spot) -> Cave? {
 
 // How many steps it takes to walk to each spot that's at most `limit` steps away, nearest first.
 pub fn Valley.steps_from(self, origin: Spot, limit: Int = width * height) -> Map<Spot, Int> {
+  claim every spot, count in result { steps_apart(origin, spot) <= count <= max(limit, 0) }
+
   var steps = Map.of_pairs([(origin, 0)]), done = 0
   while done < steps.size and steps.value_at(done) < limit {
     (spot, so_far) = (steps.key_at(done), steps.value_at(done))
