@@ -6,6 +6,8 @@ SPEC.md is a brief, so the length of the winter and every other number are our c
   the last morning.
 - Should the player know what the scientists will find? We show it exactly, so a night is a puzzle
   about time and direction, and not a gamble.
+- Does rule 6 mean that there's time for the walk, or only that there's a way? We say time, at a walk
+  and with none to spare for sweeping, since a pantry that can't be raided would starve her unfairly.
 - Is a raid evidence? We say no. Only prints, brush marks and photos are.
 
 ## Rules that must always hold
@@ -17,7 +19,7 @@ SPEC.md is a brief, so the length of the winter and every other number are our c
 4. I only lose for a reason that I could see: their interest ran out, enough evidence pointed at my
    den, or my larder was bare.
 5. Food only comes from their pantry, once a night.
-6. I can always walk to the pantry and back to my den.
+6. I can always walk to the pantry and back to my den in one night.
 
 ## Other rules
 - A night is 60 paces. A step takes 1, or 2 if it sweeps snow. Ice, rock and cave mouths take no marks.
@@ -37,7 +39,8 @@ SPEC.md is a brief, so the length of the winter and every other number are our c
   steps around each fresh print on it, and around 10 more beyond it. They don't follow brush marks.
 - They search one cave a morning at most: the likeliest, if it has 50 suspicion. Any tie between caves
   goes to the earlier letter.
-- The camp moves up to 3 steps a day toward the likeliest cave, and keeps 5 from every cave. The three
-  cameras go near the two likeliest caves and the end of the morning's trail.
+- The camp moves up to 3 steps a day toward the likeliest cave, and keeps 5 from every cave. It never
+  goes more than a 30-step walk from any cave. The three cameras go near the two likeliest caves and
+  the end of the morning's trail.
 - A camera photographs her first step onto or beside it each night, and the photo lies at the camera.
 - If several endings fall on one morning, starving comes first, then discovery, then abandonment.

@@ -57,17 +57,24 @@ pub fn Site.first(land: Valley) -> Site {
 // The camp heads for the likeliest cave. Cameras go to the two likeliest and to the end of the
 // morning's trail, and any that are left over stay about where they are.
 pub fn Site.follow(self, land: Valley, suspects: [Cave], trail_end: Spot?) -> Site {
+  claim result.camp == @camp or land.is_handy_for_every_cave(result.camp)
+
   var camp = @camp
   if suspects.first() is some(likeliest) {
-    for spot in land.path(@camp, land.mouth(likeliest)).first_items(camp_pace) {
-      if Cave.all.all(cave => spot.distance(land.mouth(cave)) >= camp_clearance) { camp = spot }
-    }
+    path = land.path(@camp, land.mouth(likeliest))
+    camp = path.first_items(camp_pace).last_where(spot => is_campsite(land, spot)) else @camp
   }
 
   var wanted = suspects.first_items(2).map(cave => land.mouth(cave))
   if trail_end is some(spot) { wanted.push(spot) }
   wanted.extend(@cameras)
   Site.pitch(land, camp, wanted)
+}
+
+// Every cave counts alike, so that where they may camp says nothing about the den.
+fn is_campsite(land: Valley, spot: Spot) -> Bool {
+  Cave.all.all(cave => spot.distance(land.mouth(cave)) >= camp_clearance)
+    and land.is_handy_for_every_cave(spot)
 }
 
 pub spec fn is_on_or_beside(camera: Spot, spot: Spot) -> Bool {

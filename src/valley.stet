@@ -7,6 +7,9 @@ pub const width = 27
 pub const height = 18
 pub const center = Spot { x: 13, y: 9 }
 
+// A raid has to fit in a night, so the camp is never a longer walk than this from any cave.
+pub const longest_commute = 30
+
 const pine_groves = 20
 const scree_patches = 9
 
@@ -34,10 +37,14 @@ pub type Valley { ground: Map<Spot, Ground>, mouths: [Spot; 7] }
 
 // Everywhere that can be walked on in the result can be reached from everywhere else.
 pub fn Valley.generate(edit rng: Rng) -> Valley {
+  claim result.is_handy_for_every_cave(center)
+
   loop {
     valley = Valley.sketch(edit rng)
     walkable = valley.ground.count((_, ground) => ground.is_walkable)
-    if valley.steps_from(center).size == walkable { return valley }
+    if valley.steps_from(center).size == walkable and valley.is_handy_for_every_cave(center) {
+      return valley
+    }
   }
 }
 
@@ -139,6 +146,11 @@ pub fn Valley.steps_from(self, origin: Spot, limit: Int = width * height) -> Map
   }
 
   steps
+}
+
+pub fn Valley.is_handy_for_every_cave(self, spot: Spot) -> Bool {
+  steps = @steps_from(spot, longest_commute)
+  Cave.all.all(cave => steps.has(@mouth(cave)))
 }
 
 // A shortest walk between two walkable spots, which keeps close to the straight line.

@@ -219,3 +219,33 @@ test "with the same evidence, the scientists do the same wherever she lives" (se
     }
   }
 }
+
+// Raids the camp where these leads have taken it, by a shortest way, and sleeps.
+fn raid_after(game: Winter, leads: [Cave]) -> Winter {
+  var winter = game, site = game.team.site
+  for lead in leads { site = site.follow(game.valley, [lead], none) }
+  winter.team = Expedition.arrive(site)
+  for goal in [site.camp, game.yeti] {
+    for heading in game.valley.route(winter.yeti, goal) { winter.step(heading, :walking) }
+  }
+
+  _ = winter.sleep()
+  winter
+}
+
+test "the camp doesn't move too far for a raid, even in a valley that has room to" {
+  // These leads once took it 31 steps from the den.
+  game = Winter.new(483)
+  expect game.den == :a
+  expect raid_after(game, [:d, :d, :d, :e, :d, :e]).larder == 3 + game.tonight().dish.meals - 2
+}
+
+type Leads = List<Cave> where it.size <= 11
+
+test "wherever the camp goes, there's time to raid it from every cave" (seed: u32, leads: Leads) {
+  set_time_limit(120s)
+  game = Winter.new(seed).moved_to(each(Cave.all))
+  expect raid_after(game, leads).larder == 3 + game.tonight().dish.meals - 2
+}
+
+expect 2 * valley.longest_commute <= night_length
