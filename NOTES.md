@@ -44,3 +44,5 @@ SPEC.md is a brief, so the length of the winter and every other number are our c
   the end of the morning's trail.
 - A camera photographs her first step onto or beside it each night, and the photo lies at the camera.
 - If several endings fall on one morning, starving comes first, then discovery, then abandonment.
+- The scientists' map shows the latest clue in each spot, and the camp hides a mark beneath it. At
+  night a camera hides one too. The gauges count every clue, whether it shows or not.

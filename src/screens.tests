@@ -1,0 +1,190 @@
+// Plays whole winters, reads the map and the gauges back off the screen, and checks them against
+// the scientists' notebook.
+import random
+import extra/term_ui as ui
+import ./app { App }
+import ./geometry { Heading, Spot }
+import ./notebook { Clue }
+import ./traces { Sign }
+import ./valley { Cave }
+import ./view
+import ./winter { Winter }
+
+fn screen_after(edit app: App, keys: Str) -> Text {
+  var session = ui.Session.new((80, 24))
+  session.send_keys(keys)
+  session.render((edit provider) => with ui.View = edit provider { view.show(edit app) }).text()
+}
+
+// The valley begins on the second line, with two columns for each spot.
+fn tiles(screen: Str) -> Map<Spot, Text> {
+  var tiles = Map<Spot, Text>()
+  for y, line in screen.lines()[1..=valley.height] {
+    cells = line.char_list()
+    for x in 0..valley.width { tiles[Spot { x, y }] = "{cells[2 * x]}{cells[2 * x + 1]}" }
+  }
+
+  tiles
+}
+
+fn evidence_shown(screen: Str) -> Map<Spot, Text> {
+  var shown = tiles(screen)
+  shown.retain((_, tile) => ["↑", "→", "↓", "←", "~"].any(symbol => tile.starts_with(symbol)))
+  shown
+}
+
+table symbol(sign: Sign) -> Str {
+  :print(:north) or :photo(:north) => "↑"
+  :print(:east) or :photo(:east)   => "→"
+  :print(:south) or :photo(:south) => "↓"
+  :print(:west) or :photo(:west)   => "←"
+  :brush_mark                      => "~"
+}
+
+// A map has the latest clue in each spot. The camp hides a mark, and the search party anything.
+fn expect_map(screen: Str, clues: [Clue], camp: Spot) {
+  var expected = Map<Spot, Text>()
+  for clue in clues {
+    (spot, sign) = (clue.evidence.spot, clue.evidence.sign)
+    expected[spot] = "{symbol(sign)}{clue.cave?.letter else " "}"
+    if spot == camp and sign is not :photo(_) { _ = expected.swap_remove(spot) }
+  }
+
+  party = tiles(screen).filter_map((spot, tile) => if tile == "@@" { spot } else { none })
+  expected.retain((spot, _) => not party.has(spot))
+  expect party.size <= 1 and evidence_shown(screen) == expected
+}
+
+// Her own view has every mark that isn't under something. It has a capital if they find it at dawn,
+// and no letter if they already have.
+fn expect_traces(screen: Str, dusk: Winter, found: [Clue]) {
+  (site, notes) = (dusk.team.site, dusk.team.notebook)
+  marks = dusk.traces.marks.values().map(mark => mark.evidence)
+  uncovered = marks.filter(mark => mark.spot != site.camp and not site.cameras.has(mark.spot))
+  var expected = Map<Spot, Text>()
+  for evidence in uncovered + dusk.traces.photos.values() {
+    letter = notes.interpret(evidence, dusk.valley).cave?.letter else " "
+    expected[evidence.spot] = if notes.clues.any(clue => clue.evidence == evidence) {
+      "{symbol(evidence.sign)} "
+    } else if found.any(clue => clue.evidence == evidence) {
+      "{symbol(evidence.sign)}{letter}"
+    } else {
+      "{symbol(evidence.sign)}{letter.lower_ascii()}"
+    }
+  }
+
+  _ = expected.swap_remove(dusk.yeti)
+  expect evidence_shown(screen) == expected
+}
+
+// The words of the panel's line that begins with `name`.
+fn gauge(screen: Str, name: Str) -> List<Text> {
+  for line in screen.lines()[1..=valley.height] {
+    panel = line.char_list()[2 * valley.width..].map(cell => "{cell}").join("")
+    words = panel.words().map(word => "{word}")
+    if words.first() is some(first) and first == name { return words }
+  }
+
+  panic("the panel has no line for {name}")
+}
+
+fn change(now: Int, next: Int) -> Text {
+  if now == next { "{now}" } else { "{now}→{next}" }
+}
+
+fn expect_gauges(screen: Str, dusk: Winter, dawn: Winter) {
+  expect gauge(screen, "Interest")[1] == change(dusk.team.interest, dawn.team.interest)
+  (before, after) = (dusk.team.notebook, dawn.team.notebook)
+  for cave in Cave.all {
+    words = gauge(screen, "{if cave == dusk.den { "⌂" } else { "∩" }}{cave.letter}")
+    expect words[words.size - 1]
+      == if before.ruled_out.has(cave) {
+        "searched"
+      } else {
+        change(before.suspicion(cave), after.suspicion(cave))
+      }
+  }
+}
+
+// Sleeps, and checks each screen from the end of this night to the start of the next.
+fn sleep_and_look(edit app: App) {
+  dusk = app.winter
+  night = screen_after(edit app, "")
+  morning = screen_after(edit app, "\r\r")
+  dawn = app.winter
+  clues = dawn.team.notebook.clues
+  found = clues[dusk.team.notebook.clues.size..]
+
+  expect_gauges(night, dusk, dawn)
+  expect_gauges(morning, dusk, dawn)
+  expect_map(morning, found, dusk.team.site.camp)
+  expect gauge(night, "Snow")[1] == "{dusk.outlooks[dusk.night].snowfall}"
+  expect gauge(night, "Dark").last() == "{dusk.time_left}"
+  expect gauge(morning, "Larder")[1] == "{dawn.larder}"
+  if dusk.is_home() { expect_traces(night, dusk, found) }
+  if dawn.ending is not none { return }
+
+  map = screen_after(edit app, "\rm")
+  expect_map(map, clues, dawn.team.site.camp)
+  expect map.contains("with {clues.size} clue")
+  expect tiles(map).count((_, tile) => tile.starts_with("×")) == dawn.team.notebook.ruled_out.size
+}
+
+test "the screens tell the truth all through a random winter" (seed: u32) {
+  set_time_limit(120s)
+  var app = App.new(seed), rng = random.new(seed)
+  while app.winter.ending is none {
+    game = app.winter
+    stray = rng.choice(game.team.site.round) else panic("a round is never empty")
+    for goal in [game.team.site.camp, stray, game.yeti] {
+      for heading in game.valley.route(app.winter.yeti, goal) {
+        app.gait = if app.winter.time_left > 1 and rng.chance(0.4) { :sweeping } else { :walking }
+        app.step(heading)
+      }
+    }
+
+    app.is_reading_map = false
+    sleep_and_look(edit app)
+  }
+}
+
+// Random winters are short. This is the way through valley 1 that test/run.py takes, one night to a
+// line. A capital is a step with the broom out.
+const winning_nights = [
+  "wwwwwaawwwaSasaSSSADDDDSDSDS",
+  "AAAWWAWAwwDwdwdSSaSaSasaDDDDDSDS",
+  "wwawawawawaadsDsDSDSDSDS",
+  "WWWAWAWAWAWAAWsddsdSSSDSDSDS",
+  "awwaawawawawdsssaDDDDSDSDS",
+  "wawawawawawawassDsDDDSDSDSDS",
+  "wwwawawawawaawssssDDDSDSDSDS",
+  "wwwwwaawwawaSaaSdSDSDSDSDSDS",
+  "wawawawawawawawawawawawaddddsdsdSSSSdSDSDSDSDSDs",
+  "wwwwwaawwwawawwwaaaaadsdsdSSSSdSDSDSDSDSDS",
+  "wawawawawawawawawadddSSddddwdddddwdwdssssSSASASAassa",
+  "wwwwawawawaaawwSSSdSDSDSDSDSDS",
+]
+
+table heading_of(key: Char) -> Heading {
+  'w'  => :north
+  'd'  => :east
+  's'  => :south
+  else => :west
+}
+
+test "the screens tell the truth all through a long winter, with a full notebook" {
+  set_time_limit(120s)
+  var app = App.new(1)
+  for steps in winning_nights {
+    for key in steps.chars {
+      app.gait = if key is 'A'..='Z' { :sweeping } else { :walking }
+      app.step(heading_of(key.lower_ascii()))
+    }
+
+    sleep_and_look(edit app)
+  }
+
+  notes = app.winter.team.notebook
+  expect notes.clues.size > 100 and not notes.ruled_out.is_empty()
+  expect screen_after(edit app, "").contains("SPRING!")
+}
