@@ -8,7 +8,7 @@ import ./notebook { Clue }
 import ./traces { Sign }
 import ./valley { Cave }
 import ./view
-import ./winter { Winter }
+import ./winter { Ending, Winter }
 
 fn screen_after(edit app: App, keys: Str) -> Text {
   var session = ui.Session.new((80, 24))
@@ -106,6 +106,19 @@ fn expect_gauges(screen: Str, dusk: Winter, dawn: Winter) {
   }
 }
 
+// The last morning names the ending, and no loss comes without a warning the night before.
+fn expect_verdict(night: Str, morning: Str, ending: Ending) {
+  (warning, headline) = match ending {
+    :spring => ("", "SPRING!")
+    :discovered => ("they'll walk into your den", "DISCOVERED")
+    :abandoned => ("they'll give up", "ABANDONED")
+    :starved => ("You'll starve", "STARVED OUT")
+  }
+
+  expect morning.contains(headline)
+  expect night.contains(warning) or night.contains("Dawn!")
+}
+
 // Sleeps, and checks each screen from the end of this night to the start of the next.
 fn sleep_and_look(edit app: App) {
   dusk = app.winter
@@ -122,7 +135,7 @@ fn sleep_and_look(edit app: App) {
   expect gauge(night, "Dark").last() == "{dusk.time_left}"
   expect gauge(morning, "Larder")[1] == "{dawn.larder}"
   if dusk.is_home() { expect_traces(night, dusk, found) }
-  if dawn.ending is not none { return }
+  if dawn.ending is some(ending) { return expect_verdict(night, morning, ending) }
 
   map = screen_after(edit app, "\rm")
   expect_map(map, clues, dawn.team.site.camp)

@@ -63,6 +63,79 @@ test "she's warned before she starves, or is caught by the dawn" {
   expect screen_after("dddd" + "da".repeat(28)).contains("Dawn!")
 }
 
+// In the bare valley, each of these walks leaves a trail to the den that's worth over 25 suspicion.
+const out_and_back = "dddddddddaaaaaaaaa"
+const raid = "wwddddddddddssaaaaaaaaaa"
+
+test "she's warned of the discovery that her tracks will bring, and then it's named" {
+  expect not screen_after(raid).contains("walk into your den")
+  second_night = raid + to_next_night + out_and_back
+  expect screen_after(second_night).contains("they'll walk into your den!")
+  expect screen_after(second_night + "\r\r").contains("DISCOVERED")
+}
+
+test "she's warned that the scientists will give up, and then it's named" {
+  var app = bare_app(), session = ui.Session.new((80, 24))
+  boredom: Size = each(49, 50)
+  app.winter =
+    Winter.begin(Valley.bare(), :g, List.filled(2, Outlook { snowfall: 0, boredom, dish: :ham }))
+  expect render(edit session, edit app).contains("they'll give up") == (boredom == 50)
+  session.send_keys("\r\r")
+  expect render(edit session, edit app).contains("ABANDONED") == (boredom == 50)
+}
+
+test "she isn't warned of starving if she has just enough, in the larder or in her arms" {
+  var app = bare_app(), session = ui.Session.new((80, 24))
+  app.winter = Winter.begin(Valley.bare(), :g, List.filled(4, Outlook {
+    snowfall: 9,
+    boredom: 0,
+    dish: :momos,
+  }))
+
+  session.send_keys(to_next_night + "wwdddddddddd")
+  expect not render(edit session, edit app).contains("starve")
+  session.send_keys("ssaaaaaaaaaa" + to_next_night)
+  screen = render(edit session, edit app)
+  expect screen.contains("Larder   2, you eat 2") and not screen.contains("starve")
+}
+
+test "she's warned as soon as the way home is longer than the night" {
+  expect not screen_after("dddd" + "da".repeat(26)).contains("can't get home")
+  expect screen_after("dddd" + "da".repeat(26) + "w").contains("can't get home")
+}
+
+test "the morning says when she has bolted, and what she dropped" {
+  expect not screen_after(raid + "\r\r").contains("bolted")
+  expect screen_after("dddd" + "da".repeat(28) + "\r\r").contains("You bolted home.")
+  expect screen_after("wwdddddddddd" + "da".repeat(24) + "\r\r").contains("dropped a tray of momos")
+}
+
+test "the forecast gives tonight's snow and two more nights', and what it takes to hide a mark" {
+  var app = bare_app(), session = ui.Session.new((80, 24))
+  outlooks = [2, 3, 6, 0].map(snowfall => Outlook { snowfall, boredom: 0, dish: :ham })
+  app.winter = Winter.begin(Valley.bare(), :g, outlooks)
+  for (forecast, effect) in [
+    (
+      "2 cm, then 3, 6",
+      "2 cm falls before dawn. A brush mark needs 3 cm to hide it, and a print 6 cm.",
+    ),
+    ("3 cm, then 6, 0", "3 cm falls before dawn. That hides brush marks, but not new prints."),
+    ("6 cm, then 0", "6 cm falls before dawn. That buries every track"),
+    ("0 cm", "No snow tonight. A brush mark needs 3 cm to hide it, and a print 6 cm."),
+  ] {
+    screen = render(edit session, edit app)
+    expect screen.contains("Snow     {forecast}") and screen.contains(effect)
+
+    // A swept raid keeps her fed and hidden.
+    app.toggle_broom()
+    for goal in [app.winter.team.site.camp, app.winter.yeti] {
+      for heading in app.winter.valley.route(app.winter.yeti, goal) { app.step(heading) }
+    }
+
+    session.send_keys(to_next_night)
+  }
+}
+
 test "the morning replays by itself, and then waits" {
   var app = bare_app(), session = ui.Session.new((80, 24))
   session.send_keys("d".repeat(9) + "a".repeat(9) + "\r")
