@@ -136,3 +136,13 @@ test "after a morning's trail, the camp and cameras move after it" {
   expect team.site.camp.distance(land.mouth(:g)) == valley.center.distance(land.mouth(:g)) - 3
   expect team.site.cameras.size == 2
 }
+
+test "the trail ends at the last print that they found, and not at a brush mark" {
+  var team = without_cameras(), left = trail([10, 9, 8])
+  left.sweep(Spot { x: 6, y: 9 })
+  report = team.search(land, left, 0)
+  expect report.clues.last()?.evidence.sign == :brush_mark
+  before = team.site
+  team.move_on(land, report)
+  expect team.site == before.follow(land, team.notebook.suspects(), Spot { x: 8, y: 9 })
+}

@@ -1,4 +1,5 @@
 import random
+import ./geometry { Heading }
 
 const bare = Valley.bare()
 
@@ -40,5 +41,51 @@ test "wherever they go, the pantry can be reached, and no camera watches it or a
       expect site.round.has(camera) and not can_see(camera, site.camp)
       expect not Cave.all.any(cave => can_see(camera, land.mouth(cave)))
     }
+  }
+}
+
+// The spots that can be walked to from any of `start`, in this many steps or fewer.
+fn spread(land: Valley, start: [Spot], steps: Int) -> Set<Spot> {
+  var spots = Set.of(start)
+  for _ in 0..steps {
+    for spot in spots.keys() {
+      neighbors = Heading.all.map(heading => spot.step(heading))
+      spots.extend(neighbors.filter(next => land.ground_at(next) is :snow | :ice | :rock))
+    }
+  }
+
+  spots
+}
+
+test "each move of the camp, the cameras and the round is as NOTES.md says" (
+  seed: u32,
+  leads: Leads,
+) {
+  set_time_limit(120s)
+  var rng = random.new(seed)
+  land = Valley.generate(edit rng)
+  mouths = Cave.all.map(cave => land.mouth(cave))
+  var site = Site.first(land)
+  for lead in leads {
+    runner_up = Cave.all[(Int(lead) + 1 + rng.below(6)) % 7]
+    trail_end = rng.choice(site.round) else panic("a round is never empty")
+    before = site
+    site = site.follow(land, [lead, runner_up], trail_end)
+    expect spread(land, [before.camp], 3).has(site.camp)
+    expect mouths.all(mouth => site.camp.distance(mouth) >= 5)
+    to_lead = land.steps_from(land.mouth(lead))
+    expect site.camp == before.camp or to_lead[site.camp] < to_lead[before.camp]
+
+    var taken = mouths + [site.camp]
+    for number, wish in [land.mouth(lead), land.mouth(runner_up), trail_end] {
+      (camera, steps) = (site.cameras[number], land.steps_from(wish))
+      clear = steps.keys().filter(spot => taken.all(other => spot.distance(other) >= 3))
+      expect clear.has(camera) and clear.all(spot => steps[spot] >= steps[camera])
+      taken.push(camera)
+    }
+
+    paths = site.cameras.flat_map(camera => land.path(site.camp, camera))
+    round = spread(land, [site.camp], 3).union(spread(land, paths, 1))
+    expect Set.of(site.round) == round and site.round.size == round.size
   }
 }

@@ -35,6 +35,21 @@ test "a route goes around a pine by the shortest way" {
   expect valley.route(center, center).is_empty()
 }
 
+test "steps are counted by the shortest walk, and a route takes no more" (seed: u32) {
+  valley = generated(seed)
+  steps = valley.steps_from(center)
+  expect steps.size == valley.ground.count((_, ground) => ground is :snow | :ice | :rock)
+  for spot, count in steps {
+    nearest = Heading.all.filter_map(heading => copy steps.get(spot.step(heading))).min()
+    expect valley.ground_at(spot) is :snow | :ice | :rock
+    expect if spot == center { count == 0 } else { nearest == count - 1 }
+  }
+
+  for cave in Cave.all {
+    expect valley.route(valley.mouth(cave), center).size == steps[valley.mouth(cave)]
+  }
+}
+
 test "steps are counted as far as the limit" {
   near = Valley.bare().steps_from(center, 2)
   expect near.size == 13 and near.all((spot, steps) => steps == center.distance(spot))

@@ -184,6 +184,15 @@ test "a photo has the heading of her first step beside the camera" {
   expect winter.traces.photos.get(camera)?.sign == :photo(heading)
 }
 
+test "a camera photographs her as she bolts past it" {
+  var winter = winter_with([0, 0])
+  camera = winter.team.site.cameras[0]
+  winter.yeti = Spot { x: camera.x + 2, y: camera.y }
+  winter.time_left = 0
+  photos = winter.sleep().clues.map(clue => clue.evidence).filter(each => each.sign is :photo(_))
+  expect photos.map(photo => (photo.spot, photo.sign)) == [(camera, :photo(:west))]
+}
+
 test "the preview in the den is just what the morning brings" {
   var winter = winter_with([each(0, 3, 6), 0], boredom: 5)
   winter.go(to_camp + "sswwwwwwWWWW")
