@@ -33,8 +33,9 @@ program = subprocess.Popen([os.environ["PROGRAM"], "--seed", "1"], stdin=termina
 os.close(terminal)
 
 
-def read():
-    assert select.select([keyboard], [], [], 20)[0], "the program has stopped drawing"
+def read(awaited):
+    is_ready = select.select([keyboard], [], [], 20)[0]
+    assert is_ready, f"waited in vain for {awaited}. If a rule has changed, NIGHTS may no longer win"
     try:
         return os.read(keyboard, 65536)
     except OSError:
@@ -45,7 +46,7 @@ def wait_for(text):
     # A space may be drawn by moving the cursor, so both are left out of the comparison.
     wanted, output = text.replace(" ", "").encode(), b""
     while wanted not in re.sub(rb"\x1b\[[0-9;?]*[A-Za-z]| ", b"", output):
-        more = read()
+        more = read(repr(text))
         assert more, f"it ended without showing {text!r}"
         output += more
 
@@ -67,7 +68,7 @@ try:
             press("\r", shows=f"Night {number + 1} of 12")
     press("", shows="SPRING!")
     os.write(keyboard, b"q")
-    while read():
+    while read("the program to quit"):
         pass
     assert program.wait(20) == 0
 finally:
