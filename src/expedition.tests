@@ -48,6 +48,20 @@ test "they don't follow a trail again once they've examined its start" {
   expect team.search(land, left, 0).clues.is_empty()
 }
 
+test "they look around each fresh print on their round, and the first 10 beyond it" (seed: u32) {
+  var rng = random.new(seed), left = Traces.new(), team = without_cameras()
+  for spot, _ in land.steps_from(valley.center) {
+    if rng.chance(0.4) { left.tread(spot, :west) }
+  }
+
+  round = team.site.round
+  reached = team.search(land, left, 0).reached
+  prints = reached.filter(spot => left.marks.has(spot))
+  followed = prints.first_items(prints.count(spot => round.has(spot)) + 10)
+  around = followed.flat_map(spot => land.steps_from(spot, 2).keys())
+  expect Set.of(reached) == Set.of(round + around)
+}
+
 test "evidence that they don't reach changes nothing that they do" (seed: u32) {
   var rng = random.new(seed), left = Traces.new()
   everywhere = land.steps_from(valley.center).keys()
@@ -73,7 +87,7 @@ test "they tire of a long trail" {
   for y in 1..9 { left.tread(Spot { x: 1, y }, :north) }
 
   // They follow 8 prints along the row and 2 up the column, and see 2 more from the last.
-  expect columns_found(left).size == 1 + stamina + tracking_range
+  expect columns_found(left).size == 1 + 10 + 2
 }
 
 test "a print earns interest on the morning that it's found, and never again" {

@@ -156,10 +156,15 @@ pub fn Valley.is_handy_for_every_cave(self, spot: Spot) -> Bool {
 // A shortest walk between two walkable spots, which keeps close to the straight line.
 pub fn Valley.route(self, from: Spot, to: Spot) -> List<Heading> {
   claim if from == to { result.is_empty() }
+  claim from.x + result.sum(heading => heading.dx) == to.x
+  claim from.y + result.sum(heading => heading.dy) == to.y
 
   steps = @steps_from(to)
   var route = List<Heading>(), spot = from
   while spot != to {
+    invariant from.x + route.sum(heading => heading.dx) == spot.x
+    invariant from.y + route.sum(heading => heading.dy) == spot.y
+
     closer = Heading.all.filter(heading => steps.get(spot.step(heading)) == steps[spot] - 1)
     heading = closer.max_by(each => each.dx * (to.x - spot.x) + each.dy * (to.y - spot.y))
       else panic("every spot on a route has a neighbor that's closer to its end")

@@ -167,6 +167,9 @@ pub fn Winter.preview(self) -> Preview {
     result.report == search.report and result.interest == search.team.interest
   }
 
+  // Until dawn, it supposes no bolt.
+  claim if @time_left > 0 and @next_search() returns search { result.report == search.report }
+
   var trial = copy self
   if @time_left == 0 { trial.bolt() }
   report = trial.break_day()
@@ -175,6 +178,7 @@ pub fn Winter.preview(self) -> Preview {
 
 fn Winter.bolt(edit self) {
   claim identical(self, Winter { ..old self, yeti: @yeti, traces: @traces })
+  claim @is_home()
   claim if (old self).is_home() { identical(self, old self) }
 
   // She has no time to sweep, so a mark only changes if she treads on it.
@@ -185,7 +189,13 @@ fn Winter.bolt(edit self) {
         and mark.cover == 0)
   }
 
-  for heading in @way_home() { @move(heading, :walking) }
+  way = @way_home()
+  for done, heading in way {
+    invariant @yeti.x == (old @yeti).x + way[..done].sum(each => each.dx)
+    invariant @yeti.y == (old @yeti).y + way[..done].sum(each => each.dy)
+
+    @move(heading, :walking)
+  }
 }
 
 fn Winter.break_day(edit self) -> Report {
@@ -200,6 +210,7 @@ fn Winter.break_day(edit self) -> Report {
 pub fn Winter.sleep(edit self) -> Report {
   claim fails == (old @ending is not none or (not (old self).is_home() and old @time_left > 0))
   claim if fails { identical(self, old self) }
+  claim if succeeds { @is_home() }
   spec meals = old @larder
     + if (old self).is_home() and old @has_raided { (old self).tonight().dish.meals } else { 0 }
   claim if succeeds { @larder == max(meals - appetite, 0) and not @has_raided }

@@ -258,3 +258,7 @@ test "wherever the camp goes, there's time to raid it from every cave" (seed: u3
 }
 
 expect 2 * valley.longest_commute <= night_length
+
+test "any cave can be the den" {
+  expect Set.of(List.filled_by(40, seed => Winter.new(u32(seed)).den)).size == Cave.all.size
+}
