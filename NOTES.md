@@ -25,6 +25,7 @@ SPEC.md is a brief, so the length of the winter and every other number are our c
 - A night is 60 paces. A step takes 1, or 2 if it sweeps snow. Ice, rock and cave mouths take no marks.
 - A mark goes on the spot that she leaves, and replaces any mark there. A new print on an old one is
   new evidence, and sweeping again starts the 3 cm over.
+- Each night begins with the broom put away.
 - If dawn catches her outside, she bolts home by a shortest way, leaving prints and dropping her loot.
 - Snow falls after her walk and before the search. Every winter has the same snowfalls and dishes, in
   a shuffled order, and the first night is clear.

@@ -106,6 +106,41 @@ fn expect_gauges(screen: Str, dusk: Winter, dawn: Winter) {
   }
 }
 
+// Their round is dotted wherever it's bare snow that no camera watches.
+fn expect_round(screen: Str, dusk: Winter) {
+  site = dusk.team.site
+  bare = site.round.filter(
+    spot => dusk.valley.ground_at(spot) is :snow
+      and not dusk.traces.marks.has(spot)
+      and spot != site.camp
+      and spot != dusk.yeti
+      and site.cameras.all(camera => max((camera.x - spot.x).abs(), (camera.y - spot.y).abs()) > 1)
+  )
+  dotted = tiles(screen).filter_map((spot, tile) => if tile == "· " { spot } else { none })
+  expect Set.of(dotted) == Set.of(bare)
+}
+
+// The words under the valley count the finds, and name a decoy that's searched.
+fn expect_news(night: Str, morning: Str, dusk: Winter, dawn: Winter, found: [Clue]) {
+  for (noun, count) in [
+    ("fresh print", found.count(clue => clue.evidence.sign is :print(_))),
+    ("brush mark", found.count(clue => clue.evidence.sign is :brush_mark)),
+    ("photo", found.count(clue => clue.evidence.sign is :photo(_))),
+  ] {
+    expect if count > 0 { morning.contains(" {count} {noun}") } else { not morning.contains(noun) }
+  }
+
+  if dawn.ending is not none { return }
+  for cave in Cave.all {
+    is_searched =
+      dawn.team.notebook.ruled_out.has(cave) and not dusk.team.notebook.ruled_out.has(cave)
+    expect morning.contains("They creep into cave {cave.letter}") == is_searched
+    if dusk.is_home() {
+      expect night.contains("they'll search cave {cave.letter}") == is_searched
+    }
+  }
+}
+
 // The last morning names the ending, and no loss comes without a warning the night before.
 fn expect_verdict(night: Str, morning: Str, ending: Ending) {
   (warning, headline) = match ending {
@@ -131,6 +166,8 @@ fn sleep_and_look(edit app: App) {
   expect_gauges(night, dusk, dawn)
   expect_gauges(morning, dusk, dawn)
   expect_map(morning, found, dusk.team.site.camp)
+  expect_round(night, dusk)
+  expect_news(night, morning, dusk, dawn, found)
   expect gauge(night, "Snow")[1] == "{dusk.outlooks[dusk.night].snowfall}"
   expect gauge(night, "Dark").last() == "{dusk.time_left}"
   expect gauge(morning, "Larder")[1] == "{dawn.larder}"

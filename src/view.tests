@@ -37,6 +37,15 @@ test "Space takes out the broom, and puts it away" {
   expect screen_after("dd d d").contains("⌂G→f~g→fÖÖ")
 }
 
+test "each night begins with the broom put away" {
+  expect screen_after(" ").contains("SWEEPING")
+  expect screen_after(" " + to_next_night).contains("Broom    put away")
+}
+
+test "the panel counts the steps home" {
+  expect screen_after("dddw").contains("Den      4 steps away")
+}
+
 test "Enter sleeps in the den, and elsewhere says why not" {
   expect screen_after("\r").contains("Morning 1 of 12")
   expect screen_after("d\r").contains("only sleep in your den")
@@ -54,6 +63,7 @@ test "a print shows its cave, in capitals if they'll find it, and the gauges sho
 
   // There are 14 prints, of which 2 point to the den.
   expect screen.contains("Interest 50→68   -10/day") and screen.contains("⌂G ▒▒············ 0→4")
+  expect screen.contains("█".repeat(12) + "▒".repeat(4) + "·".repeat(8))
 }
 
 test "she's warned before she starves, or is caught by the dawn" {
@@ -150,6 +160,18 @@ test "the morning replays by itself, and then waits" {
   expect render(edit session, edit app).contains("Night 2 of 12")
 }
 
+test "the replay shows a print only once they've got to it" {
+  var app = bare_app()
+  for heading in List.filled(9, Heading.east) + List.filled(9, Heading.west) { app.step(heading) }
+  app.sleep()
+  edit replay = app.morning else panic("she slept")
+  while not replay.is_over() {
+    replay.advance()
+    passed = replay.reached_so_far().filter(spot => replay.dusk.traces.marks.has(spot))
+    expect replay.clues_so_far().map(clue => clue.evidence.spot) == passed
+  }
+}
+
 test "the morning's map leaves out prints that they didn't reach" {
   screen = screen_after("ddaa\r\r")
   expect screen.contains("They find nothing new") and not screen.contains("←")
@@ -185,6 +207,8 @@ test "the help fits on the screen, and the game waits behind it" {
   screen = screen_after("?")
   expect screen.contains("anywhere but home.") and screen.contains("Enter to sleep.")
   expect screen.contains("Brush mark  +0        +1         3 cm snow") and not screen.contains("…")
+  expect screen.contains("Print       +2        +2         6 cm snow")
+  expect screen.contains("Photo       +12       +8         nothing")
   expect screen_after("d?dd" + each("\r", "?")) == screen_after("d")
 }
 
