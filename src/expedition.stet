@@ -24,6 +24,10 @@ pub type Expedition {
   pub readonly notebook: Notebook,
   pub readonly interest: Size,
 }
+  // Only a search changes their map or their interest.
+  claim every method except [search] {
+    identical(@notebook, old @notebook) and @interest == old @interest
+  }
 
 pub fn Expedition.arrive(take site: Site) -> Expedition {
   Expedition { site, notebook: Notebook.new(), interest: first_interest }

@@ -48,10 +48,15 @@ pub type Winter {
       and @larder == old @larder
       and identical(@team, old @team)
   }
+  // She only gets loot by standing in the camp.
+  claim every pub method {
+    if @has_raided { old @has_raided or @yeti == @team.site.camp }
+  }
 
 pub fn Winter.new(seed: u32) -> Winter {
   claim result.night == 0 and result.outlooks.size == 12 and result.ending is none
   claim result.larder == 3 and not result.has_raided
+  claim result.team.notebook.clues.is_empty() and result.team.notebook.ruled_out.is_empty()
 
   var rng = random.new(seed)
   land = Valley.generate(edit rng)
@@ -188,6 +193,8 @@ fn Winter.bolt(edit self) {
         and mark.evidence.sign is :print(_)
         and mark.cover == 0)
   }
+
+  claim every spot, photo in (old @traces).photos { @traces.photos.get(spot) == photo }
 
   way = @way_home()
   for done, heading in way {
