@@ -27,23 +27,49 @@ leaves a faint mark until 3 cm of new snow has fallen, so watch the forecast. A 
 much suspicion is searched and crossed off, and then prints point past it, perhaps at you.
 
 ## What's proved
-- A morning adds to the scientists' notebook only evidence that lies in a spot they reached, and they
-  overlook no mark in such a spot. They learn nothing while you're out. Which spots they reach, and
-  which cave a clue points to, are only tested.
-- No piece of evidence is in the notebook twice, and only that morning's new entries earn interest.
-  Snow doesn't turn an old print into a new one.
-- A sweeping step on snow leaves a brush mark in place of any print. Snowfall hides a brush mark once
-  3 cm lie on it, and a print at 6 cm, and no sooner. That each night's forecast snow falls is only
-  tested.
-- You lose only if you're short of a night's meals, their interest is 0, or the suspicion on your den
-  has reached 50.
-- The larder gains only the night's dish, once, and only if you stepped into the camp and slept in
-  your den.
+These hold for every step and every morning that finishes. They're about the game's rules, and stop
+short of the screen and the keys. That the game never crashes is only tested.
+
+- **They never peek.** Where the scientists begin follows from the land. All that they do after that
+  follows from the land, the traces, and what they already knew, and never from which cave is yours.
+  They learn nothing while you're out.
+- **Their map holds what they reached.** A morning adds to the notebook only evidence that lies in a
+  spot they reached, and they overlook no mark or photo in such a spot. They walk their whole round,
+  and leave it only for spots within 2 steps of a new print that they've reached. Where the round
+  goes, and that they follow a trail as far as they should, are only tested.
+- **Each clue is read rightly.** It has the cave and the weight that NOTES.md gives it, and a cave's
+  suspicion is the sum of its clues. Each morning they search the likeliest unsearched cave if it has
+  50 suspicion, and otherwise none. Only a search crosses a cave off.
+- **A print earns interest once.** No piece of evidence is in the notebook twice, and only that
+  morning's new entries earn interest: 2 for a print and 12 for a photo. Snow doesn't turn an old print
+  into a new one, and a new mark is never taken for an old one.
+- **A step leaves just what it should.** On snow that's a print with its heading, or if you sweep, a
+  brush mark in place of any print. No other mark changes. A camera takes your first step onto or beside
+  it, with that step's heading. A step is refused only if it's blocked, there's no time for it, or the
+  winter is over.
+- **Snow hides marks on time.** Each night's forecast snow falls, and hides a brush mark once 3 cm lie on
+  it, and a print at 6 cm, and no sooner.
+- **A bolt gets you home,** and sweeps nothing. The way that it takes, and the prints and photos that
+  it leaves, are only tested.
+- **The winter ends when it should.** You starve if you're short of a night's meals. Otherwise you're
+  discovered if they search your den, which takes 50 suspicion, or else abandoned if their interest is
+  0. If none of those happens, spring comes after the 12th night, and no sooner.
+- **Food comes from the pantry.** The larder gains only the night's dish, once, and only if you stepped
+  into the camp and slept in your den.
+- **The preview is exact.** Whenever you can sleep, it has just the finds, the searched cave and the
+  interest that the morning brings.
+
+## What's checked as the game runs
+- Each valley is checked, as it's made, for a walk to everywhere that's open.
+- Each place for the camp is checked for a walk of at most 30 steps to every cave, so that a raid fits
+  in a night. That the steps are counted rightly is only tested.
 
 ## What's only tested
-- That the camp and every cave can be walked to. Each valley is also checked for that as it's made.
-- That the gauges' preview is just what the morning brings.
-- Where the camp and cameras move, the photos, the screens and the keys.
+- Where the camp, the cameras and the round move to.
+- Each winter's snowfalls, dishes and daily loss of interest.
+- The screens and the keys, including undo. The scientists' map, your own tracks, the gauges and the
+  warnings are read back off the screen through whole winters, and compared with the game. Colors
+  aren't checked.
 - The balance: robots that never sweep are found, those that always sweep are usually abandoned, and
   those that plan usually see the spring. Not every valley is known to be winnable.
 
