@@ -198,8 +198,9 @@ fn Winter.bolt(edit self) {
 
   way = @way_home()
   for done, heading in way {
+    // She's as far along the way as the steps that are done.
     invariant @yeti.x == (old @yeti).x + way[..done].sum(each => each.dx)
-    invariant @yeti.y == (old @yeti).y + way[..done].sum(each => each.dy)
+      and @yeti.y == (old @yeti).y + way[..done].sum(each => each.dy)
 
     @move(heading, :walking)
   }
