@@ -120,6 +120,26 @@ test "the morning says when she has bolted, and what she dropped" {
   expect screen_after("wwdddddddddd" + "da".repeat(24) + "\r\r").contains("dropped a tray of momos")
 }
 
+test "once dawn has caught her, the loot isn't counted, and she's warned if she'll starve" {
+  caught = to_next_night + "wwdddddddddd" + "da".repeat(24)
+  expect screen_after(caught + "\r\r").contains("STARVED OUT")
+  screen = screen_after(caught)
+  expect screen.contains("Larder   1, you eat 2")
+  expect screen.contains("Dawn!") and screen.contains("You'll starve")
+}
+
+test "she's warned if her bolt will lead them to the den" {
+  caught = raid + to_next_night + "ddddddddd" + "da".repeat(25) + "d"
+  expect screen_after(caught + "\r\r").contains("DISCOVERED")
+  expect screen_after(caught).contains("they'll walk into your den!")
+}
+
+test "their map doesn't hide a warning, or why a key did nothing" {
+  expect screen_after(to_next_night + "m\r\r").contains("STARVED OUT")
+  expect screen_after(to_next_night + "m").contains("You'll starve")
+  expect screen_after("dm\r").contains("only sleep in your den")
+}
+
 test "the forecast gives tonight's snow and two more nights', and what it takes to hide a mark" {
   var app = bare_app(), session = ui.Session.new((80, 24))
   outlooks = [2, 3, 6, 0].map(snowfall => Outlook { snowfall, boredom: 0, dish: :ham })
