@@ -141,23 +141,38 @@ fn expect_news(night: Str, morning: Str, dusk: Winter, dawn: Winter, found: [Clu
   }
 }
 
-// The last morning names the ending, and no loss comes without a warning the night before.
-fn expect_verdict(night: Str, morning: Str, ending: Ending) {
-  (warning, headline) = match ending {
-    :spring => ("", "SPRING!")
-    :discovered => ("they'll walk into your den", "DISCOVERED")
-    :abandoned => ("they'll give up", "ABANDONED")
-    :starved => ("You'll starve", "STARVED OUT")
+table Loss   | ending: Ending | warning: Str                 | headline: Str {
+  discovered | :discovered    | "they'll walk into your den" | "DISCOVERED"
+  abandoned  | :abandoned     | "they'll give up"            | "ABANDONED"
+  starved    | :starved       | "You'll starve"              | "STARVED OUT"
+}
+
+// A screen on which Enter ends the night warns of the loss that follows, and of no other. Its
+// larder has just the meals that she'll have to eat from.
+fn expect_fair_warning(screen: Str, dawn: Winter) {
+  for loss in Loss.all {
+    expect screen.contains(loss.warning) == (dawn.ending == loss.ending)
   }
 
-  expect morning.contains(headline)
-  expect night.contains(warning) or night.contains("Dawn!")
+  amounts = gauge(screen, "Larder").filter_map(word => word.trim_suffix(",").to_int())
+  left_over = amounts[..amounts.size - 1].sum() - amounts[amounts.size - 1]
+  expect (left_over < 0) == (dawn.ending == :starved) and max(left_over, 0) == dawn.larder
+}
+
+fn expect_verdict(morning: Str, ending: Ending?) {
+  for loss in Loss.all {
+    expect morning.contains(loss.headline) == (ending == loss.ending)
+  }
+
+  expect morning.contains("SPRING!") == (ending == :spring)
 }
 
 // Sleeps, and checks each screen from the end of this night to the start of the next.
 fn sleep_and_look(edit app: App) {
   dusk = app.winter
+  app.is_reading_map = false
   night = screen_after(edit app, "")
+  behind_map = screen_after(edit app, "m")
   morning = screen_after(edit app, "\r\r")
   dawn = app.winter
   clues = dawn.team.notebook.clues
@@ -172,7 +187,10 @@ fn sleep_and_look(edit app: App) {
   expect gauge(night, "Dark").last() == "{dusk.time_left}"
   expect gauge(morning, "Larder")[1] == "{dawn.larder}"
   if dusk.is_home() { expect_traces(night, dusk, found) }
-  if dawn.ending is some(ending) { return expect_verdict(night, morning, ending) }
+  expect_fair_warning(night, dawn)
+  expect_fair_warning(behind_map, dawn)
+  expect_verdict(morning, dawn.ending)
+  if dawn.ending is not none { return }
 
   map = screen_after(edit app, "\rm")
   expect_map(map, clues, dawn.team.site.camp)
@@ -193,7 +211,26 @@ test "the screens tell the truth all through a random winter" (seed: u32) {
       }
     }
 
-    app.is_reading_map = false
+    sleep_and_look(edit app)
+  }
+}
+
+fn walk_to(edit app: App, goal: Spot) {
+  for heading in app.winter.valley.route(app.winter.yeti, goal) { app.step(heading) }
+}
+
+// These nights bring each kind of loss, and often two at once.
+test "the screens tell the truth when she skips raids, or stays out until dawn" (seed: u32) {
+  set_time_limit(120s)
+  var app = App.new(seed), rng = random.new(seed)
+  while app.winter.ending is none {
+    (camp, den) = (app.winter.team.site.camp, app.winter.yeti)
+    if rng.chance(0.7) { walk_to(edit app, camp) }
+    if rng.chance(0.6) { walk_to(edit app, den) }
+    while not app.winter.is_home() and app.winter.time_left > 0 {
+      app.step(Heading.all[rng.below(Heading.all.size)])
+    }
+
     sleep_and_look(edit app)
   }
 }
