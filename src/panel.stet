@@ -60,7 +60,7 @@ pub fn draw_yeti(edit frame: Frame, game: Winter, gait: Gait) {
     Run { text: "put away" }
   }
 
-  loot = if game.has_raided { " +{game.loot()}" } else { "" }
+  loot = if game.loot() > 0 { " +{game.loot()}" } else { "" }
   snowfalls =
     game.outlooks[game.night..].first_items(forecast_nights).map(each => "{each.snowfall}")
   later = if snowfalls.size > 1 { ", then {snowfalls[1..].join(", ")}" } else { "" }

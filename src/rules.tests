@@ -76,7 +76,8 @@ test "the scientists find just the new marks that lie where they walked" (seed: 
 
     report = game.sleep()
     expect is_one_walk(dusk, report)
-    expect dusk.preview() == winter.Preview { report, interest: game.team.interest }
+    expect dusk.preview()
+      == winter.Preview { report, interest: game.team.interest, ending: game.ending }
 
     var expected = Set<(Spot, Sign)>(), prints = 0
     for edit entry in diary {

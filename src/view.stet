@@ -111,9 +111,14 @@ fn night_screen(app: App) {
     },
   )
 
-  if app.is_reading_map { return ui.label(words.map_caption(game)) }
-  ui.label(words.errand(game))
-  ui.label(words.weather(game.tonight().snowfall), style: quiet)
+  // Every key still works while the map is up, so it only takes the weather's line.
+  ui.label(words.errand(game), style: if game.is_caught_by_dawn() { alarm } else { Style {} })
+  if app.is_reading_map {
+    ui.label(words.map_caption(game))
+  } else {
+    ui.label(words.weather(game.tonight().snowfall), style: quiet)
+  }
+
   if words.warning(game, preview) is some(warning) { ui.label(warning, style: alarm) }
   if app.refusal is some(refusal) {
     ui.label(words.refusal(refusal), style: Style { color: :yellow })

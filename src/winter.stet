@@ -19,7 +19,7 @@ pub type Gait = walking | sweeping
 pub type Refusal = blocked | out_of_time | far_from_home | winter_is_over
 pub type Ending = spring | discovered | abandoned | starved
 
-pub data Preview { report: Report, interest: Size }
+pub data Preview { report: Report, interest: Size, ending: Ending? }
 
 pub type Winter {
   pub readonly valley: Frozen<Valley>,
@@ -84,10 +84,16 @@ pub fn Winter.is_home(self) -> Bool { @yeti == @valley.mouth(@den) }
 
 pub fn Winter.way_home(self) -> List<Heading> { @valley.route(@yeti, @valley.mouth(@den)) }
 
-// The meals that she's carrying.
+pub fn Winter.is_caught_by_dawn(self) -> Bool { @time_left == 0 and not @is_home() }
+
+pub fn Winter.can_end_night(self) -> Bool { @is_home() or @time_left == 0 }
+
+// The meals that she's carrying. She drops them if dawn catches her outside.
 pub fn Winter.loot(self) -> Size {
-  if @has_raided { @tonight().dish.meals } else { 0 }
+  if @has_raided and not @is_caught_by_dawn() { @tonight().dish.meals } else { 0 }
 }
+
+fn Winter.food(self) -> Int { @larder + @loot() }
 
 // Ice and rock take no prints, so there's nothing on them to sweep.
 fn Winter.is_on_snow(self) -> Bool { @valley.ground_at(@yeti) is :snow }
@@ -172,13 +178,16 @@ pub fn Winter.preview(self) -> Preview {
     result.report == search.report and result.interest == search.team.interest
   }
 
+  // Whenever she can sleep, it has just the ending that the morning brings.
+  claim if @slept() returns dawn { result.ending == dawn.ending }
+
   // Until dawn, it supposes no bolt.
   claim if @time_left > 0 and @next_search() returns search { result.report == search.report }
 
   var trial = copy self
   if @time_left == 0 { trial.bolt() }
   report = trial.break_day()
-  Preview { report, interest: trial.team.interest }
+  Preview { report, interest: trial.team.interest, ending: trial.ending_after(report, @food()) }
 }
 
 fn Winter.bolt(edit self) {
@@ -298,15 +307,15 @@ pub fn Winter.sleep(edit self) -> Report {
   }
 
   if @ending is not none { fail Refusal.winter_is_over }
-  if not @is_home() and @time_left > 0 { fail Refusal.far_from_home }
+  if not @can_end_night() { fail Refusal.far_from_home }
 
-  food = @larder + if @is_home() { @loot() } else { 0 }
+  food = @food()
   @bolt()
   report = @break_day()
 
   @larder = max(food - appetite, 0)
   @has_raided = false
-  @ending = if food < appetite { :starved } else { @ending_after(report) }
+  @ending = @ending_after(report, food)
   if @ending is none {
     @team.move_on(@valley, report)
     @traces.reload_cameras()
@@ -317,7 +326,8 @@ pub fn Winter.sleep(edit self) -> Report {
   report
 }
 
-fn Winter.ending_after(self, report: Report) -> Ending? {
+fn Winter.ending_after(self, report: Report, food: Int) -> Ending? {
+  if food < appetite { return :starved }
   if report.entered == @den { return :discovered }
   if @team.interest == 0 { return :abandoned }
   if @night + 1 == @outlooks.size { return :spring }
@@ -329,6 +339,12 @@ fn Winter.ending_after(self, report: Report) -> Ending? {
 fn Winter.bolted(self) -> Winter {
   var after = self
   after.bolt()
+  after
+}
+
+fn Winter.slept(self) -> Winter {
+  var after = self
+  _ = after.sleep()
   after
 }
 

@@ -11,30 +11,31 @@ pub table refusal(reason: Refusal) -> Str {
   :winter_is_over => "The winter is over."
 }
 
+table loss_warning(ending: Ending) -> Str? {
+  :starved    => "You'll starve unless you bring dinner home by dawn."
+  :discovered => "As the tracks lie, they'll walk into your den!"
+  :abandoned  => "As the tracks lie, they'll give up and go home. Leave them more!"
+  :spring     => none
+}
+
 // The most pressing thing that will go wrong if the night goes on as it is.
 pub fn warning(game: Winter, preview: Preview) -> Text? {
-  if not game.is_home() and game.time_left == 0 {
-    return "Dawn! Press Enter to bolt for home, unswept and empty-handed."
+  // While she's out, she may be on her way to the pantry, so these come before her hunger.
+  if not game.can_end_night() {
+    if preview.report.entered == game.den { return loss_warning(:discovered) }
+    if game.way_home().size > game.time_left { return "You can't get home before dawn." }
   }
 
-  if preview.report.entered == game.den { return "As the tracks lie, they'll walk into your den!" }
-  if game.way_home().size > game.time_left { return "You can't get home before dawn." }
-  if game.larder + game.loot() < winter.appetite {
-    return "You'll starve unless you raid the pantry tonight."
-  }
-
-  if preview.interest == 0 {
-    return "As the tracks lie, they'll give up and go home. Leave them more!"
-  }
-
-  if preview.report.entered is some(cave) {
-    return "As the tracks lie, they'll search cave {cave.letter}, and you'll have one decoy fewer."
-  }
-
-  none
+  if preview.ending is some(ending) and loss_warning(ending) is some(loss) { return loss }
+  cave = try preview.report.entered
+  "As the tracks lie, they'll search cave {cave.letter}, and you'll have one decoy fewer."
 }
 
 pub fn errand(game: Winter) -> Text {
+  if game.is_caught_by_dawn() {
+    return "Dawn! Press Enter to bolt for home, unswept and empty-handed."
+  }
+
   dish = game.tonight().dish
   if not game.has_raided {
     return "You can smell {dish.title} in the camp, /\\. That's {dish.meals} meals."
