@@ -58,6 +58,11 @@ pub fn Winter.new(seed: u32) -> Winter {
   claim result.larder == 3 and not result.has_raided
   claim result.team.notebook.clues.is_empty() and result.team.notebook.ruled_out.is_empty()
 
+  // Only this function picks the den, and the scientists still begin from the land alone.
+  claim identical(result.team, Expedition.arrive(Site.first(result.valley)))
+  claim result.is_home() and result.time_left == 60
+  claim result.traces.marks.is_empty() and result.traces.photos.is_empty()
+
   var rng = random.new(seed)
   land = Valley.generate(edit rng)
   den = Cave.all[rng.below(Cave.all.size)]
