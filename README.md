@@ -49,15 +49,16 @@ short of the screen and the keys. That the game never crashes is only tested.
   winter is over.
 - **Snow hides marks on time.** Each night's forecast snow falls, and hides a brush mark once 3 cm lie on
   it, and a print at 6 cm, and no sooner.
-- **A bolt gets you home,** and sweeps nothing. The way that it takes, and the prints and photos that
-  it leaves, are only tested.
+- **A bolt gets you home.** It leaves a print on all the snow along its way, and changes no other mark.
+  That the way is a shortest walk, which way the prints point, and the photos that it sets off are only
+  tested.
 - **The winter ends when it should.** You starve if you're short of a night's meals. Otherwise you're
   discovered if they search your den, which takes 50 suspicion, or else abandoned if their interest is
   0. If none of those happens, spring comes after the 12th night, and no sooner.
 - **Food comes from the pantry.** The larder gains only the night's dish, once, and only if you stepped
   into the camp and slept in your den.
-- **The preview is exact.** Whenever you can sleep, it has just the finds, the searched cave and the
-  interest that the morning brings.
+- **The preview is exact.** Whenever you can sleep, it has just the finds, the searched cave, the
+  interest and the ending that the morning brings.
 
 ## What's checked as the game runs
 - Each valley is checked, as it's made, for a walk to everywhere that's open.

@@ -17,6 +17,16 @@ pub spec fn steps_apart(a: Spot, b: Spot) -> Int {
   max(a.x, b.x) - min(a.x, b.x) + max(a.y, b.y) - min(a.y, b.y)
 }
 
+pub spec fn is_end_of(spot: Spot, from: Spot, steps: [Heading]) -> Bool {
+  spot.x == from.x + steps.sum(heading => heading.dx)
+    and spot.y == from.y + steps.sum(heading => heading.dy)
+}
+
+// Whether one of these steps begins at `spot`.
+pub spec fn is_along(spot: Spot, from: Spot, steps: [Heading]) -> Bool {
+  any done in 0..steps.size { is_end_of(spot, from, steps[..done]) }
+}
+
 pub spec fn is_within_45_degrees(from: Spot, heading: Heading, to: Spot) -> Bool {
   from != to and match heading {
     :north => (to.x - from.x).abs() <= from.y - to.y
