@@ -24,6 +24,12 @@ test "cameras go to the two likeliest caves, and to the end of the trail" {
   expect site.cameras[2] == trail_end
 }
 
+test "on a morning with no trail, the third camera stays where it is" {
+  trail_end = Spot { x: 14, y: 13 }
+  site = Site.first(bare).follow(bare, [:d, :g], trail_end).follow(bare, [:d, :g], none)
+  expect site.cameras.has(trail_end)
+}
+
 type Leads = List<Cave> where it.size <= 6
 
 test "wherever they go, the pantry can be reached, and no camera watches it or a cave" (
