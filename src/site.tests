@@ -74,16 +74,21 @@ test "each move of the camp, the cameras and the round is as NOTES.md says" (
   var site = Site.first(land)
   for lead in leads {
     runner_up = Cave.all[(Int(lead) + 1 + rng.below(6)) % 7]
-    trail_end = rng.choice(site.round) else panic("a round is never empty")
+    suspects = copy [lead, runner_up][..min(rng.below(4), 2)]
+    trail_end: Spot? = if rng.chance(0.6) { rng.choice(site.round) } else { none }
     before = site
-    site = site.follow(land, [lead, runner_up], trail_end)
+    site = site.follow(land, suspects, trail_end)
     expect spread(land, [before.camp], 3).has(site.camp)
     expect mouths.all(mouth => site.camp.distance(mouth) >= 5)
     to_lead = land.steps_from(land.mouth(lead))
-    expect site.camp == before.camp or to_lead[site.camp] < to_lead[before.camp]
+    expect site.camp == before.camp
+      or (not suspects.is_empty() and to_lead[site.camp] < to_lead[before.camp])
 
-    var taken = mouths + [site.camp]
-    for number, wish in [land.mouth(lead), land.mouth(runner_up), trail_end] {
+    // Each lead takes one camera, and each other camera keeps its own post.
+    var posts = copy before.cameras, taken = mouths + [site.camp]
+    for number, cave in suspects { posts[number] = land.mouth(cave) }
+    if trail_end is some(spot) { posts[suspects.size] = spot }
+    for number, wish in posts {
       (camera, steps) = (site.cameras[number], land.steps_from(wish))
       clear = steps.keys().filter(spot => taken.all(other => spot.distance(other) >= 3))
       expect clear.has(camera) and clear.all(spot => steps[spot] >= steps[camera])
