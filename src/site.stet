@@ -67,7 +67,7 @@ pub fn Site.follow(self, land: Valley, suspects: [Cave], trail_end: Spot?) -> Si
 
   var wanted = suspects.first_items(2).map(cave => land.mouth(cave))
   if trail_end is some(spot) { wanted.push(spot) }
-  wanted.extend(@cameras)
+  wanted.extend(@cameras.last_items(camera_count - wanted.size))
   Site.pitch(land, camp, wanted)
 }
 
