@@ -43,6 +43,8 @@ SPEC.md is a brief, so the length of the winter and every other number are our c
 - The camp moves up to 3 steps a day toward the likeliest cave, and keeps 5 from every cave. It never
   goes more than a 30-step walk from any cave. The three cameras go near the two likeliest caves and
   the end of the morning's trail. One that has no such lead stays where it is, unless it's crowded out.
+- A camera keeps 3 steps from the caves, the camp and the other cameras. Of the spots that are equally
+  near its lead, it takes one that's nearest the camp.
 - A camera photographs her first step onto or beside it each night, and the photo lies at the camera.
 - If several endings fall on one morning, starving comes first, then discovery, then abandonment.
 - The scientists' map shows the latest clue in each spot, and the camp hides a mark beneath it. At

@@ -92,6 +92,8 @@ test "each move of the camp, the cameras and the round is as NOTES.md says" (
       (camera, steps) = (site.cameras[number], land.steps_from(wish))
       clear = steps.keys().filter(spot => taken.all(other => spot.distance(other) >= 3))
       expect clear.has(camera) and clear.all(spot => steps[spot] >= steps[camera])
+      ties = clear.filter(spot => steps[spot] == steps[camera])
+      expect ties.all(spot => spot.distance(site.camp) >= camera.distance(site.camp))
       taken.push(camera)
     }
 
