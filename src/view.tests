@@ -1,7 +1,8 @@
 // A Session runs the view with no terminal.
+import random
 import ./almanac { Outlook }
 import ./valley { Valley }
-import ./winter { Winter }
+import ./winter { Gait, Winter }
 
 // A game in the bare valley, with no snowfall. The den is G, ten steps west of the middle.
 fn bare_app() -> App {
@@ -210,6 +211,36 @@ test "undo takes back steps, with their prints, photos and loot" {
   expect screen_after(there).contains("You've stolen")
   expect screen_after(there + "u".repeat(there.size + each(0, 3))) == screen_after("")
   expect screen_after("ddd\x7f") == screen_after("dd")
+}
+
+test "until dawn, the keys take just the steps that they name, less those taken back" (seed: u32) {
+  set_time_limit(120s)
+  var app = App.new(seed), session = ui.Session.new((80, 24)), rng = random.new(seed)
+  var game = app.winter, earlier = List<Winter>(), gait = Gait.walking
+  while game.time_left > 0 {
+    // The broom is soon put away, so that a night has many steps.
+    match rng.below(if gait is :sweeping { 4 } else { 8 }) {
+      0 => {
+        session.send_keys(" ")
+        gait = if gait is :walking { :sweeping } else { :walking }
+      }
+      1 => {
+        session.send_keys("u")
+        if earlier.pop() is some(before) { game = before }
+      }
+      else => {
+        (key, heading) =
+          [("w", Heading.north), ("d", :east), ("s", :south), ("a", :west)][rng.below(4)]
+        session.send_keys(key)
+        earlier.push(game)
+        game.step(heading, gait) catch _ { _ = earlier.pop() }
+      }
+    }
+
+    _ = render(edit session, edit app)
+    expect app.winter.traces == game.traces
+    expect (app.winter.yeti, app.winter.time_left) == (game.yeti, game.time_left)
+  }
 }
 
 test "undo doesn't reach back past a morning" {
