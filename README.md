@@ -69,8 +69,8 @@ short of the screen and the keys. That the game never crashes is only tested.
 - Where the camp, the cameras and the round move to.
 - Each winter's snowfalls, dishes and daily loss of interest.
 - The screens and the keys, including undo. The scientists' map, your own tracks, the gauges and the
-  warnings are read back off the screen through whole winters, and compared with the game. Colors
-  aren't checked.
+  warnings are read back off the screen through whole winters, and compared with the game. Of the
+  colors, only the marks' are checked, and that nothing in the night's valley matches its background.
 - The balance: robots that never sweep are found, those that always sweep are usually abandoned, and
   those that plan usually see the spring. Not every valley is known to be winnable.
 

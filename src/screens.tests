@@ -2,6 +2,7 @@
 // the scientists' notebook.
 import random
 import extra/term_ui as ui
+import extra/tui { Frame, Style }
 import ./app { App }
 import ./geometry { Heading, Spot }
 import ./notebook { Clue }
@@ -10,11 +11,13 @@ import ./valley { Cave }
 import ./view
 import ./winter { Ending, Winter }
 
-fn screen_after(edit app: App, keys: Str) -> Text {
+fn frame_after(edit app: App, keys: Str) -> Frame {
   var session = ui.Session.new((80, 24))
   session.send_keys(keys)
-  session.render((edit provider) => with ui.View = edit provider { view.show(edit app) }).text()
+  session.render((edit provider) => with ui.View = edit provider { view.show(edit app) })
 }
+
+fn screen_after(edit app: App, keys: Str) -> Text { frame_after(edit app, keys).text() }
 
 // The valley begins on the second line, with two columns for each spot.
 fn tiles(screen: Str) -> Map<Spot, Text> {
@@ -75,6 +78,30 @@ fn expect_traces(screen: Str, dusk: Winter, found: [Clue]) {
 
   _ = expected.swap_remove(dusk.yeti)
   expect evidence_shown(screen) == expected
+}
+
+fn styles(frame: Frame) -> Map<Spot, Style> {
+  var styles = Map<Spot, Style>()
+  for y, runs in frame.runs()[1..=valley.height] {
+    cells = runs.flat_map(run => List.filled(run.text.char_count(), run.style))
+    for x in 0..valley.width { styles[Spot { x, y }] = cells[2 * x] }
+  }
+
+  styles
+}
+
+// Nothing is drawn in the color of its background. A mark is red only if it's new and points to the
+// den, and bold only if they find it at dawn, which is all that shows that for one with no cave.
+fn expect_colors(frame: Frame, dusk: Winter, found: [Clue]) {
+  (shown, notes) = (styles(frame), dusk.team.notebook)
+  expect shown.all((_, style) => style.color != style.background)
+  for spot, _ in evidence_shown(frame.text()) {
+    if dusk.traces.photos.has(spot) { continue }
+    (mark, style) = (dusk.traces.marks[spot].evidence, shown[spot])
+    points_home = not notes.has(mark) and notes.interpret(mark, dusk.valley).cave == dusk.den
+    expect (style.color is :numbered(160) | :numbered(168)) == points_home
+    expect style.bold == found.any(clue => clue.evidence == mark)
+  }
 }
 
 // The words of the panel's line that begins with `name`.
@@ -171,7 +198,8 @@ fn expect_verdict(morning: Str, ending: Ending?) {
 fn sleep_and_look(edit app: App) {
   dusk = app.winter
   app.is_reading_map = false
-  night = screen_after(edit app, "")
+  frame = frame_after(edit app, "")
+  night = frame.text()
   behind_map = screen_after(edit app, "m")
   morning = screen_after(edit app, "\r\r")
   dawn = app.winter
@@ -181,6 +209,7 @@ fn sleep_and_look(edit app: App) {
   expect_gauges(night, dusk, dawn)
   expect_gauges(morning, dusk, dawn)
   expect_map(morning, found, dusk.team.site.camp)
+  expect_colors(frame, dusk, found)
   expect_round(night, dusk)
   expect_news(night, morning, dusk, dawn, found)
   expect gauge(night, "Snow")[1] == "{dusk.outlooks[dusk.night].snowfall}"

@@ -1,5 +1,5 @@
-// Draws the valley. Each spot is two columns wide, so that it's about square. Everything has a
-// glyph of its own, so the game can be played without color.
+// Draws the valley. Each spot is two columns wide, so that it's about square. The game can be
+// played without color, though a photo then looks like a print.
 import extra/tui { Frame, Run, Style }
 import ./geometry { Heading, Spot }
 import ./morning { Morning }
