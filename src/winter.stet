@@ -195,28 +195,20 @@ pub fn Winter.preview(self) -> Preview {
   Preview { report, interest: trial.team.interest, ending: trial.ending_after(report, @food()) }
 }
 
-spec fn Winter.has_new_print(self, spot: Spot) -> Bool {
-  @traces.marks.get(spot) is some(mark) and mark.evidence.sign is :print(_) and mark.cover == 0
-}
-
 fn Winter.bolt(edit self) {
   claim identical(self, Winter { ..old self, yeti: @yeti, traces: @traces })
   claim @is_home()
   claim if (old self).is_home() { identical(self, old self) }
 
-  // She has no time to sweep, so she leaves a print on all the snow along her way home.
-  spec from = old @yeti
-  spec steps = (old self).way_home()
+  // She has no time to sweep, so she leaves a print on all the snow along her way home. No other
+  // mark changes, so no old print is made new.
+  spec way_home = (old self).way_home()
   claim every spot: Spot {
-    if geometry.is_along(spot, from, steps) and @valley.ground_at(spot) is :snow {
-      @has_new_print(spot)
+    if geometry.is_along(spot, old @yeti, way_home) and @valley.ground_at(spot) is :snow {
+      @traces.marks.get(spot) is some(mark) and mark.evidence.sign is :print(_) and mark.cover == 0
+    } else {
+      @traces.marks.get(spot) == (old @traces).marks.get(spot)
     }
-  }
-
-  // No other mark changes, so no old print is made new.
-  claim every spot: Spot {
-    @traces.marks.get(spot) == (old @traces).marks.get(spot)
-      or (@has_new_print(spot) and geometry.is_along(spot, from, steps))
   }
 
   claim every spot, photo in (old @traces).photos { @traces.photos.get(spot) == photo }
@@ -224,7 +216,7 @@ fn Winter.bolt(edit self) {
   way = @way_home()
   for done, heading in way {
     // She's as far along the way as the steps that are done.
-    invariant geometry.is_end_of(@yeti, from, way[..done])
+    invariant geometry.is_end_of(@yeti, old @yeti, way[..done])
 
     @move(heading, :walking)
   }
