@@ -266,20 +266,7 @@ test "the screens tell the truth when she skips raids, or stays out until dawn" 
 
 // Random winters are short. This is the way through valley 1 that test/run.py takes, one night to a
 // line. A capital is a step with the broom out.
-const winning_nights = [
-  "wwwwwaawwwaSasaSSSADDDDSDSDS",
-  "AAAWWAWAwwDwdwdSSaSaSasaDDDDDSDS",
-  "wwawawawawaadsDsDSDSDSDS",
-  "WWWAWAWAWAWAAWsddsdSSSDSDSDS",
-  "awwaawawawawdsssaDDDDSDSDS",
-  "wawawawawawawassDsDDDSDSDSDS",
-  "wwwawawawawaawssssDDDSDSDSDS",
-  "wwwwwaawwawaSaaSdSDSDSDSDSDS",
-  "wawawawawawawawawawawawaddddsdsdSSSSdSDSDSDSDSDs",
-  "wwwwwaawwwawawwwaaaaadsdsdSSSSdSDSDSDSDSDS",
-  "wawawawawawawawawadddSSddddwdddddwdwdssssSSASASAassa",
-  "wwwwawawawaaawwSSSdSDSDSDSDSDS",
-]
+const winning_nights: Str = embed "../test/winning_nights.txt"
 
 table heading_of(key: Char) -> Heading {
   'w'  => :north
@@ -291,7 +278,7 @@ table heading_of(key: Char) -> Heading {
 test "the screens tell the truth all through a long winter, with a full notebook" {
   set_time_limit(120s)
   var app = App.new(1)
-  for steps in winning_nights {
+  for steps in winning_nights.lines() {
     for key in steps.chars {
       app.gait = if key is 'A'..='Z' { :sweeping } else { :walking }
       app.step(heading_of(key.lower_ascii()))

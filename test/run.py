@@ -2,6 +2,7 @@
 """Plays a whole winter in the built program, $PROGRAM, on a pseudo-terminal."""
 import fcntl
 import os
+import pathlib
 import pty
 import re
 import select
@@ -12,20 +13,7 @@ import termios
 REDRAW = "\x0c"
 
 # A way through valley 1, one night to a line. A capital is a step with the broom out.
-NIGHTS = [
-    "wwwwwaawwwaSasaSSSADDDDSDSDS",
-    "AAAWWAWAwwDwdwdSSaSaSasaDDDDDSDS",
-    "wwawawawawaadsDsDSDSDSDS",
-    "WWWAWAWAWAWAAWsddsdSSSDSDSDS",
-    "awwaawawawawdsssaDDDDSDSDS",
-    "wawawawawawawassDsDDDSDSDSDS",
-    "wwwawawawawaawssssDDDSDSDSDS",
-    "wwwwwaawwawaSaaSdSDSDSDSDSDS",
-    "wawawawawawawawawawawawaddddsdsdSSSSdSDSDSDSDSDs",
-    "wwwwwaawwwawawwwaaaaadsdsdSSSSdSDSDSDSDSDS",
-    "wawawawawawawawawadddSSddddwdddddwdwdssssSSASASAassa",
-    "wwwwawawawaaawwSSSdSDSDSDSDSDS",
-]
+NIGHTS = pathlib.Path(__file__).with_name("winning_nights.txt").read_text().split()
 
 keyboard, terminal = pty.openpty()
 fcntl.ioctl(terminal, termios.TIOCSWINSZ, struct.pack("4H", 24, 80, 0, 0))

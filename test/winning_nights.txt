@@ -1,0 +1,12 @@
+wwwwwaawwwaSasaSSSADDDDSDSDS
+AAAWWAWAwwDwdwdSSaSaSasaDDDDDSDS
+wwawawawawaadsDsDSDSDSDS
+WWWAWAWAWAWAAWsddsdSSSDSDSDS
+awwaawawawawdsssaDDDDSDSDS
+wawawawawawawassDsDDDSDSDSDS
+wwwawawawawaawssssDDDSDSDSDS
+wwwwwaawwawaSaaSdSDSDSDSDSDS
+wawawawawawawawawawawawaddddsdsdSSSSdSDSDSDSDSDs
+wwwwwaawwwawawwwaaaaadsdsdSSSSdSDSDSDSDSDS
+wawawawawawawawawadddSSddddwdddddwdwdssssSSASASAassa
+wwwwawawawaaawwSSSdSDSDSDSDSDS
