@@ -8,6 +8,12 @@ SPEC.md is a brief, so the length of the winter and every other number are our c
   about time and direction, and not a gamble.
 - Does rule 6 mean that there's time for the walk, or only that there's a way? We say time, at a walk
   and with none to spare for sweeping, since a pantry that can't be raided would starve her unfairly.
+  Leaving time to sweep would mean keeping the camp nearer to every cave.
+- Should Enter ask before she sleeps through a night without a step? We don't ask. But Enter also skips
+  the morning's replay and goes on from it, so if the replay has just ended by itself, a double press
+  costs a whole night, which can starve her. It could ask first, or sleep could have a key of its own.
+- Should she see the mark under the camp or a camera? We draw the landmark, and count the mark in the
+  gauges and warnings. Most raids leave one under the camp. The panel could have a line for it.
 - Is a raid evidence? We say no. Only prints, brush marks and photos are.
 
 ## Rules that must always hold
@@ -17,7 +23,7 @@ SPEC.md is a brief, so the length of the winter and every other number are our c
 3. Sweeping removes my print and leaves a faint mark, which stays until the stated amount of new
    snow has fallen, and no longer.
 4. I only lose for a reason that I could see: their interest ran out, enough evidence pointed at my
-   den, or my larder was bare.
+   den, or my larder was bare. Whenever Enter would lose the winter, the screen warns of that loss.
 5. Food only comes from their pantry, once a night.
 6. I can always walk to the pantry and back to my den in one night.
 
@@ -26,7 +32,9 @@ SPEC.md is a brief, so the length of the winter and every other number are our c
 - A mark goes on the spot that she leaves, and replaces any mark there. A new print on an old one is
   new evidence, and sweeping again starts the 3 cm over.
 - Each night begins with the broom put away.
+- Letter keys are lower case, so they do nothing with Caps Lock on. They all work while the map is up.
 - If dawn catches her outside, she bolts home by a shortest way, leaving prints and dropping her loot.
+  The gauges and warnings allow for that from the moment of dawn, but those prints aren't drawn yet.
 - Snow falls after her walk and before the search. Every winter has the same snowfalls and dishes, in
   a shuffled order, and the first night is clear.
 - She starts with 3 meals and eats 2 a night. A dish is 2 to 4.
