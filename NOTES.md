@@ -2,19 +2,11 @@
 
 ## Open questions
 SPEC.md is a brief, so the length of the winter and every other number are our choices. So are these:
-- Is it a loss if the scientists leave while the larder could last until spring? We say yes, even on
-  the last morning.
-- Should the player know what the scientists will find? We show it exactly, so a night is a puzzle
-  about time and direction, and not a gamble.
-- Does rule 6 mean that there's time for the walk, or only that there's a way? We say time, at a walk
-  and with none to spare for sweeping, since a pantry that can't be raided would starve her unfairly.
-  Leaving time to sweep would mean keeping the camp nearer to every cave.
 - Should Enter ask before she sleeps through a night without a step? We don't ask. But Enter also skips
   the morning's replay and goes on from it, so if the replay has just ended by itself, a double press
   costs a whole night, which can starve her. It could ask first, or sleep could have a key of its own.
 - Should she see the mark under the camp or a camera? We draw the landmark, and count the mark in the
   gauges and warnings. Most raids leave one under the camp. The panel could have a line for it.
-- Is a raid evidence? We say no. Only prints, brush marks and photos are.
 
 ## Rules that must always hold
 1. The scientists' map holds only evidence that they reached and examined. They never peek at where
@@ -25,7 +17,8 @@ SPEC.md is a brief, so the length of the winter and every other number are our c
 4. I only lose for a reason that I could see: their interest ran out, enough evidence pointed at my
    den, or my larder was bare. Whenever Enter would lose the winter, the screen warns of that loss.
 5. Food only comes from their pantry, once a night.
-6. I can always walk to the pantry and back to my den in one night.
+6. I can always walk to the pantry and back to my den in one night. That promises time for the walk,
+   and none for sweeping.
 
 ## Other rules
 - A night is 60 paces. A step takes 1, or 2 if it sweeps snow. Ice, rock and cave mouths take no marks.
@@ -38,6 +31,8 @@ SPEC.md is a brief, so the length of the winter and every other number are our c
 - Snow falls after her walk and before the search. Every winter has the same snowfalls and dishes, in
   a shuffled order, and the first night is clear.
 - She starts with 3 meals and eats 2 a night. A dish is 2 to 4.
+- A raid isn't in itself evidence. Only prints, brush marks and photos are.
+- The morning is previewed exactly, so a night is a puzzle about time and direction, and not a gamble.
 - Interest starts at 50 and stops at 100. The first morning costs 20, and each later one costs 1 more.
   A print earns 2, a photo 12, and a brush mark nothing.
 - A print casts 2 suspicion and a photo 8, on the nearest unsearched cave within 45 degrees of its
@@ -54,6 +49,8 @@ SPEC.md is a brief, so the length of the winter and every other number are our c
 - A camera keeps 3 steps from the caves, the camp and the other cameras. Of the spots that are equally
   near its lead, it takes one that's nearest the camp.
 - A camera photographs her first step onto or beside it each night, and the photo lies at the camera.
+- The scientists leaving is always a loss, even on the last morning, or if the larder could last until
+  spring.
 - If several endings fall on one morning, starving comes first, then discovery, then abandonment.
 - The scientists' map shows the latest clue in each spot, and the camp hides a mark beneath it. At
   night a camera hides one too. The gauges count every clue, whether it shows or not.
