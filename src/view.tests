@@ -18,11 +18,13 @@ fn render(edit session: ui.Session, edit app: App) -> Text {
 }
 
 // Returns the text on the screen after these keys are typed.
-fn screen_after(keys: Str) -> Text {
-  var app = bare_app(), session = ui.Session.new((80, 24))
-  session.send_keys(keys)
+fn screen_after(keys: Str, take app: App = bare_app()) -> Text {
+  var session = ui.Session.new((80, 24))
+  session.send_keys(keys, uses_alt: false)
   render(edit session, edit app)
 }
+
+fn valley_1_after(keys: Str) -> Text { screen_after(keys, App.new(1)) }
 
 test "the screen shows every cave, and which is the den" {
   expect screen_after("d").contains(each("∩A", "∩B", "∩C", "∩D", "∩E", "∩F", "⌂G"))
@@ -51,6 +53,31 @@ test "Enter sleeps in the den, and elsewhere says why not" {
   expect screen_after("\r").contains("Morning 1 of 12")
   expect screen_after("d\r").contains("only sleep in your den")
   expect not screen_after("d\rd").contains("only sleep in your den")
+}
+
+const sleep_question = "Sleep through the night?"
+
+test "Enter asks before it sleeps through a night, however often it's pressed" {
+  asked = "\r".repeat(5)
+  expect valley_1_after(asked).contains(each("Night 1 of 12", sleep_question))
+  expect valley_1_after(asked + "n") == valley_1_after("")
+  expect valley_1_after(asked + "n").contains("Dark     ████████████ 60")
+  expect valley_1_after(asked + "nwu\r").contains(sleep_question)
+  morning = valley_1_after(asked + "nwu\ry\r")
+  expect morning.contains("Morning 1 of 12") and morning.contains("Interest 50→30")
+  expect morning.contains("Larder   1")
+}
+
+test "an Enter too many after the replay doesn't starve her, and the warning stays in view" {
+  night_2 = "\ry\r\r"
+  expect valley_1_after(night_2 + "\r").contains(each(sleep_question, "You'll starve"))
+  expect valley_1_after(night_2 + "\r\x1b") == valley_1_after(night_2)
+  expect valley_1_after(night_2 + "\r\x1b\ry\r").contains("STARVED OUT")
+}
+
+test "once she has taken a step, Enter sleeps at once" {
+  screen = valley_1_after("ws\r")
+  expect screen.contains("Morning 1 of 12") and not screen.contains(sleep_question)
 }
 
 test "the camp is on the screen, and a raid shows what she carries" {
