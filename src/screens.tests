@@ -11,8 +11,8 @@ import ./valley { Cave }
 import ./view
 import ./winter { Ending, Winter }
 
-fn frame_after(edit app: App, keys: Str) -> Frame {
-  var session = ui.Session.new((80, 24))
+fn frame_after(edit app: App, keys: Str, columns: Int = 80) -> Frame {
+  var session = ui.Session.new((columns, 24))
   session.send_keys(keys)
   session.render((edit provider) => with ui.View = edit provider { view.show(edit app) })
 }
@@ -290,4 +290,40 @@ test "the screens tell the truth all through a long winter, with a full notebook
   notes = app.winter.team.notebook
   expect notes.clues.size > 100 and not notes.ruled_out.is_empty()
   expect screen_after(edit app, "").contains("SPRING!")
+}
+
+// Enter comes up most, and a step is often taken back or retraced.
+const stray_keys = "\r\r\r\r\r\ryyyn\x1bwsuu m?q"
+
+// Each key is judged by the screen that it's pressed on, which is sometimes too small for the game.
+test "a night ends only by a key that means it, on a screen that warns of any loss" (seed: u32) {
+  set_time_limit(120s)
+  var app = App.new(seed), rng = random.new(seed)
+  for _ in 0..60 {
+    if app.winter.ending is not none { return }
+    (key, columns) =
+      (stray_keys.chars.list()[rng.below(stray_keys.size)], if rng.chance(0.1) { 79 } else { 80 })
+    dusk = app.winter
+    before = frame_after(edit app, "", columns).text()
+    after = frame_after(edit app, "{key}", columns).text()
+
+    is_night = before.contains("Night {dusk.night + 1} of") and not before.contains("Give up")
+    is_asked = is_night and before.contains("Sleep through the night?")
+    has_stepped = dusk.time_left < 60
+    has_slept = app.winter.night != dusk.night or app.winter.ending is not none
+    expect has_slept == match key {
+      '\r' => is_night and has_stepped and dusk.can_end_night()
+      'y' => is_asked
+      else => false
+    }
+
+    if has_slept { expect_fair_warning(before, app.winter) }
+    if is_night and key != '?' {
+      expect after.contains("Sleep through the night?")
+        == if is_asked { key is not 'y' | 'n' | '\x1b' } else { key == '\r' and not has_stepped }
+    }
+
+    // The night waits for her answer.
+    if is_asked and key is not 'y' | 'n' | '\x1b' | '?' | 'q' { expect after == before }
+  }
 }
