@@ -2,9 +2,6 @@
 
 ## Open questions
 SPEC.md is a brief, so the length of the winter and every other number are our choices. So are these:
-- Should Enter ask before she sleeps through a night without a step? We don't ask. But Enter also skips
-  the morning's replay and goes on from it, so if the replay has just ended by itself, a double press
-  costs a whole night, which can starve her. It could ask first, or sleep could have a key of its own.
 - Should she see the mark under the camp or a camera? We draw the landmark, and count the mark in the
   gauges and warnings. Most raids leave one under the camp. The panel could have a line for it.
 
@@ -15,16 +12,21 @@ SPEC.md is a brief, so the length of the winter and every other number are our c
 3. Sweeping removes my print and leaves a faint mark, which stays until the stated amount of new
    snow has fallen, and no longer.
 4. I only lose for a reason that I could see: their interest ran out, enough evidence pointed at my
-   den, or my larder was bare. Whenever Enter would lose the winter, the screen warns of that loss.
+   den, or my larder was bare. Whenever a key would end the night and lose the winter, the screen
+   warns of that loss.
 5. Food only comes from their pantry, once a night.
 6. I can always walk to the pantry and back to my den in one night. That promises time for the walk,
    and none for sweeping.
+7. Enter alone never sleeps through a night in which I've taken no step.
 
 ## Other rules
 - A night is 60 paces. A step takes 1, or 2 if it sweeps snow. Ice, rock and cave mouths take no marks.
 - A mark goes on the spot that she leaves, and replaces any mark there. A new print on an old one is
   new evidence, and sweeping again starts the 3 cm over.
 - Each night begins with the broom put away.
+- If she has taken no step tonight, or has taken them all back, Enter asks "Sleep through the night?"
+  under the valley. `y` sleeps, and `n` or Esc returns to the night unchanged. `?` and `q` still work,
+  and no other key does anything.
 - Letter keys are lower case, so they do nothing with Caps Lock on. They all work while the map is up.
 - If dawn catches her outside, she bolts home by a shortest way, leaving prints and dropping her loot.
   The gauges and warnings allow for that from the moment of dawn, but those prints aren't drawn yet.

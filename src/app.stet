@@ -13,6 +13,7 @@ pub data App {
   is_reading_map: Bool = false,
   is_reading_help: Bool = false,
   is_confirming_quit: Bool = false,
+  is_confirming_sleep: Bool = false,
   gait: Gait = :walking,
   // Why the last key did nothing.
   refusal: Refusal? = none,
@@ -48,8 +49,14 @@ pub fn App.toggle_broom(edit self) {
   @gait = if @gait is :walking { :sweeping } else { :walking }
 }
 
+// The key that sleeps also moves the morning along, so one press too many mustn't cost her a night.
+pub fn App.sleep_or_ask(edit self) {
+  if @earlier.is_empty() { @is_confirming_sleep = true } else { @sleep() }
+}
+
 pub fn App.sleep(edit self) {
   @refusal = none
+  @is_confirming_sleep = false
   dusk = @winter
   report = @winter.sleep() catch refusal {
     @refusal = refusal

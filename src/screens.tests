@@ -201,7 +201,7 @@ fn sleep_and_look(edit app: App) {
   frame = frame_after(edit app, "")
   night = frame.text()
   behind_map = screen_after(edit app, "m")
-  morning = screen_after(edit app, "\r\r")
+  morning = screen_after(edit app, if dusk.time_left == 60 { "\ry\r" } else { "\r\r" })
   dawn = app.winter
   clues = dawn.team.notebook.clues
   found = clues[dusk.team.notebook.clues.size..]

@@ -54,7 +54,7 @@ fn screen(edit app: App) {
       morning_keys(edit app)
     } else {
       night_screen(app)
-      night_keys(edit app)
+      if app.is_confirming_sleep { sleep_question_keys(edit app) } else { night_keys(edit app) }
     }
 
     if ui.is_pressed(:char('?'), help: "help") { app.is_reading_help = true }
@@ -120,7 +120,11 @@ fn night_screen(app: App) {
   }
 
   if words.warning(game, preview) is some(warning) { ui.label(warning, style: alarm) }
-  if app.refusal is some(refusal) {
+
+  // A dialog would cover the clues and the gauges that she's deciding by.
+  if app.is_confirming_sleep {
+    ui.label("Sleep through the night?", style: Style { bold: true, reverse: true })
+  } else if app.refusal is some(refusal) {
     ui.label(words.refusal(refusal), style: Style { color: :yellow })
   }
 }
@@ -133,9 +137,16 @@ fn night_keys(edit app: App) {
   }
 
   if ui.is_pressed(:char(' '), help: "broom") { app.toggle_broom() }
-  if ui.is_pressed(:enter, help: "sleep") { app.sleep() }
+  if ui.is_pressed(:enter, help: "sleep") { app.sleep_or_ask() }
   if ui.is_pressed(:char('u'), help: "undo") or ui.is_pressed(:backspace) { app.undo() }
   if ui.is_pressed(:char('m'), help: "their map") { app.is_reading_map = not app.is_reading_map }
+}
+
+fn sleep_question_keys(edit app: App) {
+  if ui.is_pressed(:char('y'), help: "sleep") { app.sleep() }
+  if ui.is_pressed(:char('n'), help: "stay up") or ui.is_pressed(:escape) {
+    app.is_confirming_sleep = false
+  }
 }
 
 fn morning_screen(app: App, replay: Morning) {

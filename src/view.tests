@@ -13,6 +13,9 @@ fn bare_app() -> App {
 // Enter sleeps, skips the morning's replay, and goes on.
 const to_next_night = "\r\r\r"
 
+// If she has taken no step, it asks first.
+const idle_night = "\ry\r\r"
+
 fn render(edit session: ui.Session, edit app: App) -> Text {
   session.render((edit provider) => with ui.View = edit provider { show(edit app) }).text()
 }
@@ -42,7 +45,7 @@ test "Space takes out the broom, and puts it away" {
 
 test "each night begins with the broom put away" {
   expect screen_after(" ").contains("SWEEPING")
-  expect screen_after(" " + to_next_night).contains("Broom    put away")
+  expect screen_after(" " + idle_night).contains("Broom    put away")
 }
 
 test "the panel counts the steps home" {
@@ -50,7 +53,7 @@ test "the panel counts the steps home" {
 }
 
 test "Enter sleeps in the den, and elsewhere says why not" {
-  expect screen_after("\r").contains("Morning 1 of 12")
+  expect screen_after("da\r").contains("Morning 1 of 12")
   expect screen_after("d\r").contains("only sleep in your den")
   expect not screen_after("d\rd").contains("only sleep in your den")
 }
@@ -69,10 +72,9 @@ test "Enter asks before it sleeps through a night, however often it's pressed" {
 }
 
 test "an Enter too many after the replay doesn't starve her, and the warning stays in view" {
-  night_2 = "\ry\r\r"
-  expect valley_1_after(night_2 + "\r").contains(each(sleep_question, "You'll starve"))
-  expect valley_1_after(night_2 + "\r\x1b") == valley_1_after(night_2)
-  expect valley_1_after(night_2 + "\r\x1b\ry\r").contains("STARVED OUT")
+  expect valley_1_after(idle_night + "\r").contains(each(sleep_question, "You'll starve"))
+  expect valley_1_after(idle_night + "\r\x1b") == valley_1_after(idle_night)
+  expect valley_1_after(idle_night + "\r\x1b\ry\r").contains("STARVED OUT")
 }
 
 test "once she has taken a step, Enter sleeps at once" {
@@ -96,7 +98,7 @@ test "a print shows its cave, in capitals if they'll find it, and the gauges sho
 
 test "she's warned before she starves, or is caught by the dawn" {
   expect not screen_after("").contains("starve")
-  expect screen_after(to_next_night).contains("You'll starve")
+  expect screen_after(idle_night).contains("You'll starve")
   expect screen_after("dddd" + "da".repeat(27)).contains("can't get home before dawn")
   expect screen_after("dddd" + "da".repeat(28)).contains("Dawn!")
 }
@@ -118,7 +120,7 @@ test "she's warned that the scientists will give up, and then it's named" {
   app.winter =
     Winter.begin(Valley.bare(), :g, List.filled(2, Outlook { snowfall: 0, boredom, dish: :ham }))
   expect render(edit session, edit app).contains("they'll give up") == (boredom == 50)
-  session.send_keys("\r\r")
+  session.send_keys("\ry\r")
   expect render(edit session, edit app).contains("ABANDONED") == (boredom == 50)
 }
 
@@ -130,7 +132,7 @@ test "she isn't warned of starving if she has just enough, in the larder or in h
     dish: :momos,
   }))
 
-  session.send_keys(to_next_night + "wwdddddddddd")
+  session.send_keys(idle_night + "wwdddddddddd")
   expect not render(edit session, edit app).contains("starve")
   session.send_keys("ssaaaaaaaaaa" + to_next_night)
   screen = render(edit session, edit app)
@@ -149,7 +151,7 @@ test "the morning says when she has bolted, and what she dropped" {
 }
 
 test "once dawn has caught her, the loot isn't counted, and she's warned if she'll starve" {
-  caught = to_next_night + "wwdddddddddd" + "da".repeat(24)
+  caught = idle_night + "wwdddddddddd" + "da".repeat(24)
   expect screen_after(caught + "\r\r").contains("STARVED OUT")
   screen = screen_after(caught)
   expect screen.contains("Larder   1, you eat 2")
@@ -163,8 +165,8 @@ test "she's warned if her bolt will lead them to the den" {
 }
 
 test "their map doesn't hide a warning, or why a key did nothing" {
-  expect screen_after(to_next_night + "m\r\r").contains("STARVED OUT")
-  expect screen_after(to_next_night + "m").contains("You'll starve")
+  expect screen_after(idle_night + "m\ry\r").contains("STARVED OUT")
+  expect screen_after(idle_night + "m").contains("You'll starve")
   expect screen_after("dm\r").contains("only sleep in your den")
 }
 
@@ -226,7 +228,7 @@ test "the morning's map leaves out prints that they didn't reach" {
 }
 
 test "the last morning stays on the screen until she starts again" {
-  lost = to_next_night.repeat(4)
+  lost = idle_night.repeat(4)
   expect screen_after(lost).contains("STARVED OUT")
   expect screen_after(lost + "r").contains("valley 1 ")
     and screen_after(lost + "r").contains("Night 1 of")
@@ -298,7 +300,7 @@ fn quits_after(keys: Str) -> Bool {
 }
 
 test "q asks first if there's a winter to lose" {
-  expect quits_after("q") and quits_after("dqy") and quits_after(to_next_night.repeat(2) + "q")
+  expect quits_after("q") and quits_after("dqy") and quits_after(idle_night.repeat(2) + "q")
   expect not quits_after("dq") and not quits_after("dqny")
   expect screen_after("dqddn") == screen_after("d")
 }
@@ -331,6 +333,7 @@ test "any keys leave a whole screen, with nothing cut off" (seed: u32, choices: 
     " ",
     "\r",
     "\r\r",
+    "\ry",
     "u",
     "m",
     "?",
