@@ -327,3 +327,22 @@ test "a night ends only by a key that means it, on a screen that warns of any lo
     if is_asked and key is not 'y' | 'n' | '\x1b' | '?' | 'q' { expect after == before }
   }
 }
+
+// In valley 1, this ends in the camp.
+const to_camp = "wwawawawawa"
+
+test "at dawn the valley shows the prints that her bolt will leave, until she takes a step back" {
+  var app = App.new(1)
+  screen = screen_after(edit app, to_camp + "sw".repeat(24) + "s")
+  (yeti, den) = (app.winter.yeti, app.winter.valley.mouth(:e))
+  (east, south_east) = (yeti.step(:east), yeti.step(:east).step(:south))
+  shown = tiles(screen)
+  expect (shown[yeti], shown[east], shown[south_east]) == ("ÖÖ", "↓F", "→E")
+  expect shown[den.step(:north)] == "↓e"
+  for (name, reading) in [("Interest", "50→40"), ("⌂E", "0→4"), ("∩F", "0→4"), ("∩G", "0→2")] {
+    expect gauge(screen, name).has(reading)
+  }
+
+  before_dawn = evidence_shown(screen_after(edit app, "u"))
+  expect before_dawn[east] == "↑B" and not before_dawn.has(south_east)
+}
