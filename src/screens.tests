@@ -6,7 +6,8 @@ import extra/tui { Frame, Style }
 import ./app { App }
 import ./geometry { Heading, Spot }
 import ./notebook { Clue }
-import ./traces { Sign }
+import ./site { can_see }
+import ./traces { Sign, Traces }
 import ./valley { Cave }
 import ./view
 import ./winter { Ending, Winter }
@@ -58,14 +59,30 @@ fn expect_map(screen: Str, clues: [Clue], camp: Spot) {
   expect party.size <= 1 and evidence_shown(screen) == expected
 }
 
+// What she will have left by the morning, before any snow falls. Once dawn has come, that
+// includes a bolt for home.
+fn left_by_morning(dusk: Winter) -> Traces {
+  var left = dusk.traces, spot = dusk.yeti
+  if dusk.time_left > 0 { return left }
+  for heading in dusk.way_home() {
+    if dusk.valley.ground_at(spot) is :snow { left.tread(spot, heading) }
+    spot = spot.step(heading)
+    for camera in dusk.team.site.cameras {
+      if can_see(camera, spot) { left.photograph(camera, heading) }
+    }
+  }
+
+  left
+}
+
 // Her own view has every mark that isn't under something. It has a capital if they find it at dawn,
 // and no letter if they already have.
 fn expect_traces(screen: Str, dusk: Winter, found: [Clue]) {
-  (site, notes) = (dusk.team.site, dusk.team.notebook)
-  marks = dusk.traces.marks.values().map(mark => mark.evidence)
+  (site, notes, left) = (dusk.team.site, dusk.team.notebook, left_by_morning(dusk))
+  marks = left.marks.values().map(mark => mark.evidence)
   uncovered = marks.filter(mark => mark.spot != site.camp and not site.cameras.has(mark.spot))
   var expected = Map<Spot, Text>()
-  for evidence in uncovered + dusk.traces.photos.values() {
+  for evidence in uncovered + left.photos.values() {
     letter = notes.interpret(evidence, dusk.valley).cave?.letter else " "
     expected[evidence.spot] = if notes.clues.any(clue => clue.evidence == evidence) {
       "{symbol(evidence.sign)} "
@@ -93,11 +110,11 @@ fn styles(frame: Frame) -> Map<Spot, Style> {
 // Nothing is drawn in the color of its background. A mark is red only if it's new and points to the
 // den, and bold only if they find it at dawn, which is all that shows that for one with no cave.
 fn expect_colors(frame: Frame, dusk: Winter, found: [Clue]) {
-  (shown, notes) = (styles(frame), dusk.team.notebook)
+  (shown, notes, left) = (styles(frame), dusk.team.notebook, left_by_morning(dusk))
   expect shown.all((_, style) => style.color != style.background)
   for spot, _ in evidence_shown(frame.text()) {
-    if dusk.traces.photos.has(spot) { continue }
-    (mark, style) = (dusk.traces.marks[spot].evidence, shown[spot])
+    if left.photos.has(spot) { continue }
+    (mark, style) = (left.marks[spot].evidence, shown[spot])
     points_home = not notes.has(mark) and notes.interpret(mark, dusk.valley).cave == dusk.den
     expect (style.color is :numbered(160) | :numbered(168)) == points_home
     expect style.bold == found.any(clue => clue.evidence == mark)
@@ -135,10 +152,10 @@ fn expect_gauges(screen: Str, dusk: Winter, dawn: Winter) {
 
 // Their round is dotted wherever it's bare snow that no camera watches.
 fn expect_round(screen: Str, dusk: Winter) {
-  site = dusk.team.site
+  (site, left) = (dusk.team.site, left_by_morning(dusk))
   bare = site.round.filter(
     spot => dusk.valley.ground_at(spot) is :snow
-      and not dusk.traces.marks.has(spot)
+      and not left.marks.has(spot)
       and spot != site.camp
       and spot != dusk.yeti
       and site.cameras.all(camera => max((camera.x - spot.x).abs(), (camera.y - spot.y).abs()) > 1)
@@ -209,13 +226,13 @@ fn sleep_and_look(edit app: App) {
   expect_gauges(night, dusk, dawn)
   expect_gauges(morning, dusk, dawn)
   expect_map(morning, found, dusk.team.site.camp)
+  expect_traces(night, dusk, found)
   expect_colors(frame, dusk, found)
   expect_round(night, dusk)
   expect_news(night, morning, dusk, dawn, found)
   expect gauge(night, "Snow")[1] == "{dusk.outlooks[dusk.night].snowfall}"
   expect gauge(night, "Dark").last() == "{dusk.time_left}"
   expect gauge(morning, "Larder")[1] == "{dawn.larder}"
-  if dusk.is_home() { expect_traces(night, dusk, found) }
   expect_fair_warning(night, dawn)
   expect_fair_warning(behind_map, dawn)
   expect_verdict(morning, dawn.ending)
