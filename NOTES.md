@@ -29,7 +29,8 @@ SPEC.md is a brief, so the length of the winter and every other number are our c
   and no other key does anything.
 - Letter keys are lower case, so they do nothing with Caps Lock on. They all work while the map is up.
 - If dawn catches her outside, she bolts home by a shortest way, leaving prints and dropping her loot.
-  The gauges and warnings allow for that from the moment of dawn, but those prints aren't drawn yet.
+  From the moment of dawn, the gauges and warnings allow for that, and the valley shows the marks and
+  photos as the bolt will leave them. She's still drawn where she stands.
 - Snow falls after her walk and before the search. Every winter has the same snowfalls and dishes, in
   a shuffled order, and the first night is clear.
 - She starts with 3 meals and eats 2 a night. A dish is 2 to 4.

@@ -59,7 +59,8 @@ short of the screen and the keys. That the game never crashes is only tested.
 - **Food comes from the pantry.** The larder gains only the night's dish, once, and only if you stepped
   into the camp and slept in your den.
 - **The preview is exact.** Whenever you can sleep, it has just the finds, the searched cave, the
-  interest and the ending that the morning brings.
+  interest and the ending that the morning brings. It also has the marks and photos as you'll leave
+  them, after any bolt, and every find is one of those.
 
 ## What's checked as the game runs
 - Each valley is checked, as it's made, for a walk to everywhere that's open.

@@ -76,8 +76,9 @@ test "the scientists find just the new marks that lie where they walked" (seed: 
 
     report = game.sleep()
     expect is_one_walk(dusk, report)
-    expect dusk.preview()
-      == winter.Preview { report, interest: game.team.interest, ending: game.ending }
+    preview = dusk.preview()
+    expect (preview.report, preview.interest, preview.ending)
+      == (report, game.team.interest, game.ending)
 
     var expected = Set<(Spot, Sign)>(), prints = 0
     for edit entry in diary {

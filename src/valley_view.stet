@@ -7,7 +7,7 @@ import ./notebook { Clue }
 import ./site
 import ./traces { Evidence, Sign }
 import ./valley { Cave, Ground }
-import ./winter { Gait, Winter }
+import ./winter { Gait, Preview, Winter }
 
 // These are from the terminal's 256 colors.
 const black = 16
@@ -97,8 +97,9 @@ fn landmark_tile(game: Winter, spot: Spot) -> Tile? {
   none
 }
 
-fn night_tile(game: Winter, found: [Clue], spot: Spot) -> Tile {
-  if game.traces.photos.get(spot) is some(photo) {
+fn night_tile(game: Winter, preview: Preview, spot: Spot) -> Tile {
+  found = preview.report.clues
+  if preview.traces.photos.get(spot) is some(photo) {
     return tile(evidence_tile(game, photo, found).glyph, white, camera_color)
   }
 
@@ -107,7 +108,7 @@ fn night_tile(game: Winter, found: [Clue], spot: Spot) -> Tile {
   ground = game.valley.ground_at(spot)
   is_watched =
     ground.is_walkable and game.team.site.cameras.any(camera => site.can_see(camera, spot))
-  var shown = if game.traces.marks.get(spot) is some(mark) {
+  var shown = if preview.traces.marks.get(spot) is some(mark) {
     evidence_tile(game, mark.evidence, found)
   } else if is_watched {
     tile("*" + ground_tile(ground).glyph.last_bytes(1), camera_color, watched_color)
@@ -157,9 +158,9 @@ fn fill(edit frame: Frame, tile_at: fn(Spot) -> Tile) {
   }
 }
 
-// `found` is what the scientists are set to find in the morning.
-pub fn draw_night(edit frame: Frame, game: Winter, found: [Clue], gait: Gait) {
-  fill(edit frame, spot => night_tile(game, found, spot))
+// The marks and photos come from the same preview as the gauges, so that the two agree.
+pub fn draw_night(edit frame: Frame, game: Winter, preview: Preview, gait: Gait) {
+  fill(edit frame, spot => night_tile(game, preview, spot))
   put(edit frame, game.yeti, yeti_tile(gait))
 }
 

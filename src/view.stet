@@ -103,7 +103,7 @@ fn night_screen(app: App) {
     (edit frame) => if app.is_reading_map {
       valley_view.draw_map(edit frame, game)
     } else {
-      valley_view.draw_night(edit frame, game, preview.report.clues, app.gait)
+      valley_view.draw_night(edit frame, game, preview, app.gait)
     },
     (edit frame) => {
       panel.draw_yeti(edit frame, game, app.gait)

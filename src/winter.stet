@@ -19,7 +19,8 @@ pub type Gait = walking | sweeping
 pub type Refusal = blocked | out_of_time | far_from_home | winter_is_over
 pub type Ending = spring | discovered | abandoned | starved
 
-pub data Preview { report: Report, interest: Size, ending: Ending? }
+// `traces` is what she'll have left, before tonight's snow falls on it.
+pub data Preview { traces: Traces, report: Report, interest: Size, ending: Ending? }
 
 pub type Winter {
   pub readonly valley: Frozen<Valley>,
@@ -189,10 +190,21 @@ pub fn Winter.preview(self) -> Preview {
   // Until dawn, it supposes no bolt.
   claim if @time_left > 0 and @next_search() returns search { result.report == search.report }
 
+  // Its traces are tonight's, with the bolt's once dawn has come, and every find is among them.
+  claim if @time_left > 0 { identical(result.traces, @traces) }
+  claim if @time_left == 0 and @bolted() returns dawn { identical(result.traces, dawn.traces) }
+  claim every clue in result.report.clues { result.traces.has(clue.evidence) }
+
   var trial = copy self
   if @time_left == 0 { trial.bolt() }
+  left = trial.traces
   report = trial.break_day()
-  Preview { report, interest: trial.team.interest, ending: trial.ending_after(report, @food()) }
+  Preview {
+    traces: left,
+    report,
+    interest: trial.team.interest,
+    ending: trial.ending_after(report, @food()),
+  }
 }
 
 fn Winter.bolt(edit self) {
