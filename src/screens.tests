@@ -121,11 +121,18 @@ fn expect_colors(frame: Frame, dusk: Winter, found: [Clue]) {
   }
 }
 
+fn panel_lines(screen: Str) -> List<Text> {
+  screen.lines()[1..=valley.height]
+    .map(line => line.char_list()[2 * valley.width..].map(cell => "{cell}").join(""))
+}
+
+// The panel's last line lists the marks under the camp and the cameras.
+fn covered_marks(screen: Str) -> Text { panel_lines(screen)[valley.height - 1].trim() }
+
 // The words of the panel's line that begins with `name`.
 fn gauge(screen: Str, name: Str) -> List<Text> {
-  for line in screen.lines()[1..=valley.height] {
-    panel = line.char_list()[2 * valley.width..].map(cell => "{cell}").join("")
-    words = panel.words().map(word => "{word}")
+  for line in panel_lines(screen) {
+    words = line.words().map(word => "{word}")
     if words.first() is some(first) and first == name { return words }
   }
 
@@ -362,4 +369,25 @@ test "at dawn the valley shows the prints that her bolt will leave, until she ta
 
   before_dawn = evidence_shown(screen_after(edit app, "u"))
   expect before_dawn[east] == "↑B" and not before_dawn.has(south_east)
+}
+
+test "the panel lists the mark under the camp, whether it's a print or a brush mark" {
+  var app = App.new(1)
+  expect covered_marks(screen_after(edit app, "")) == ""
+  expect covered_marks(screen_after(edit app, to_camp + "sd")) == "Under /\\↓F"
+  expect covered_marks(screen_after(edit app, "uu s d")) == "Under /\\~F"
+}
+
+test "the panel lists a mark that has a photo or the yeti drawn over it" {
+  var app = App.new(1)
+  expect covered_marks(screen_after(edit app, to_camp + "aawawawaw")) == "Under /\\←G [o↑B"
+  expect covered_marks(screen_after(edit app, "s")) == "Under /\\←G [o↑B"
+  expect app.winter.team.site.cameras.has(app.winter.yeti)
+}
+
+test "the panel has room for the marks under the camp and all three cameras" {
+  var app = App.new(2)
+  to_cameras = ["aaaaaaaawwwww", "sssaaaaaaaa", "ddddsssss"].join("")
+  expect covered_marks(screen_after(edit app, to_cameras + "wwwwda"))
+    == "Under /\\←A [o→C [o↑B [o↓E"
 }
