@@ -7,7 +7,7 @@ import ./app { App }
 import ./geometry { Heading, Spot }
 import ./notebook { Clue }
 import ./site { can_see }
-import ./traces { Sign, Traces }
+import ./traces { Evidence, Sign, Traces }
 import ./valley { Cave }
 import ./view
 import ./winter { Ending, Winter }
@@ -75,52 +75,6 @@ fn left_by_morning(dusk: Winter) -> Traces {
   left
 }
 
-// Her own view has every mark that isn't under something. It has a capital if they find it at dawn,
-// and no letter if they already have.
-fn expect_traces(screen: Str, dusk: Winter, found: [Clue]) {
-  (site, notes, left) = (dusk.team.site, dusk.team.notebook, left_by_morning(dusk))
-  marks = left.marks.values().map(mark => mark.evidence)
-  uncovered = marks.filter(mark => mark.spot != site.camp and not site.cameras.has(mark.spot))
-  var expected = Map<Spot, Text>()
-  for evidence in uncovered + left.photos.values() {
-    letter = notes.interpret(evidence, dusk.valley).cave?.letter else " "
-    expected[evidence.spot] = if notes.clues.any(clue => clue.evidence == evidence) {
-      "{symbol(evidence.sign)} "
-    } else if found.any(clue => clue.evidence == evidence) {
-      "{symbol(evidence.sign)}{letter}"
-    } else {
-      "{symbol(evidence.sign)}{letter.lower_ascii()}"
-    }
-  }
-
-  _ = expected.swap_remove(dusk.yeti)
-  expect evidence_shown(screen) == expected
-}
-
-fn styles(frame: Frame) -> Map<Spot, Style> {
-  var styles = Map<Spot, Style>()
-  for y, runs in frame.runs()[1..=valley.height] {
-    cells = runs.flat_map(run => List.filled(run.text.char_count(), run.style))
-    for x in 0..valley.width { styles[Spot { x, y }] = cells[2 * x] }
-  }
-
-  styles
-}
-
-// Nothing is drawn in the color of its background. A mark is red only if it's new and points to the
-// den, and bold only if they find it at dawn, which is all that shows that for one with no cave.
-fn expect_colors(frame: Frame, dusk: Winter, found: [Clue]) {
-  (shown, notes, left) = (styles(frame), dusk.team.notebook, left_by_morning(dusk))
-  expect shown.all((_, style) => style.color != style.background)
-  for spot, _ in evidence_shown(frame.text()) {
-    if left.photos.has(spot) { continue }
-    (mark, style) = (left.marks[spot].evidence, shown[spot])
-    points_home = not notes.has(mark) and notes.interpret(mark, dusk.valley).cave == dusk.den
-    expect (style.color is :numbered(160) | :numbered(168)) == points_home
-    expect style.bold == found.any(clue => clue.evidence == mark)
-  }
-}
-
 fn panel_lines(screen: Str) -> List<Text> {
   screen.lines()[1..=valley.height]
     .map(line => line.char_list()[2 * valley.width..].map(cell => "{cell}").join(""))
@@ -128,6 +82,97 @@ fn panel_lines(screen: Str) -> List<Text> {
 
 // The panel's last line lists the marks under the camp and the cameras.
 fn covered_marks(screen: Str) -> Text { panel_lines(screen)[valley.height - 1].trim() }
+
+// Evidence has a capital if they find it at dawn, and no letter if they already have.
+fn written(evidence: Evidence, dusk: Winter, found: [Clue]) -> Text {
+  notes = dusk.team.notebook
+  letter = notes.interpret(evidence, dusk.valley).cave?.letter else " "
+  if notes.clues.any(clue => clue.evidence == evidence) {
+    "{symbol(evidence.sign)} "
+  } else if found.any(clue => clue.evidence == evidence) {
+    "{symbol(evidence.sign)}{letter}"
+  } else {
+    "{symbol(evidence.sign)}{letter.lower_ascii()}"
+  }
+}
+
+// The marks under the camp and the cameras, each with its landmark, in the panel's order.
+fn under_landmarks(dusk: Winter) -> List<(Text, Evidence)> {
+  (site, marks) = (dusk.team.site, left_by_morning(dusk).marks)
+  var covered = List<(Text, Evidence)>()
+  if marks.get(site.camp) is some(mark) { covered.push(("/\\", mark.evidence)) }
+  for x in 0..valley.width {
+    for y in 0..valley.height {
+      if site.cameras.has(Spot { x, y }) and marks.get(Spot { x, y }) is some(mark) {
+        covered.push(("[o", mark.evidence))
+      }
+    }
+  }
+
+  covered
+}
+
+// Her own view has every mark that isn't under something, and the panel has those under a landmark.
+fn expect_traces(screen: Str, dusk: Winter, found: [Clue]) {
+  (site, left) = (dusk.team.site, left_by_morning(dusk))
+  marks = left.marks.values().map(mark => mark.evidence)
+  uncovered = marks.filter(mark => mark.spot != site.camp and not site.cameras.has(mark.spot))
+  var expected = Map<Spot, Text>()
+  for evidence in uncovered + left.photos.values() {
+    expected[evidence.spot] = written(evidence, dusk, found)
+  }
+
+  _ = expected.swap_remove(dusk.yeti)
+  expect evidence_shown(screen) == expected
+
+  entries = under_landmarks(dusk).map(((landmark, mark)) => landmark + written(mark, dusk, found))
+  expect covered_marks(screen)
+    == if entries.is_empty() { "" } else { "Under {entries.join(" ")}".trim() }
+}
+
+// Whatever is drawn over what, she can see each clue that the morning brings, unless she's on it.
+fn expect_clues_in_view(screen: Str, yeti: Spot, found: [Clue]) {
+  shown = tiles(screen)
+  for clue in found {
+    (spot, glyph) = (clue.evidence.spot, "{symbol(clue.evidence.sign)}{clue.cave?.letter else " "}")
+    expect spot == yeti or shown[spot] == glyph or "{covered_marks(screen)} ".contains(glyph)
+  }
+}
+
+// The style of each cell in the valley and the panel, by row and then column.
+fn cell_styles(frame: Frame) -> List<List<Style>> {
+  frame.runs()[1..=valley.height]
+    .map(runs => runs.flat_map(run => List.filled(run.text.char_count(), run.style)))
+}
+
+// Nothing is drawn in the color of its background. A mark is red only if it's new and points to the
+// den, and bold only if they find it at dawn, which is all that shows that for one with no cave.
+// In the panel it's on the color of open snow.
+fn expect_colors(frame: Frame, dusk: Winter, found: [Clue]) {
+  (styles, notes, left) = (cell_styles(frame), dusk.team.notebook, left_by_morning(dusk))
+  for row in styles {
+    for x in 0..valley.width { expect row[2 * x].color != row[2 * x].background }
+  }
+
+  var drawn = List<(Evidence, Style)>()
+  for spot, _ in evidence_shown(frame.text()) {
+    if not left.photos.has(spot) {
+      drawn.push((left.marks[spot].evidence, styles[spot.y][2 * spot.x]))
+    }
+  }
+
+  for index, (_, mark) in under_landmarks(dusk) {
+    style = styles[valley.height - 1][2 * valley.width + " Under [o".size + 5 * index]
+    expect style.background == :numbered(189) and style.color != style.background
+    drawn.push((mark, style))
+  }
+
+  for (mark, style) in drawn {
+    points_home = not notes.has(mark) and notes.interpret(mark, dusk.valley).cave == dusk.den
+    expect (style.color is :numbered(160) | :numbered(168)) == points_home
+    expect style.bold == found.any(clue => clue.evidence == mark)
+  }
+}
 
 // The words of the panel's line that begins with `name`.
 fn gauge(screen: Str, name: Str) -> List<Text> {
@@ -233,7 +278,9 @@ fn sleep_and_look(edit app: App) {
   expect_gauges(night, dusk, dawn)
   expect_gauges(morning, dusk, dawn)
   expect_map(morning, found, dusk.team.site.camp)
+  expect_clues_in_view(night, dusk.yeti, found)
   expect_traces(night, dusk, found)
+  expect covered_marks(behind_map) == covered_marks(night) and covered_marks(morning) == ""
   expect_colors(frame, dusk, found)
   expect_round(night, dusk)
   expect_news(night, morning, dusk, dawn, found)
