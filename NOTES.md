@@ -2,8 +2,10 @@
 
 ## Open questions
 SPEC.md is a brief, so the length of the winter and every other number are our choices. So are these:
-- Should she see the mark under the camp or a camera? We draw the landmark, and count the mark in the
-  gauges and warnings. Most raids leave one under the camp. The panel could have a line for it.
+- Should the panel go on listing the marks under the camp and the cameras while the scientists' map is
+  up? We say yes. The map only takes the valley's place, and the gauges still count those marks.
+- Does rule 8 hold behind the rules page, or the question about giving up? We say no. They cover the
+  night, and no key can end it until they're closed.
 
 ## Rules that must always hold
 1. The scientists' map holds only evidence that they reached and examined. They never peek at where
@@ -18,6 +20,8 @@ SPEC.md is a brief, so the length of the winter and every other number are our c
 6. I can always walk to the pantry and back to my den in one night. That promises time for the walk,
    and none for sweeping.
 7. Enter alone never sleeps through a night in which I've taken no step.
+8. At night I can see every clue that the gauges add for the coming morning, in the valley or in the
+   panel, unless I'm standing on it or the map is up.
 
 ## Other rules
 - A night is 60 paces. A step takes 1, or 2 if it sweeps snow. Ice, rock and cave mouths take no marks.
@@ -55,5 +59,9 @@ SPEC.md is a brief, so the length of the winter and every other number are our c
 - The scientists leaving is always a loss, even on the last morning, or if the larder could last until
   spring.
 - If several endings fall on one morning, starving comes first, then discovery, then abandonment.
-- The scientists' map shows the latest clue in each spot, and the camp hides a mark beneath it. At
-  night a camera hides one too. The gauges count every clue, whether it shows or not.
+- The scientists' map and the morning's valley show the latest clue in each spot, and the camp hides a
+  mark beneath it.
+- At night the panel's last line lists each mark under the camp or a camera, after that landmark's
+  symbol, written and colored as on open snow. The camp is first, and then the cameras from left to
+  right, the upper one first on a tie. Examined marks and a bolt's are listed, even if a photo or the
+  yeti is drawn over the landmark. With no such mark, the line is empty.

@@ -22,10 +22,10 @@ It needs a terminal of at least 80 by 24, and opens with a page that explains th
 | ? | Read the rules |
 | q | Quit. A winter isn't saved |
 
-Each new print shows the cave that it points to, unless it's under the camp or a camera, and the gauges
-show what the morning will bring. Sweeping leaves a faint mark until 3 cm of new snow has fallen, so
-watch the forecast. A decoy that draws too much suspicion is searched and crossed off, and then prints
-point past it, perhaps at you.
+Each new print shows the cave that it points to, and the gauges show what the morning will bring. A mark
+under the camp or a camera is listed below the gauges. Sweeping leaves a faint mark until 3 cm of new
+snow has fallen, so watch the forecast. A decoy that draws too much suspicion is searched and crossed
+off, and then prints point past it, perhaps at you.
 
 ## What's proved
 These hold for every step and every morning that finishes. They're about the game's rules, and stop

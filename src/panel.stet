@@ -109,3 +109,11 @@ pub fn draw_team(edit frame: Frame, game: Winter, clues: [Clue], interest: Int) 
     frame.put_row(0, 10 + index, [name] + gauge)
   }
 }
+
+// Lists each (landmark, mark) on the last line. The camp and three cameras just fill it.
+pub fn draw_covered_marks(edit frame: Frame, covered: [(Run, Run)]) {
+  if covered.is_empty() { return }
+  var line: List<Run> = [Run { text: "Under", style: label_style }]
+  for (landmark, mark) in covered { line.extend([Run { text: " " }, landmark, mark]) }
+  frame.put_row(0, 17, line)
+}

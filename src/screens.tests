@@ -433,8 +433,10 @@ test "the panel lists a mark that has a photo or the yeti drawn over it" {
 }
 
 test "the panel has room for the marks under the camp and all three cameras" {
-  var app = App.new(2)
-  to_cameras = ["aaaaaaaawwwww", "sssaaaaaaaa", "ddddsssss"].join("")
-  expect covered_marks(screen_after(edit app, to_cameras + "wwwwda"))
-    == "Under /\\←A [o→C [o↑B [o↓E"
+  var app = App.new(4)
+  site = app.winter.team.site
+  for goal in site.cameras + [site.camp] { walk_to(edit app, goal) }
+  screen = screen_after(edit app, "a")
+  expect_traces(screen, app.winter, app.winter.preview().report.clues)
+  expect covered_marks(screen) == "Under /\\←G [o→C [o↑B [o↓E"
 }

@@ -24,6 +24,8 @@ fn tile(glyph: Str, color: u8, background: u8) -> Tile {
   Tile { glyph, style: Style { color: :numbered(color), background: :numbered(background) } }
 }
 
+fn Tile.run(self) -> Run { Run { text: @glyph, style: @style } }
+
 fn Tile.shade_as_round(edit self) {
   if @glyph.is_blank() { self = round_tile } else { @style.background = :numbered(round_color) }
 }
@@ -164,6 +166,17 @@ pub fn draw_night(edit frame: Frame, game: Winter, preview: Preview, gait: Gait)
   put(edit frame, game.yeti, yeti_tile(gait))
 }
 
+// Each mark that `draw_night` hides under the camp or a camera, as (landmark, mark). The camp is
+// first, and then the cameras from left to right.
+pub fn covered_marks(game: Winter, preview: Preview) -> List<(Run, Run)> {
+  cameras = game.team.site.cameras.sorted_by(camera => (camera.x, camera.y))
+  ([game.team.site.camp] + cameras).filter_map(spot => {
+    mark = try preview.traces.marks.get(spot)
+    landmark = try landmark_tile(game, spot)
+    (landmark.run(), evidence_tile(game, mark.evidence, preview.report.clues).run())
+  })
+}
+
 // Every clue of the winter so far, including those that have since been swept or buried.
 pub fn draw_map(edit frame: Frame, game: Winter) {
   fill(edit frame, spot => map_tile(game, game.team.notebook.clues, [], spot))
@@ -205,5 +218,5 @@ pub fn legend() -> List<(Run, Text)> {
     ),
     (ground_tile(:ice), "Ice takes no prints, and nor does rock, ::. Pines, ▲▲, are in the way."),
   ]
-  entries.map(((shown, meaning)) => (Run { text: shown.glyph, style: shown.style }, "{meaning}"))
+  entries.map(((shown, meaning)) => (shown.run(), "{meaning}"))
 }

@@ -108,6 +108,7 @@ fn night_screen(app: App) {
     (edit frame) => {
       panel.draw_yeti(edit frame, game, app.gait)
       panel.draw_team(edit frame, game, preview.report.clues, preview.interest)
+      panel.draw_covered_marks(edit frame, valley_view.covered_marks(game, preview))
     },
   )
 
