@@ -47,3 +47,12 @@ test "it says so if there's no terminal" {
   Terminal.attached = false
   expect main() == 1 and Log.lines.any(line => line.contains("can't use the terminal"))
 }
+
+test "a photo doesn't look like a print, with color or without" {
+  run_as_written()
+  if each(true, false) { Env.vars["NO_COLOR"] = "1" }
+  Env.arguments = ["--seed", "1"]
+  Stdin.after(1s, "\rwwawawawawaaawawawaw")
+  Stdin.after(2s, "qy")
+  expect main() == 0 and has_shown("⇐A←A")
+}

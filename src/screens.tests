@@ -440,3 +440,15 @@ test "the panel has room for the marks under the camp and all three cameras" {
   expect_traces(screen, app.winter, app.winter.preview().report.clues)
   expect covered_marks(screen) == "Under /\\←G [o→C [o↑B [o↓E"
 }
+
+test "a photo has a double arrow, at night, in the morning, on their map and on the rules page" {
+  var app = App.new(1)
+  night = tiles(screen_after(edit app, to_camp + "aawawawaw"))
+  camera = app.winter.yeti.step(:south)
+  expect (night[camera], night[camera.step(:east)]) == ("⇐A", "←A")
+
+  walk_to(edit app, app.winter.valley.mouth(:e))
+  expect tiles(screen_after(edit app, "\r\r"))[camera] == "⇐A"
+  expect tiles(screen_after(edit app, "\rm"))[camera] == "⇐A"
+  expect screen_after(edit app, "?").contains("⇑ ⇒ ⇓ ⇐")
+}
