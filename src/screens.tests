@@ -33,16 +33,20 @@ fn tiles(screen: Str) -> Map<Spot, Text> {
 
 fn evidence_shown(screen: Str) -> Map<Spot, Text> {
   var shown = tiles(screen)
-  shown.retain((_, tile) => ["↑", "→", "↓", "←", "~"].any(symbol => tile.starts_with(symbol)))
+  shown.retain((_, tile) => "↑→↓←⇑⇒⇓⇐~".contains("{tile.char_list()[0]}"))
   shown
 }
 
 table symbol(sign: Sign) -> Str {
-  :print(:north) or :photo(:north) => "↑"
-  :print(:east) or :photo(:east)   => "→"
-  :print(:south) or :photo(:south) => "↓"
-  :print(:west) or :photo(:west)   => "←"
-  :brush_mark                      => "~"
+  :print(:north) => "↑"
+  :print(:east)  => "→"
+  :print(:south) => "↓"
+  :print(:west)  => "←"
+  :photo(:north) => "⇑"
+  :photo(:east)  => "⇒"
+  :photo(:south) => "⇓"
+  :photo(:west)  => "⇐"
+  :brush_mark    => "~"
 }
 
 // A map has the latest clue in each spot. The camp hides a mark, and the search party anything.

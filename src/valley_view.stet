@@ -58,6 +58,9 @@ table symbol(sign: Sign) -> Str {
   :brush_mark                        => "~"
 }
 
+// No two signs look alike, even without color.
+claim every a: Sign, b: Sign { if a != b { symbol(a) != symbol(b) } }
+
 // Evidence that the scientists get to is bold, with a capital for the cave that it points to.
 fn clue_tile(clue: Clue, den: Cave, is_found: Bool) -> Tile {
   letter = clue.cave?.letter else " "
