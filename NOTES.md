@@ -56,6 +56,7 @@ SPEC.md is a brief, so the length of the winter and every other number are our c
 - A camera keeps 3 steps from the caves, the camp and the other cameras. Of the spots that are equally
   near its lead, it takes one that's nearest the camp.
 - A camera photographs her first step onto or beside it each night, and the photo lies at the camera.
+  It's drawn with a double arrow, ⇑ ⇒ ⇓ ⇐, on every screen, with or without color.
 - The scientists leaving is always a loss, even on the last morning, or if the larder could last until
   spring.
 - If several endings fall on one morning, starving comes first, then discovery, then abandonment.

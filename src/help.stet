@@ -34,7 +34,6 @@ pub fn show() {
     ui.styled_text([swatch, Run { text: " {meaning}" }])
   }
 
-  ui.label("")
   ui.label("            Interest  Suspicion  Hidden by  Points to the nearest cave", style: Style {
     dim: true,
   })

@@ -1,5 +1,5 @@
 // Draws the valley. Each spot is two columns wide, so that it's about square. The game can be
-// played without color, though a photo then looks like a print.
+// played without color.
 import extra/tui { Frame, Run, Style }
 import ./geometry { Heading, Spot }
 import ./morning { Morning }
@@ -36,13 +36,6 @@ const camera_tile = tile("[o", white, camera_color)
 
 fn den_tile(den: Cave) -> Tile { tile("⌂{den.letter}", white, 160) }
 
-table arrow(heading: Heading) -> Str {
-  :north => "↑"
-  :east  => "→"
-  :south => "↓"
-  :west  => "←"
-}
-
 fn ground_tile(ground: Ground) -> Tile {
   match ground {
     :snow => tile("  ", black, snow_color)
@@ -54,12 +47,21 @@ fn ground_tile(ground: Ground) -> Tile {
 }
 
 table symbol(sign: Sign) -> Str {
-  :print(heading) or :photo(heading) => arrow(heading)
-  :brush_mark                        => "~"
+  :print(:north) => "↑"
+  :print(:east)  => "→"
+  :print(:south) => "↓"
+  :print(:west)  => "←"
+  :photo(:north) => "⇑"
+  :photo(:east)  => "⇒"
+  :photo(:south) => "⇓"
+  :photo(:west)  => "⇐"
+  :brush_mark    => "~"
 }
 
 // No two signs look alike, even without color.
-claim every a: Sign, b: Sign { if a != b { symbol(a) != symbol(b) } }
+claim every a: Sign, b: Sign {
+  if a != b { symbol(a) != symbol(b) }
+}
 
 // Evidence that the scientists get to is bold, with a capital for the cave that it points to.
 fn clue_tile(clue: Clue, den: Cave, is_found: Bool) -> Tile {
@@ -211,6 +213,10 @@ pub fn legend() -> List<(Run, Text)> {
     (camp_tile, "The camp. Step in to steal dinner. Each day it moves toward the top suspect."),
     (round_tile, "Their morning round. They examine all of it, and follow trails out of it."),
     (camera_tile, "A camera. It takes one photo a night, as you step onto a * around it."),
+    (
+      tile("⇒B", white, camera_color),
+      "A photo, which lies at its camera. It has a double arrow: ⇑ ⇒ ⇓ ⇐.",
+    ),
     (
       tile("→B", black, snow_color),
       "A print that points to cave B. It's →b if they won't find it tomorrow.",
