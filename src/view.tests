@@ -305,6 +305,16 @@ test "q asks first if there's a winter to lose" {
   expect screen_after("dqddn") == screen_after("d")
 }
 
+test "the letter keys work with Caps Lock on" {
+  there = "WWAWAWAWAWA"
+  expect valley_1_after(there) == valley_1_after("wwawawawawa")
+  expect valley_1_after(there + "U") == valley_1_after("wwawawawaw")
+  expect valley_1_after(there + "UM").contains("The scientists' map")
+  expect valley_1_after(there + "UMQ").contains("Give up this winter?")
+  expect valley_1_after(there + "UMQN") == valley_1_after(there + "UM")
+  expect valley_1_after(idle_night + "\r\x1b\rY\r").contains("STARVED OUT")
+}
+
 test "a terminal that's too small says so, and the game waits" {
   var app = bare_app(), session = ui.Session.new(each((79, 24), (80, 23)))
   session.send_keys("dd")
