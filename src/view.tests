@@ -315,6 +315,35 @@ test "the letter keys work with Caps Lock on" {
   expect valley_1_after(idle_night + "\r\x1b\rY\r").contains("STARVED OUT")
 }
 
+// The keys that lead to each screen and question.
+table Place      | keys: Str      | columns: Int {
+  night          | "dd"           | 80
+  map            | "ddm"          | 80
+  rules          | "dd?"          | 80
+  quit_question  | "ddq"          | 80
+  sleep_question | "\r"           | 80
+  replay         | "da\r"         | 80
+  morning        | "da\r\r"       | 80
+  last_morning   | "\ry\r\r\ry\r" | 80
+  too_narrow     | ""             | 79
+}
+
+// Returns the screen, and whether the game has quit.
+fn outcome(place: Place, key: Char) -> (Text, Bool) {
+  var app = bare_app(), session = ui.Session.new((place.columns, 24))
+  session.send_keys("{place.keys}{key}")
+  screen = render(edit session, edit app)
+  (screen, session.has_quit())
+}
+
+test "a capital does just what its small letter does, on every screen" {
+  set_time_limit(120s)
+  place = each(Place.all)
+  for capital in "ABCDEFGHIJKLMNOPQRSTUVWXYZ".chars {
+    expect outcome(place, capital) == outcome(place, capital.lower_ascii())
+  }
+}
+
 test "a terminal that's too small says so, and the game waits" {
   var app = bare_app(), session = ui.Session.new(each((79, 24), (80, 23)))
   session.send_keys("dd")
