@@ -31,7 +31,8 @@ SPEC.md is a brief, so the length of the winter and every other number are our c
 - If she has taken no step tonight, or has taken them all back, Enter asks "Sleep through the night?"
   under the valley. `y` sleeps, and `n` or Esc returns to the night unchanged. `?` and `q` still work,
   and no other key does anything.
-- Letter keys are lower case, so they do nothing with Caps Lock on. They all work while the map is up.
+- A capital does just what its small letter does, on every screen and in every question.
+- All of the night's keys work while the map is up.
 - If dawn catches her outside, she bolts home by a shortest way, leaving prints and dropping her loot.
   From the moment of dawn, the gauges and warnings allow for that, and the valley shows the marks and
   photos as the bolt will leave them. She's still drawn where she stands.

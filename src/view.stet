@@ -24,6 +24,12 @@ table keys_for(heading: Heading) -> [Key; 3] {
   :west  => [:left, :char('a'), :char('h')]
 }
 
+// Every key is read through this, so that a letter works with Caps Lock on.
+fn is_pressed(key: Key, help: Str = "") -> Bool {
+  ui.is_pressed(key, help: help)
+    or (key is :char(letter) and ui.is_pressed(:char(letter.upper_ascii())))
+}
+
 // This runs again after every key or timer, so it changes the state only inside a handler.
 pub fn show(edit app: App) {
   ui.with_size((columns, rows) => {
@@ -45,7 +51,7 @@ pub fn show(edit app: App) {
 fn screen(edit app: App) {
   if app.is_reading_help {
     help.show()
-    if ui.is_pressed(:enter, help: "play") or ui.is_pressed(:escape) or ui.is_pressed(:char('?')) {
+    if is_pressed(:enter, help: "play") or is_pressed(:escape) or is_pressed(:char('?')) {
       app.is_reading_help = false
     }
   } else {
@@ -57,7 +63,7 @@ fn screen(edit app: App) {
       if app.is_confirming_sleep { sleep_question_keys(edit app) } else { night_keys(edit app) }
     }
 
-    if ui.is_pressed(:char('?'), help: "help") { app.is_reading_help = true }
+    if is_pressed(:char('?'), help: "help") { app.is_reading_help = true }
   }
 
   quit_key(edit app)
@@ -66,15 +72,15 @@ fn screen(edit app: App) {
 }
 
 fn quit_key(edit app: App) {
-  if ui.is_pressed(:char('q'), help: "quit") {
+  if is_pressed(:char('q'), help: "quit") {
     if app.is_midwinter() { app.is_confirming_quit = true } else { ui.quit() }
   }
 }
 
 fn quit_dialog(edit app: App) {
   ui.dialog("quit", "Give up this winter? It isn't saved.", () => {
-    if ui.is_pressed(:char('y'), help: "quit") { ui.quit() }
-    if ui.is_pressed(:char('n'), help: "keep playing") or ui.is_pressed(:escape) {
+    if is_pressed(:char('y'), help: "quit") { ui.quit() }
+    if is_pressed(:char('n'), help: "keep playing") or is_pressed(:escape) {
       app.is_confirming_quit = false
     }
 
@@ -133,19 +139,19 @@ fn night_screen(app: App) {
 fn night_keys(edit app: App) {
   for heading in Heading.all {
     for key in keys_for(heading) {
-      if ui.is_pressed(key) { app.step(heading) }
+      if is_pressed(key) { app.step(heading) }
     }
   }
 
-  if ui.is_pressed(:char(' '), help: "broom") { app.toggle_broom() }
-  if ui.is_pressed(:enter, help: "sleep") { app.sleep_or_ask() }
-  if ui.is_pressed(:char('u'), help: "undo") or ui.is_pressed(:backspace) { app.undo() }
-  if ui.is_pressed(:char('m'), help: "their map") { app.is_reading_map = not app.is_reading_map }
+  if is_pressed(:char(' '), help: "broom") { app.toggle_broom() }
+  if is_pressed(:enter, help: "sleep") { app.sleep_or_ask() }
+  if is_pressed(:char('u'), help: "undo") or is_pressed(:backspace) { app.undo() }
+  if is_pressed(:char('m'), help: "their map") { app.is_reading_map = not app.is_reading_map }
 }
 
 fn sleep_question_keys(edit app: App) {
-  if ui.is_pressed(:char('y'), help: "sleep") { app.sleep() }
-  if ui.is_pressed(:char('n'), help: "stay up") or ui.is_pressed(:escape) {
+  if is_pressed(:char('y'), help: "sleep") { app.sleep() }
+  if is_pressed(:char('n'), help: "stay up") or is_pressed(:escape) {
     app.is_confirming_sleep = false
   }
 }
@@ -180,9 +186,9 @@ fn morning_keys(edit app: App) {
   if not replay.is_over() and ui.every("replay", replay_beat) { replay.advance() }
 
   if replay.is_over() and app.winter.ending is not none {
-    if ui.is_pressed(:char('r'), help: "try this valley again") { app = App.new(app.seed) }
-    if ui.is_pressed(:char('n'), help: "next valley") { app = App.new(app.seed +% 1) }
-  } else if ui.is_pressed(:enter, help: "go on") {
+    if is_pressed(:char('r'), help: "try this valley again") { app = App.new(app.seed) }
+    if is_pressed(:char('n'), help: "next valley") { app = App.new(app.seed +% 1) }
+  } else if is_pressed(:enter, help: "go on") {
     app.go_on()
   }
 }
