@@ -77,6 +77,21 @@ test "an Enter too many after the replay doesn't starve her, and the warning sta
   expect valley_1_after(idle_night + "\r\x1b\ry\r").contains("STARVED OUT")
 }
 
+test "the question about sleeping covers nothing, and leaves the broom and the map as they were" {
+  before = each(" ", "m", "du m", raid + to_next_night)
+
+  // It takes a blank line, and only the list of keys on the last line changes with it.
+  asking = screen_after(before + "\r").replace(sleep_question, "")
+  expect asking.lines()[..23] == screen_after(before).lines()[..23]
+  expect screen_after(before + "\rd um" + each("n", "\x1b")) == screen_after(before)
+}
+
+test "a step that was refused doesn't count as one" {
+  // Valley 4's den has a cliff to its north.
+  expect screen_after("w", App.new(4)).contains("go around that")
+  expect screen_after("w\r", App.new(4)).contains(sleep_question)
+}
+
 test "once she has taken a step, Enter sleeps at once" {
   screen = valley_1_after("ws\r")
   expect screen.contains("Morning 1 of 12") and not screen.contains(sleep_question)
