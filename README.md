@@ -22,6 +22,8 @@ It needs a terminal of at least 80 by 24, and opens with a page that explains th
 | ? | Read the rules |
 | q | Quit. A winter isn't saved |
 
+Capitals work too.
+
 Each new print shows the cave that it points to, and the gauges show what the morning will bring. A mark
 under the camp or a camera is listed below the gauges. Sweeping leaves a faint mark until 3 cm of new
 snow has fallen, so watch the forecast. A decoy that draws too much suspicion is searched and crossed
@@ -73,6 +75,10 @@ short of the screen and the keys. That the game never crashes is only tested.
 - The screens and the keys, including undo. The scientists' map, your own tracks, the gauges and the
   warnings are read back off the screen through whole winters, and compared with the game. Of the
   colors, only the marks' are checked, and that nothing in the night's valley matches its background.
+- That every clue which the gauges count is in view, in the valley or the panel. Each kind and heading
+  of evidence is proved to have its own symbol, but drawing it is only tested.
+- That Enter alone never sleeps through a night without a step, and that a key which loses the winter
+  is warned of. Random keys are tried on every screen.
 - The balance: robots that never sweep are found, those that always sweep are usually abandoned, and
   those that plan usually see the spring. Not every valley is known to be winnable.
 
