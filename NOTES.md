@@ -1,11 +1,10 @@
 # Notes
 
 ## Open questions
-SPEC.md is a brief, so the length of the winter and every other number are our choices. So are these:
-- Should the panel go on listing the marks under the camp and the cameras while the scientists' map is
-  up? We say yes. The map only takes the valley's place, and the gauges still count those marks.
-- Does rule 8 hold behind the rules page, or the question about giving up? We say no. They cover the
-  night, and no key can end it until they're closed.
+SPEC.md is a brief, so the length of the winter and every other number are our choices. So is this:
+- When she's seen, should the bolt's first print be drawn in her place? The night watch's ticket has that
+  print showing (case 7), but it lies where she stands. We still draw her there, and show the print in
+  the panel, as in `Seen on  →E`.
 
 ## Rules that must always hold
 1. The scientists' map holds only evidence that they reached and examined. They never peek at where
@@ -17,14 +16,19 @@ SPEC.md is a brief, so the length of the winter and every other number are our c
    den, or my larder was bare. Whenever a key would end the night and lose the winter, the screen
    warns of that loss.
 5. Food only comes from their pantry, once a night.
-6. I can always walk to the pantry and back to my den in one night. That promises time for the walk,
-   and none for sweeping.
-7. Enter alone never sleeps through a night in which I've taken no step.
+6. Every night there's a way from my den to the pantry and home again, unseen, by dawn. That promises
+   time for the walk and its waits, and none for sweeping.
+7. Enter alone never sleeps through a night in which I've taken no step. A wait isn't a step.
 8. At night I can see every clue that the gauges add for the coming morning, in the valley or in the
-   panel, unless I'm standing on it or the map is up.
+   panel, unless I'm standing on it or the map is up. The rules page and the question about giving up
+   may cover the night, and no key can end it until they're closed.
+9. I'm seen just when a step or a wait ends in light that the valley shows.
+10. Where the lanterns go never depends on which cave is mine.
 
 ## Other rules
 - A night is 60 paces. A step takes 1, or 2 if it sweeps snow. Ice, rock and cave mouths take no marks.
+- On any night, a wait spends 1 pace where she stands, even with the broom out. It leaves no mark and
+  sets off no camera. Like a step, it can be taken back, and it puts the map down.
 - A mark goes on the spot that she leaves, and replaces any mark there. A new print on an old one is
   new evidence, and sweeping again starts the 3 cm over.
 - Each night begins with the broom put away.
@@ -42,7 +46,7 @@ SPEC.md is a brief, so the length of the winter and every other number are our c
 - A raid isn't in itself evidence. Only prints, brush marks and photos are.
 - The morning is previewed exactly, so a night is a puzzle about time and direction, and not a gamble.
 - Interest starts at 50 and stops at 100. The first morning costs 20, and each later one costs 1 more.
-  A print earns 2, a photo 12, and a brush mark nothing.
+  A print earns 2, a photo 12, a sighting 20, and a brush mark nothing.
 - A print casts 2 suspicion and a photo 8, on the nearest unsearched cave within 45 degrees of its
   heading. If there's none, it earns interest and casts nothing. A brush mark casts 1 on the nearest
   unsearched cave. All are doubled within 4 steps of the cave, ignoring what's in the way.
@@ -66,4 +70,30 @@ SPEC.md is a brief, so the length of the winter and every other number are our c
 - At night the panel's last line lists each mark under the camp or a camera, after that landmark's
   symbol, written and colored as on open snow. The camp is first, and then the cameras from left to
   right, the upper one first on a tie. Examined marks and a bolt's are listed, even if a photo or the
-  yeti is drawn over the landmark. With no such mark, the line is empty.
+  yeti is drawn over the landmark. With no such mark, the line is empty. The list stays while the
+  scientists' map is up.
+- The alarm starts at 0. Each morning it rises by 1 if she stepped into the camp that night, even if she
+  dropped the dish, and otherwise falls by 1, but not below 0. Bolting through the camp doesn't count.
+  It adds no interest or suspicion.
+- A night has one lantern at an alarm of 2 or 3, two at 4 or 5, and three at 6 or more. Each belongs to
+  a camera, taken from left to right, the upper one first on a tie.
+- A lantern is in the camp at dusk, and moves one step for each pace that she spends: out along the
+  round's path to its camera, back the same way, and out again, without pausing. It blocks nothing and
+  touches no marks.
+- A lantern lights every spot within a 2-step walk, so pines give shade. Cave mouths are never lit,
+  though a lantern or its light may pass over one.
+- If some unsearched cave would have no way to step into the camp and get back unseen by dawn, with waits
+  and no sweeping, the last lantern stays in bed, and so on until each has a way.
+- She's seen if her spot is lit after a step or a wait, once the lanterns have moved. In a 2-pace sweep
+  only the end counts. The dark then goes to 0 and the lanterns stop, and she can undo, or bolt as if dawn
+  had caught her there. Nobody sees her during a bolt.
+- A sighting casts no suspicion, and isn't drawn on their map. Her spot joins the end of that morning's
+  round, if it isn't in it. The gauges, marks and warnings allow for that from the moment that she's
+  seen, and the morning's report tells of it.
+- The panel shows the alarm and what the morning will make it, and at night how many lanterns are out.
+- The night's valley draws a lantern as ☼ and the way that it will step next, or would have if the night
+  had gone on. She, a mark, a photo, a landmark or an earlier lantern in the same spot is drawn instead.
+  Lit spots are yellow, or in reverse video without color, whatever lies on them. The scientists' map and
+  the morning's valley show no lanterns or light.
+- The rules have two pages, and open at the first. Space, ← or → turns the page, and Enter plays from
+  either.
