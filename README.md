@@ -15,9 +15,10 @@ It needs a terminal of at least 80 by 24, and opens with a page that explains th
 | Key | What it does |
 |-|-|
 | Arrows, WASD or HJKL | Take a step. Step into the camp to steal from it |
+| . | Wait for a pace where you stand |
 | Space | Take out the broom, or put it away |
 | Enter | Sleep in your den, or move the morning along. If you've taken no step, it asks first |
-| u or Backspace | Take back a step of this night |
+| u or Backspace | Take back a step or a wait of this night |
 | m | Look at the scientists' map |
 | ? | Read the rules |
 | q | Quit. A winter isn't saved |

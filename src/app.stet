@@ -8,7 +8,7 @@ pub data App {
   winter: Winter,
   // While this is replayed, `winter` has already moved on to the next night.
   morning: Morning? = none,
-  // The game before each of tonight's steps.
+  // The game before each of tonight's steps and waits.
   earlier: List<Winter> = [],
   is_reading_map: Bool = false,
   is_reading_help: Bool = false,
@@ -26,10 +26,17 @@ pub fn App.is_midwinter(self) -> Bool {
   @winter.ending is none and (@winter.night > 0 or not @earlier.is_empty())
 }
 
-pub fn App.step(edit self, heading: Heading) {
+pub fn App.step(edit self, heading: Heading) { @take_turn(heading) }
+
+pub fn App.wait(edit self) { @take_turn(none) }
+
+// With no heading, she waits.
+fn App.take_turn(edit self, heading: Heading?) {
   @refusal = none
   before = @winter
-  @winter.step(heading, @gait) catch refusal {
+  {
+    if heading is some(way) { @winter.step(way, @gait) } else { @winter.wait() }
+  } catch refusal {
     @refusal = refusal
     return
   }
@@ -38,7 +45,8 @@ pub fn App.step(edit self, heading: Heading) {
   @is_reading_map = false
 }
 
-// Takes back a step. Nothing is hidden during a night, so this only saves the player from slips.
+// Takes back a step or a wait. Nothing is hidden during a night, so this only saves the player from
+// slips.
 pub fn App.undo(edit self) {
   @refusal = none
   if @earlier.pop() is some(before) { @winter = before }
@@ -51,7 +59,8 @@ pub fn App.toggle_broom(edit self) {
 
 // The key that sleeps also moves the morning along, so one press too many mustn't cost her a night.
 pub fn App.sleep_or_ask(edit self) {
-  if @earlier.is_empty() { @is_confirming_sleep = true } else { @sleep() }
+  has_stepped = @earlier.any(before => before.yeti != @winter.yeti)
+  if has_stepped { @sleep() } else { @is_confirming_sleep = true }
 }
 
 pub fn App.sleep(edit self) {

@@ -368,12 +368,12 @@ test "the screens tell the truth all through a long winter, with a full notebook
 }
 
 // Enter comes up most, and a step is often taken back or retraced.
-const stray_keys = "\r\r\r\r\r\ryyyn\x1bwsuu m?q"
+const stray_keys = "\r\r\r\r\r\ryyyn\x1bwsuu. m?q"
 
 // Each key is judged by the screen that it's pressed on, which is sometimes too small for the game.
 test "a night ends only by a key that means it, on a screen that warns of any loss" (seed: u32) {
   set_time_limit(120s)
-  var app = App.new(seed), rng = random.new(seed)
+  var app = App.new(seed), rng = random.new(seed), are_steps = List<Bool>()
   for _ in 0..60 {
     if app.winter.ending is not none { return }
     (key, columns) =
@@ -384,7 +384,7 @@ test "a night ends only by a key that means it, on a screen that warns of any lo
 
     is_night = before.contains("Night {dusk.night + 1} of") and not before.contains("Give up")
     is_asked = is_night and before.contains("Sleep through the night?")
-    has_stepped = dusk.time_left < 60
+    has_stepped = are_steps.has(true)
     has_slept = app.winter.night != dusk.night or app.winter.ending is not none
     expect has_slept == match key {
       '\r' => is_night and has_stepped and dusk.can_end_night()
@@ -396,6 +396,15 @@ test "a night ends only by a key that means it, on a screen that warns of any lo
     if is_night and key != '?' {
       expect after.contains("Sleep through the night?")
         == if is_asked { key is not 'y' | 'n' | '\x1b' } else { key == '\r' and not has_stepped }
+    }
+
+    // There's an entry for each of tonight's steps and waits that she hasn't taken back.
+    if has_slept {
+      are_steps.clear()
+    } else if app.winter.time_left < dusk.time_left {
+      are_steps.push(key != '.')
+    } else if app.winter.time_left > dusk.time_left {
+      _ = are_steps.pop()
     }
 
     // The night waits for her answer.

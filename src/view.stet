@@ -143,6 +143,7 @@ fn night_keys(edit app: App) {
     }
   }
 
+  if is_pressed(:char('.'), help: "wait") { app.wait() }
   if is_pressed(:char(' '), help: "broom") { app.toggle_broom() }
   if is_pressed(:enter, help: "sleep") { app.sleep_or_ask() }
   if is_pressed(:char('u'), help: "undo") or is_pressed(:backspace) { app.undo() }

@@ -97,6 +97,19 @@ test "once she has taken a step, Enter sleeps at once" {
   expect screen.contains("Morning 1 of 12") and not screen.contains(sleep_question)
 }
 
+test "a wait takes one pace, even with the broom out, and undo takes it back" {
+  expect screen_after(each("dd.", "dd .")).contains(each(" 57\n", "⌂G→fÖ"))
+  expect screen_after("dd..u") == screen_after("dd.")
+  expect screen_after("dd.m.") == screen_after("dd..")
+  expect screen_after(".".repeat(61)).contains("isn't enough night left")
+}
+
+test "a wait doesn't count as a step when Enter decides whether to ask" {
+  expect screen_after(each(".", ".du.", ".".repeat(60)) + "\r").contains(sleep_question)
+  expect screen_after(each(".da", "d.a.") + "\r").contains("Morning 1 of 12")
+  expect screen_after(".\r.n") == screen_after(".")
+}
+
 test "the camp is on the screen, and a raid shows what she carries" {
   expect screen_after("").contains("/\\")
   expect screen_after("wwdddddddddd").contains("Larder   3 +3")
@@ -384,6 +397,7 @@ test "any keys leave a whole screen, with nothing cut off" (seed: u32, choices: 
     "ssss",
     "aaaa",
     "da".repeat(30),
+    "...",
     " ",
     "\r",
     "\r\r",

@@ -152,6 +152,22 @@ pub fn Winter.step(edit self, heading: Heading, gait: Gait) {
   if @yeti == @team.site.camp { @has_raided = true }
 }
 
+// Spends a pace where she stands.
+pub fn Winter.wait(edit self) {
+  claim succeeds == (old @ending is none and old @time_left > 0)
+  claim if fails { identical(self, old self) }
+
+  // It leaves no mark, sets off no camera and steals nothing.
+  claim if succeeds {
+    identical(self, Winter { ..old self, time_left: old @time_left - 1 })
+  }
+
+  if @ending is not none { fail Refusal.winter_is_over }
+  if @time_left == 0 { fail Refusal.out_of_time }
+
+  @time_left -= 1
+}
+
 spec fn Winter.photos_follow(self, before: Traces, heading: Heading) -> Bool {
   every spot: Spot {
     is_seen = @team.site.cameras.has(spot) and site.is_on_or_beside(spot, @yeti)

@@ -50,6 +50,23 @@ test "the last pace of the night is enough to walk, but not to sweep" {
   expect winter.go("e") fails :out_of_time
 }
 
+test "a wait takes a pace, and leaves no mark or photo" {
+  var winter = winter_with([0])
+  winter.yeti = winter.team.site.cameras[0].step(:east)
+  before = winter
+  winter.wait()
+  expect winter.time_left == night_length - 1 and winter.yeti == before.yeti
+  expect winter.traces == before.traces
+}
+
+test "she can wait until dawn, and no longer" {
+  var winter = winter_with([0])
+  for _ in 0..night_length { winter.wait() }
+  expect winter.wait() fails :out_of_time
+  _ = winter.sleep()
+  expect winter.wait() fails :winter_is_over
+}
+
 test "she can't sleep outside while it's dark" {
   var winter = winter_with([0])
   winter.go("e")
