@@ -110,6 +110,10 @@ pub fn draw_team(edit frame: Frame, game: Winter, clues: [Clue], interest: Int) 
   }
 }
 
+pub fn draw_alarm(edit frame: Frame, now: Int, next: Int) {
+  frame.put_row(0, 8, [label("Alarm"), Run { text: change(now, next) }])
+}
+
 // Lists each (landmark, mark) on the last line. The camp and three cameras just fill it.
 pub fn draw_covered_marks(edit frame: Frame, covered: [(Run, Run)]) {
   if covered.is_empty() { return }

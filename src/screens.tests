@@ -194,6 +194,7 @@ fn change(now: Int, next: Int) -> Text {
 
 fn expect_gauges(screen: Str, dusk: Winter, dawn: Winter) {
   expect gauge(screen, "Interest")[1] == change(dusk.team.interest, dawn.team.interest)
+  expect gauge(screen, "Alarm")[1] == change(dusk.alarm, dawn.alarm)
   (before, after) = (dusk.team.notebook, dawn.team.notebook)
   for cave in Cave.all {
     words = gauge(screen, "{if cave == dusk.den { "⌂" } else { "∩" }}{cave.letter}")

@@ -15,7 +15,7 @@ const screen_height = 24
 const replay_beat = 40ms
 
 const quiet = Style { dim: true }
-const alarm = Style { color: :red, bold: true }
+const urgent = Style { color: :red, bold: true }
 
 table keys_for(heading: Heading) -> [Key; 3] {
   :north => [:up, :char('w'), :char('k')]
@@ -114,19 +114,20 @@ fn night_screen(app: App) {
     (edit frame) => {
       panel.draw_yeti(edit frame, game, app.gait)
       panel.draw_team(edit frame, game, preview.report.clues, preview.interest)
+      panel.draw_alarm(edit frame, game.alarm, game.next_alarm())
       panel.draw_covered_marks(edit frame, valley_view.covered_marks(game, preview))
     },
   )
 
   // Every key still works while the map is up, so it only takes the weather's line.
-  ui.label(words.errand(game), style: if game.is_caught_by_dawn() { alarm } else { Style {} })
+  ui.label(words.errand(game), style: if game.is_caught_by_dawn() { urgent } else { Style {} })
   if app.is_reading_map {
     ui.label(words.map_caption(game))
   } else {
     ui.label(words.weather(game.tonight().snowfall), style: quiet)
   }
 
-  if words.warning(game, preview) is some(warning) { ui.label(warning, style: alarm) }
+  if words.warning(game, preview) is some(warning) { ui.label(warning, style: urgent) }
 
   // A dialog would cover the clues and the gauges that she's deciding by.
   if app.is_confirming_sleep {
@@ -159,14 +160,15 @@ fn sleep_question_keys(edit app: App) {
 
 fn morning_screen(app: App, replay: Morning) {
   (dusk, dawn) = (replay.dusk, app.winter)
-  interest = if replay.is_over() { dawn.team.interest } else { dusk.team.interest }
+  so_far = if replay.is_over() { dawn } else { dusk }
   board(
     app.seed,
     "Morning {dusk.night + 1} of {dusk.outlooks.size}",
     (edit frame) => valley_view.draw_morning(edit frame, replay),
     (edit frame) => {
       panel.draw_sleeper(edit frame, dawn.larder)
-      panel.draw_team(edit frame, dusk, replay.clues_so_far(), interest)
+      panel.draw_team(edit frame, dusk, replay.clues_so_far(), so_far.team.interest)
+      panel.draw_alarm(edit frame, dusk.alarm, so_far.alarm)
     },
   )
 
@@ -177,7 +179,7 @@ fn morning_screen(app: App, replay: Morning) {
   (headline, story) = words.verdict(ending)
   ui.label(
     headline,
-    style: if ending is :spring { Style { color: :green, bold: true } } else { alarm },
+    style: if ending is :spring { Style { color: :green, bold: true } } else { urgent },
   )
   ui.label(story)
 }

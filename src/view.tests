@@ -115,6 +115,13 @@ test "the camp is on the screen, and a raid shows what she carries" {
   expect screen_after("wwdddddddddd").contains("Larder   3 +3")
 }
 
+test "the panel shows the alarm, and what the morning will make it" {
+  expect valley_1_after("").contains("Alarm    0")
+    and not valley_1_after("").contains("Alarm    0→")
+  expect valley_1_after("wwawawawawa").contains("Alarm    0→1")
+  expect valley_1_after("wwawawawawa" + "sdsdsdsdsds" + to_next_night).contains("Alarm    1→0")
+}
+
 test "a print shows its cave, in capitals if they'll find it, and the gauges show the effect" {
   screen = screen_after("ssdddddddwwwwaa")
   expect screen.contains("ÖÖ←G←G") and screen_after("dd").contains("→fÖÖ")

@@ -34,6 +34,7 @@ pub type Winter {
   pub readonly time_left: Size = night_length,
   pub readonly larder: Size = first_larder,
   pub readonly has_raided: Bool = false,
+  pub readonly alarm: Size = 0,
   pub readonly ending: Ending? = none,
 }
   // The notebook goes by ids, so this is why they never take a new print for an old one.
@@ -42,11 +43,12 @@ pub type Winter {
   claim every method {
     identical(@valley, old @valley) and @den == old @den and @outlooks == old @outlooks
   }
-  // Only a morning ends a night or the winter, or changes the larder or the scientists.
+  // Only a morning ends a night or the winter, or changes the larder, the alarm or the scientists.
   claim every pub method except [sleep] {
     @night == old @night
       and @ending == old @ending
       and @larder == old @larder
+      and @alarm == old @alarm
       and identical(@team, old @team)
   }
   // She only gets loot by standing in the camp.
@@ -56,7 +58,7 @@ pub type Winter {
 
 pub fn Winter.new(seed: u32) -> Winter {
   claim result.night == 0 and result.outlooks.size == 12 and result.ending is none
-  claim result.larder == 3 and not result.has_raided
+  claim result.larder == 3 and not result.has_raided and result.alarm == 0
   claim result.team.notebook.clues.is_empty() and result.team.notebook.ruled_out.is_empty()
 
   // Only this function picks the den, and the scientists still begin from the land alone.
@@ -97,6 +99,11 @@ pub fn Winter.can_end_night(self) -> Bool { @is_home() or @time_left == 0 }
 // The meals that she's carrying. She drops them if dawn catches her outside.
 pub fn Winter.loot(self) -> Size {
   if @has_raided and not @is_caught_by_dawn() { @tonight().dish.meals } else { 0 }
+}
+
+// What the morning will make the alarm. They miss the dish even if she drops it.
+pub fn Winter.next_alarm(self) -> Size {
+  if @has_raided { @alarm + 1 } else { max(@alarm - 1, 0) }
 }
 
 fn Winter.food(self) -> Int { @larder + @loot() }
@@ -267,6 +274,11 @@ pub fn Winter.sleep(edit self) -> Report {
     + if (old self).is_home() and old @has_raided { (old self).tonight().dish.meals } else { 0 }
   claim if succeeds { @larder == max(meals - appetite, 0) and not @has_raided }
 
+  // Only a step into the camp raises the alarm, and a bolt through it doesn't.
+  claim if succeeds {
+    @alarm == old @alarm + if old @has_raided { 1 } else if old @alarm > 0 { -1 } else { 0 }
+  }
+
   // Just the forecast snow falls, on the marks as she left them. No photo is kept for another day.
   claim if succeeds {
     traces.is_after_snow(
@@ -349,6 +361,7 @@ pub fn Winter.sleep(edit self) -> Report {
   report = @break_day()
 
   @larder = max(food - appetite, 0)
+  @alarm = @next_alarm()
   @has_raided = false
   @ending = @ending_after(report, food)
   if @ending is none {

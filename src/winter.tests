@@ -143,6 +143,29 @@ test "bolting home drops the loot, and steals nothing on the way through the cam
   expect winter.larder == 3 and winter.loot() == 0
 }
 
+test "the alarm rises after a raid, and otherwise falls as far as 0" {
+  var winter = winter_with(List.filled(6, 9))
+  for (steps, alarm) in [("", 0), (to_camp + "ew" + from_camp, 1), ("ew", 0), ("", 0)] {
+    winter.go(steps)
+    expect winter.next_alarm() == alarm
+    _ = winter.sleep()
+    expect winter.alarm == alarm
+  }
+}
+
+test "a dropped dish raises the alarm, and a bolt through the camp doesn't" {
+  var winter = winter_with([0, 0])
+  winter.go(to_camp + "ew".repeat(night_length / 2 - 6))
+  _ = winter.sleep()
+  expect winter.alarm == 1
+
+  winter = winter_with([0, 0])
+  winter.yeti = valley.center.step(:east)
+  winter.time_left = 0
+  _ = winter.sleep()
+  expect winter.sign_at(13, 9) == :print(:west) and winter.alarm == 0
+}
+
 test "she starves when the larder can't give her a night's meals" {
   var winter = winter_with([0, 0], larder: each(2, 3))
   _ = winter.sleep()
