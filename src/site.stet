@@ -71,6 +71,11 @@ pub fn Site.follow(self, land: Valley, suspects: [Cave], trail_end: Spot?) -> Si
   Site.pitch(land, camp, wanted)
 }
 
+// The upper one is first on a tie.
+pub fn Site.cameras_from_left(self) -> List<Spot> {
+  @cameras.sorted_by(camera => (camera.x, camera.y))
+}
+
 // Every cave counts alike, so that where they may camp says nothing about the den.
 fn is_campsite(land: Valley, spot: Spot) -> Bool {
   Cave.all.all(cave => spot.distance(land.mouth(cave)) >= camp_clearance)

@@ -174,7 +174,7 @@ pub fn draw_night(edit frame: Frame, game: Winter, preview: Preview, gait: Gait)
 // Each mark that `draw_night` hides under the camp or a camera, as (landmark, mark). The camp is
 // first, and then the cameras from left to right.
 pub fn covered_marks(game: Winter, preview: Preview) -> List<(Run, Run)> {
-  cameras = game.team.site.cameras.sorted_by(camera => (camera.x, camera.y))
+  cameras = game.team.site.cameras_from_left()
   ([game.team.site.camp] + cameras).filter_map(spot => {
     mark = try preview.traces.marks.get(spot)
     landmark = try landmark_tile(game, spot)
