@@ -25,12 +25,22 @@ fn Beat.spot_after(self, paces: Size) -> Spot {
 // One night's lanterns. Where they are depends only on how many paces have passed since dusk.
 pub type Watch { beats: List<Beat> }
 
-pub fn Watch.post(land: Valley, site: Site, alarm: Size) -> Watch {
-  claim result.size() == min(called_out(alarm), site.cameras.size)
+// Brings out as many lanterns as the alarm calls for, less any that would be unfair to a yeti in
+// one of the `open_caves`. They all count alike, so the watch says nothing about the den. `dawn` is
+// the number of paces in a night.
+pub fn Watch.post(land: Valley, site: Site, open_caves: [Cave], alarm: Size, dawn: Size) -> Watch {
+  claim result.size() <= called_out(alarm)
+  claim every cave in open_caves { result.is_fair_to(cave, land, site.camp, dawn) }
 
   cameras = site.cameras_from_left()
   wanted = cameras.first_items(min(alarm / alarm_per_lantern, camera_count))
-  Watch { beats: wanted.map(camera => Beat { path: [site.camp] + land.path(site.camp, camera) }) }
+  beats = wanted.map(camera => Beat { path: [site.camp] + land.path(site.camp, camera) })
+  var watch = Watch { beats }
+  while not open_caves.all(cave => watch.is_fair_to(cave, land, site.camp, dawn)) {
+    _ = watch.beats.pop()
+  }
+
+  watch
 }
 
 pub spec fn called_out(alarm: Int) -> Int {
@@ -60,4 +70,56 @@ pub fn Watch.lights(self, land: Valley, spot: Spot, paces: Size) -> Bool {
 // The distance is only tested first because it's quicker than the walk.
 fn shines(land: Valley, lantern: Spot, spot: Spot) -> Bool {
   lantern.distance(spot) <= light_range and land.steps_from(lantern, light_range).has(spot)
+}
+
+// With no lanterns there's nothing to search for, since the camp is always handy for every cave.
+pub fn Watch.is_fair_to(self, cave: Cave, land: Valley, camp: Spot, dawn: Size) -> Bool {
+  @beats.is_empty() or @find_raid(land, land.mouth(cave), camp, dawn) is not none
+}
+
+// Whether each pace of `walk` is a wait or a step that ends on open ground and in the dark.
+spec fn Watch.misses(self, walk: [Spot], land: Valley) -> Bool {
+  every paces in 1..walk.size {
+    steps_apart(walk[paces - 1], walk[paces]) <= 1
+      and land.ground_at(walk[paces]) is :snow | :ice | :rock
+      and not @lights(land, walk[paces], paces)
+  }
+}
+
+// A way from `home` into the camp and back, unseen, as her spot at dusk and after each pace. This
+// heads straight for its goal, and backs out of each dead end until it has tried every way.
+pub fn Watch.find_raid(self, land: Valley, home: Spot, camp: Spot, dawn: Size) -> List<Spot>? {
+  claim if result is some(walk) {
+    walk.first() == home
+      and walk.has(camp)
+      and walk.last() == home
+      and walk.size - 1 <= dawn
+      and @misses(walk, land)
+  }
+
+  (to_camp, to_home) = (land.steps_from(camp), land.steps_from(home))
+  var walk: List<Spot> = [home], tried = Set<(Spot, Int, Bool)>()
+  while walk.last() is some(spot) {
+    (paces, has_raided) = (walk.size, walk.has(camp))
+    if has_raided and spot == home { return walk }
+
+    var best: Spot? = none, fewest = dawn - paces + 1
+    for next in Heading.all.map(heading => spot.step(heading)) + [spot] {
+      if not land.ground_at(next).is_walkable or tried.has((next, paces, has_raided)) { continue }
+      to_go = if has_raided { to_home[next] } else { to_camp[next] + to_home[camp] }
+      if to_go < fewest and not @lights(land, next, paces) {
+        best = next
+        fewest = to_go
+      }
+    }
+
+    if best is some(next) {
+      tried.add((next, paces, has_raided))
+      walk.push(next)
+    } else {
+      _ = walk.pop()
+    }
+  }
+
+  none
 }

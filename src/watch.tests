@@ -12,7 +12,9 @@ fn crossroads() -> Site {
 }
 
 fn first_headings(alarm: Size) -> List<Heading> {
-  Watch.post(bare, crossroads(), alarm).lanterns_after(0).map(lantern => lantern.heading)
+  Watch.post(bare, crossroads(), Cave.all, alarm, 60)
+    .lanterns_after(0)
+    .map(lantern => lantern.heading)
 }
 
 test first_headings {
@@ -27,7 +29,7 @@ test first_headings {
 }
 
 test "a lantern walks to its camera, back, and out again, without pausing" {
-  watch = Watch.post(bare, crossroads(), 2)
+  watch = Watch.post(bare, crossroads(), Cave.all, 2, 60)
   walk = List.filled_by(12, paces => watch.lanterns_after(paces)[0])
   expect walk.map(lantern => lantern.spot.x) == [13, 12, 11, 10, 9, 8, 9, 10, 11, 12, 13, 12]
   expect walk.map(lantern => lantern.heading.dx) == [-1, -1, -1, -1, -1, 1, 1, 1, 1, 1, -1, -1]
@@ -69,8 +71,8 @@ fn light_by_pace(land: Valley, site: Site, lanterns: Int) -> List<Set<Spot>> {
 test "all night, the light is within a 2-step walk of a lantern, and off the caves" (seed: u32) {
   set_time_limit(120s)
   (land, site) = random_site(seed)
-  watch = Watch.post(land, site, 6)
-  for paces, lit in light_by_pace(land, site, watch.size()) {
+  watch = Watch.post(land, site, [], 6, 60)
+  for paces, lit in light_by_pace(land, site, 3) {
     for y in 0..valley.height {
       for x in 0..valley.width {
         expect watch.lights(land, Spot { x, y }, paces) == lit.has(Spot { x, y })
@@ -84,4 +86,49 @@ test "a cave's mouth stays dark, even with a lantern in it" {
   watch = Watch { beats: [Beat { path: [mouth, mouth.step(:east)] }] }
   expect not watch.lights(bare, mouth, each(0, 1))
   expect watch.lights(bare, mouth.step(:west), each(0, 1))
+}
+
+// A plain model of a fair watch, which follows everywhere that she could be after each pace.
+fn can_raid(land: Valley, camp: Spot, home: Spot, light: [Set<Spot>]) -> Bool {
+  var places = Set.of([(home, false)])
+  for lit in light[1..] {
+    var later = Set<(Spot, Bool)>()
+    for (spot, has_raided) in places {
+      for next in with_neighbors(land, spot) {
+        if not lit.has(next) { later.add((next, has_raided or next == camp)) }
+      }
+    }
+
+    if later.has((home, true)) { return true }
+    places = later
+  }
+
+  false
+}
+
+// Short nights are tried too, since they more often keep a lantern in bed.
+test "a lantern stays in bed only if some open cave would have no unseen raid" (seed: u32) {
+  set_time_limit(120s)
+  (land, site) = random_site(seed)
+  var rng = random.new(seed)
+  (open_caves, dawn) = (Cave.all.filter(_ => rng.chance(0.7)), each(40, 60))
+  var lanterns = 3
+  while lanterns > 0 {
+    light = light_by_pace(land, site, lanterns)
+    if open_caves.all(cave => can_raid(land, site.camp, land.mouth(cave), light[..=dawn])) { break }
+    lanterns -= 1
+  }
+
+  watch = Watch.post(land, site, open_caves, 6, dawn)
+  expect watch.beats == Watch.post(land, site, [], 6, dawn).beats[..lanterns]
+}
+
+test "a raid may end on the last pace of the night, and a searched cave needs none" {
+  (site, mouth) = (crossroads(), bare.mouth(:a))
+  light = light_by_pace(bare, site, 1)
+  dawn = List.filled_by(61, paces => can_raid(bare, site.camp, mouth, light[..=paces])).find(true)
+    else panic("there's a raid from A")
+  expect Watch.post(bare, site, [:a], 2, dawn).size() == 1
+  expect Watch.post(bare, site, [:a, :b], 2, dawn - 1).size() == 0
+  expect Watch.post(bare, site, [:b], 2, dawn - 1).size() == 1
 }
