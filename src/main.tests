@@ -48,6 +48,27 @@ test "it says so if there's no terminal" {
   expect main() == 1 and Log.lines.any(line => line.contains("can't use the terminal"))
 }
 
+test "lit spots can be told from dark ones, with color or without" {
+  run_as_written()
+  if each(true, false) { Env.vars["NO_COLOR"] = "1" }
+  Env.arguments = ["--seed", "1"]
+  Stdin.after(1s, "\rwwawawawawasdsdsdsdsds\r\r\rwawawawadsdsdsds\r\r\r...")
+  Stdin.after(2s, "\x03")
+  expect main() == 130
+
+  // This is the last screen before the terminal was put back.
+  var screen = tui.Pane.new(80, 24, 0)
+  _ = screen.push(Stdout.out.cut_bytes("\x1b[?1049l").0)
+  frame = screen.frame(0)
+  lines = frame.text().lines().map(line => "{line}")
+  row = lines.find_where(line => line.contains("/\\")) else panic("the camp is on the screen")
+  camp = lines[row].cut_text("/\\").0.char_count()
+  is_lit = frame.runs()[row].flat_map(run => List.filled(run.text.char_count(), run.style.reverse))
+
+  // The lantern has gone 3 steps, so the camp is dark, and the spot to its east is lit.
+  expect not is_lit[camp] and is_lit[camp + 2]
+}
+
 test "a photo doesn't look like a print, with color or without" {
   run_as_written()
   if each(true, false) { Env.vars["NO_COLOR"] = "1" }

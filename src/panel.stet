@@ -114,6 +114,11 @@ pub fn draw_alarm(edit frame: Frame, now: Int, next: Int) {
   frame.put_row(0, 8, [label("Alarm"), Run { text: change(now, next) }])
 }
 
+// This shares the alarm's line.
+pub fn draw_lanterns(edit frame: Frame, count: Int) {
+  frame.put(15, 8, count.with_noun("lantern", "lanterns"), Style {})
+}
+
 // Lists each (landmark, mark) on the last line. The camp and three cameras just fill it.
 pub fn draw_covered_marks(edit frame: Frame, covered: [(Run, Run)]) {
   if covered.is_empty() { return }

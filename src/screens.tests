@@ -10,6 +10,7 @@ import ./site { can_see }
 import ./traces { Evidence, Sign, Traces }
 import ./valley { Cave }
 import ./view
+import ./watch { Watch }
 import ./winter { Ending, Winter }
 
 fn frame_after(edit app: App, keys: Str, columns: Int = 80) -> Frame {
@@ -173,7 +174,8 @@ fn expect_colors(frame: Frame, dusk: Winter, found: [Clue]) {
 
   for (mark, style) in drawn {
     points_home = not notes.has(mark) and notes.interpret(mark, dusk.valley).cave == dusk.den
-    expect (style.color is :numbered(160) | :numbered(168)) == points_home
+    ink = if style.reverse { style.background } else { style.color }
+    expect (ink is :numbered(160) | :numbered(168)) == points_home
     expect style.bold == found.any(clue => clue.evidence == mark)
   }
 }
@@ -207,7 +209,46 @@ fn expect_gauges(screen: Str, dusk: Winter, dawn: Winter) {
   }
 }
 
-// Their round is dotted wherever it's bare snow that no camera watches.
+// The spots in reverse video, which is how light shows with or without color.
+fn lit_spots(frame: Frame) -> Set<Spot> {
+  var lit = Set<Spot>()
+  for y, row in cell_styles(frame) {
+    for x in 0..valley.width {
+      expect row[2 * x].reverse == row[2 * x + 1].reverse
+      if row[2 * x].reverse { lit.add(Spot { x, y }) }
+    }
+  }
+
+  lit
+}
+
+fn lanterns_shown(screen: Str) -> Map<Spot, Text> {
+  var shown = tiles(screen)
+  shown.retain((_, tile) => tile.starts_with("☼"))
+  shown
+}
+
+// Each lantern is drawn unless something else is in its spot, and all of its light is drawn.
+fn expect_watch(frame: Frame, game: Winter) {
+  (site, left, lanterns) = (game.team.site, left_by_morning(game), game.lanterns())
+  var expected = Map<Spot, Text>(), light = Set<Spot>()
+  for lantern in lanterns {
+    spot = lantern.spot
+    is_landmark =
+      spot == site.camp or site.cameras.has(spot) or game.valley.cave_at(spot) is not none
+    if not (is_landmark or spot == game.yeti or left.marks.has(spot) or expected.has(spot)) {
+      expected[spot] = "☼{symbol(:print(lantern.heading))}"
+    }
+
+    light.extend(game.valley.steps_from(spot, 2).keys())
+  }
+
+  for cave in Cave.all { _ = light.swap_remove(game.valley.mouth(cave)) }
+  expect lanterns_shown(frame.text()) == expected and lit_spots(frame) == light
+  expect gauge(frame.text(), "Alarm")[2] == "{lanterns.size}"
+}
+
+// Their round is dotted wherever it's bare snow that no camera watches, and no lantern is on.
 fn expect_round(screen: Str, dusk: Winter) {
   (site, left) = (dusk.team.site, left_by_morning(dusk))
   bare = site.round.filter(
@@ -215,6 +256,7 @@ fn expect_round(screen: Str, dusk: Winter) {
       and not left.marks.has(spot)
       and spot != site.camp
       and spot != dusk.yeti
+      and dusk.lanterns().all(lantern => lantern.spot != spot)
       and site.cameras.all(camera => max((camera.x - spot.x).abs(), (camera.y - spot.y).abs()) > 1)
   )
   dotted = tiles(screen).filter_map((spot, tile) => if tile == "· " { spot } else { none })
@@ -288,6 +330,8 @@ fn sleep_and_look(edit app: App) {
   expect covered_marks(behind_map) == covered_marks(night) and covered_marks(morning) == ""
   expect_colors(frame, dusk, found)
   expect_round(night, dusk)
+  expect_watch(frame, dusk)
+  expect lanterns_shown(behind_map).is_empty() and lanterns_shown(morning).is_empty()
   expect_news(night, morning, dusk, dawn, found)
   expect gauge(night, "Snow")[1] == "{dusk.outlooks[dusk.night].snowfall}"
   expect gauge(night, "Dark").last() == "{dusk.time_left}"
@@ -465,4 +509,84 @@ test "a photo has a double arrow, at night, in the morning, on their map and on 
   expect tiles(screen_after(edit app, "\r\r"))[camera] == "⇐A"
   expect tiles(screen_after(edit app, "\rm"))[camera] == "⇐A"
   expect screen_after(edit app, "?").contains("⇑ ⇒ ⇓ ⇐")
+}
+
+// Enter sleeps, skips the morning's replay, and goes on.
+const to_next_night = "\r\r\r"
+
+// Two raids in valley 1 bring out its first lantern.
+fn night_3() -> App {
+  var app = App.new(1)
+  night_2 = screen_after(edit app, to_camp + "sdsdsdsdsds" + to_next_night)
+  expect gauge(night_2, "Alarm") == ["Alarm", "1→0", "0", "lanterns"]
+  _ = screen_after(edit app, "wawawawadsdsdsds" + to_next_night)
+  app
+}
+
+fn expect_readings(screen: Str, readings: [(Str, Str)]) {
+  for (name, reading) in readings { expect gauge(screen, name).has(reading) }
+}
+
+test "two raids bring out a lantern, which is in the camp at dusk" {
+  var app = night_3()
+  frame = frame_after(edit app, "")
+  expect gauge(frame.text(), "Alarm") == ["Alarm", "2→1", "1", "lantern"]
+  expect_readings(frame.text(), [("Interest", "47→25"), ("Larder", "6,")])
+  camp = app.winter.team.site.camp
+  expect app.winter.lanterns().map(lantern => lantern.spot) == [camp]
+  expect tiles(frame.text())[camp] == "/\\" and lit_spots(frame).has(camp)
+}
+
+test "the lantern walks to its camera and back while she waits, and a quiet night sends it to bed" {
+  var app = night_3()
+  (camp, traces) = (app.winter.team.site.camp, app.winter.traces)
+  var spot = camp
+  for heading in [Heading.east, :north, :east] {
+    expect app.winter.lanterns()[0].heading == heading
+    spot = spot.step(heading)
+    expect_watch(frame_after(edit app, "."), app.winter)
+    expect app.winter.lanterns()[0].spot == spot
+  }
+
+  frame = frame_after(edit app, "")
+  expect app.winter.team.site.cameras.has(spot) and app.winter.traces == traces
+  expect gauge(frame.text(), "Dark").last() == "57"
+  expect not lit_spots(frame).has(camp) and lit_spots(frame).has(camp.step(:east))
+
+  _ = screen_after(edit app, "...")
+  expect app.winter.lanterns()[0].spot == camp
+  expect gauge(screen_after(edit app, "u"), "Dark").last() == "55"
+  expect app.winter.lanterns()[0].spot == camp.step(:east)
+  expect screen_after(edit app, "\r").contains("Sleep through the night?")
+  expect gauge(screen_after(edit app, "y\r\r"), "Alarm") == ["Alarm", "1→0", "0", "lanterns"]
+}
+
+// An unseen raid on night 3 keeps the alarm up.
+fn night_4() -> App {
+  var app = night_3()
+  home = screen_after(edit app, "..aaawwwdasssddd")
+  expect app.winter.is_home() and home.contains("You've stolen instant noodles!")
+  expect_readings(home, [("Dark", "44"), ("Interest", "47→27")])
+  _ = screen_after(edit app, to_next_night)
+  app
+}
+
+test "raids that are timed to miss the light bring out a second lantern" {
+  var app = night_4()
+  expect gauge(screen_after(edit app, ""), "Alarm") == ["Alarm", "3→2", "1", "lantern"]
+  expect app.winter.lanterns().map(lantern => lantern.heading) == [:west]
+  expect screen_after(edit app, "wwwaasdssd").contains("Press Enter to sleep")
+  expect gauge(screen_after(edit app, to_next_night), "Alarm") == ["Alarm", "4→3", "2", "lanterns"]
+  expect_watch(frame_after(edit app, "."), app.winter)
+  camp = app.winter.team.site.camp
+  expect app.winter.lanterns().map(lantern => lantern.spot) == [camp.step(:west), camp.step(:south)]
+}
+
+test "a lantern stays in bed for the sake of a cave that isn't hers" {
+  var app = App.new(226)
+  nights = "wwawawwaawasdddsssdsds" + to_next_night + "wwwawawadsssdsds" + to_next_night
+  expect gauge(screen_after(edit app, nights), "Alarm") == ["Alarm", "2→1", "0", "lanterns"]
+  (land, site) = (app.winter.valley, app.winter.team.site)
+  unfair = Cave.all.filter(cave => Watch.post(land, site, [cave], 2, 60).size() == 0)
+  expect app.winter.den == :e and unfair.has(:a) and not unfair.has(:e)
 }

@@ -7,12 +7,14 @@ import ./notebook { Clue }
 import ./site
 import ./traces { Evidence, Sign }
 import ./valley { Cave, Ground }
+import ./watch { Lantern }
 import ./winter { Gait, Preview, Winter }
 
 // These are from the terminal's 256 colors.
 const black = 16
 const white = 231
 const snow_color = 189
+const ice_glint = 195
 const daylight_color = 255
 const round_color = 223
 const camera_color = 90
@@ -30,6 +32,22 @@ fn Tile.shade_as_round(edit self) {
   if @glyph.is_blank() { self = round_tile } else { @style.background = :numbered(round_color) }
 }
 
+// Reverse video shows even without color, whatever the glyph. Its colors are swapped to allow for
+// that. The round and a camera's view each keep a tint of their own.
+fn Tile.light(edit self) {
+  is_pale_on_dark = @style.color == :numbered(white) or @style.color == :numbered(ice_glint)
+  ink = if is_pale_on_dark { @style.background } else { @style.color }
+  glow: u8 = if @style.background == :numbered(watched_color) {
+    220
+  } else if @style.background == :numbered(round_color) {
+    226
+  } else {
+    228
+  }
+
+  @style = Style { ..@style, color: :numbered(glow), background: ink, reverse: true }
+}
+
 const camp_tile = tile("/\\", black, 208)
 const round_tile = tile("· ", 137, round_color)
 const camera_tile = tile("[o", white, camera_color)
@@ -39,7 +57,7 @@ fn den_tile(den: Cave) -> Tile { tile("⌂{den.letter}", white, 160) }
 fn ground_tile(ground: Ground) -> Tile {
   match ground {
     :snow => tile("  ", black, snow_color)
-    :ice => tile("==", 195, 74)
+    :ice => tile("==", ice_glint, 74)
     :rock => tile("::", 239, 247)
     :pine => tile("▲▲", 22, snow_color)
     :cliff => tile("▒▒", 238, 235)
@@ -90,6 +108,11 @@ fn yeti_tile(gait: Gait) -> Tile {
   Tile { glyph, style: Style { ..tile(glyph, white, 19).style, bold: true } }
 }
 
+fn lantern_tile(heading: Heading) -> Tile {
+  glyph = "☼{symbol(:print(heading))}"
+  Tile { glyph, style: Style { ..tile(glyph, 130, snow_color).style, bold: true } }
+}
+
 fn cave_tile(game: Winter, cave: Cave) -> Tile {
   if cave == game.den { return den_tile(cave) }
   if game.team.notebook.ruled_out.has(cave) { return tile("×{cave.letter}", 245, 238) }
@@ -104,7 +127,7 @@ fn landmark_tile(game: Winter, spot: Spot) -> Tile? {
   none
 }
 
-fn night_tile(game: Winter, preview: Preview, spot: Spot) -> Tile {
+fn night_tile(game: Winter, preview: Preview, lanterns: [Lantern], spot: Spot) -> Tile {
   found = preview.report.clues
   if preview.traces.photos.get(spot) is some(photo) {
     return tile(evidence_tile(game, photo, found).glyph, white, camera_color)
@@ -117,6 +140,8 @@ fn night_tile(game: Winter, preview: Preview, spot: Spot) -> Tile {
     ground.is_walkable and game.team.site.cameras.any(camera => site.can_see(camera, spot))
   var shown = if preview.traces.marks.get(spot) is some(mark) {
     evidence_tile(game, mark.evidence, found)
+  } else if lanterns.first_where(each => each.spot == spot) is some(lantern) {
+    lantern_tile(lantern.heading)
   } else if is_watched {
     tile("*" + ground_tile(ground).glyph.last_bytes(1), camera_color, watched_color)
   } else {
@@ -167,8 +192,17 @@ fn fill(edit frame: Frame, tile_at: fn(Spot) -> Tile) {
 
 // The marks and photos come from the same preview as the gauges, so that the two agree.
 pub fn draw_night(edit frame: Frame, game: Winter, preview: Preview, gait: Gait) {
-  fill(edit frame, spot => night_tile(game, preview, spot))
-  put(edit frame, game.yeti, yeti_tile(gait))
+  lanterns = game.lanterns()
+  fill(edit frame, spot => {
+    var shown = if spot == game.yeti {
+      yeti_tile(gait)
+    } else {
+      night_tile(game, preview, lanterns, spot)
+    }
+
+    if game.is_lit(spot) { shown.light() }
+    shown
+  })
 }
 
 // Each mark that `draw_night` hides under the camp or a camera, as (landmark, mark). The camp is

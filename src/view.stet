@@ -115,6 +115,7 @@ fn night_screen(app: App) {
       panel.draw_yeti(edit frame, game, app.gait)
       panel.draw_team(edit frame, game, preview.report.clues, preview.interest)
       panel.draw_alarm(edit frame, game.alarm, game.next_alarm())
+      panel.draw_lanterns(edit frame, game.watch.size())
       panel.draw_covered_marks(edit frame, valley_view.covered_marks(game, preview))
     },
   )

@@ -25,6 +25,8 @@ fn Beat.spot_after(self, paces: Size) -> Spot {
 // One night's lanterns. Where they are depends only on how many paces have passed since dusk.
 pub type Watch { beats: List<Beat> }
 
+pub fn Watch.in_bed() -> Watch { Watch { beats: [] } }
+
 // Brings out as many lanterns as the alarm calls for, less any that would be unfair to a yeti in
 // one of the `open_caves`. They all count alike, so the watch says nothing about the den. `dawn` is
 // the number of paces in a night.

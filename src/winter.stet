@@ -6,6 +6,7 @@ import ./geometry { Heading, Spot }
 import ./site { Site }
 import ./traces { Traces }
 import ./valley { Cave, Valley }
+import ./watch { Lantern, Watch }
 
 // Time is counted in paces, and a plain step takes one.
 pub const night_length = 60
@@ -28,6 +29,7 @@ pub type Winter {
   pub readonly outlooks: List<Outlook>,
   pub readonly traces: Traces,
   pub readonly team: Expedition,
+  pub readonly watch: Watch,
   pub readonly yeti: Spot,
   // This counts from 0.
   pub readonly night: Size = 0,
@@ -43,13 +45,15 @@ pub type Winter {
   claim every method {
     identical(@valley, old @valley) and @den == old @den and @outlooks == old @outlooks
   }
-  // Only a morning ends a night or the winter, or changes the larder, the alarm or the scientists.
+  // Only a morning ends a night or the winter, or changes the larder, the alarm, the scientists or
+  // their watch.
   claim every pub method except [sleep] {
     @night == old @night
       and @ending == old @ending
       and @larder == old @larder
       and @alarm == old @alarm
       and identical(@team, old @team)
+      and identical(@watch, old @watch)
   }
   // She only gets loot by standing in the camp.
   claim every pub method {
@@ -58,7 +62,8 @@ pub type Winter {
 
 pub fn Winter.new(seed: u32) -> Winter {
   claim result.night == 0 and result.outlooks.size == 12 and result.ending is none
-  claim result.larder == 3 and not result.has_raided and result.alarm == 0
+  claim result.larder == 3 and not result.has_raided
+  claim result.alarm == 0 and result.watch.size() == 0
   claim result.team.notebook.clues.is_empty() and result.team.notebook.ruled_out.is_empty()
 
   // Only this function picks the den, and the scientists still begin from the land alone.
@@ -79,6 +84,7 @@ pub fn Winter.begin(take land: Valley, den: Cave, take outlooks: List<Outlook>) 
   Winter {
     yeti: land.mouth(den),
     team: Expedition.arrive(Site.first(land)),
+    watch: Watch.in_bed(),
     valley: Frozen.of(land),
     den,
     outlooks,
@@ -100,6 +106,12 @@ pub fn Winter.can_end_night(self) -> Bool { @is_home() or @time_left == 0 }
 pub fn Winter.loot(self) -> Size {
   if @has_raided and not @is_caught_by_dawn() { @tonight().dish.meals } else { 0 }
 }
+
+fn Winter.paces_spent(self) -> Size { night_length - @time_left }
+
+pub fn Winter.lanterns(self) -> List<Lantern> { @watch.lanterns_after(@paces_spent()) }
+
+pub fn Winter.is_lit(self, spot: Spot) -> Bool { @watch.lights(@valley, spot, @paces_spent()) }
 
 // What the morning will make the alarm. They miss the dish even if she drops it.
 pub fn Winter.next_alarm(self) -> Size {
@@ -328,6 +340,9 @@ pub fn Winter.sleep(edit self) -> Report {
       )
   }
 
+  // Nor does the watch: it follows from the land, the alarm and what the scientists know.
+  claim if succeeds and @ending is none { identical(@watch, posted(@team, @valley, @alarm)) }
+
   // She loses only for one of these reasons.
   claim if succeeds {
     match @ending {
@@ -366,6 +381,7 @@ pub fn Winter.sleep(edit self) -> Report {
   @ending = @ending_after(report, food)
   if @ending is none {
     @team.move_on(@valley, report)
+    @watch = posted(@team, @valley, @alarm)
     @traces.reload_cameras()
     @night += 1
     @time_left = night_length
@@ -380,6 +396,11 @@ fn Winter.ending_after(self, report: Report, food: Int) -> Ending? {
   if @team.interest == 0 { return :abandoned }
   if @night + 1 == @outlooks.size { return :spring }
   none
+}
+
+// Don't pass this the den, or a Winter, or the lanterns could give her away.
+fn posted(team: Expedition, land: Valley, alarm: Size) -> Watch {
+  Watch.post(land, team.site, team.notebook.open_caves(), alarm, night_length)
 }
 
 // What follows is only for the claims above, which can't call a method that edits its receiver.

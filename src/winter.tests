@@ -263,7 +263,7 @@ test "with the same evidence, the scientists do the same wherever she lives" (se
     var twin = winter.moved_to(rng.choice(homes) else panic("her den is still open"))
     expect winter.sleep() == twin.sleep() and winter.team.notebook == twin.team.notebook
     if twin.ending is none {
-      expect winter.ending is not none or winter.team == twin.team
+      expect winter.ending is not none or (winter.team == twin.team and winter.watch == twin.watch)
       if rng.chance(0.5) { winter = twin }
     }
   }
