@@ -8,29 +8,80 @@ import ./winter { Ending, Gait, Winter }
 type Habit = careless | wary | spotless
 data Leg { goal: Spot, habit: Habit }
 
-fn gait_for(game: Winter, heading: Heading, habit: Habit) -> Gait {
-  print = Evidence { id: 0, spot: game.yeti, sign: :print(heading) }
+fn gait_for(game: Winter, spot: Spot, heading: Heading, habit: Habit) -> Gait {
+  print = Evidence { id: 0, spot, sign: :print(heading) }
   sweeps = match habit {
     :careless => false
     :wary => game.team.notebook.interpret(print, game.valley).cave == game.den
     :spotless => true
   }
 
-  if sweeps { :sweeping } else { :walking }
+  if sweeps and game.valley.ground_at(spot) is :snow { :sweeping } else { :walking }
 }
 
-// The legs end at the den. She stops sweeping when she has no time to spare for it.
-fn play_night(edit game: Winter, legs: [Leg]) {
-  var steps = List<(Heading, Habit)>(), from = game.yeti
-  for leg in legs {
-    for heading in game.valley.route(from, leg.goal) { steps.push((heading, leg.habit)) }
-    from = leg.goal
+// With no heading, it's a wait.
+data Move { heading: Heading?, gait: Gait }
+
+// How far a robot has got. `leg` counts the legs that are done.
+data Progress { spot: Spot, leg: Int, paces: Int }
+
+// `to_go` has, for each leg, the steps from each spot to the end of the last leg.
+data Planner { legs: List<Leg>, to_go: List<Map<Spot, Int>>, tried: Set<Progress> }
+
+fn Planner.new(game: Winter, legs: [Leg]) -> Planner {
+  var to_go = List<Map<Spot, Int>>()
+  for _, leg in reverse legs {
+    var steps = game.valley.steps_from(leg.goal)
+    later = if to_go.is_empty() { 0 } else { to_go[0][leg.goal] }
+    for _, edit count in steps { count += later }
+    to_go.insert(0, steps)
   }
 
-  for done, (heading, habit) in steps.first_items(winter.night_length) {
-    spare_time = game.time_left - (steps.size - done)
-    can_sweep = spare_time >= winter.sweeping_time - 1
-    game.step(heading, if can_sweep { gait_for(game, heading, habit) } else { :walking })
+  Planner { legs, to_go, tried: Set() }
+}
+
+// The rest of a night that keeps out of the light. It takes the shortest route where it can, and
+// otherwise waits or goes around. She stops sweeping when she has no time to spare for it.
+fn Planner.moves_from(edit self, game: Winter, at: Progress) -> List<Move>? {
+  leg = @legs.get(at.leg) else return []
+  if at.spot == leg.goal { return @moves_from(game, Progress { ..at, leg: at.leg + 1 }) }
+  (goal, habit) = (leg.goal, leg.habit)
+  spare_time = winter.night_length - at.paces - @to_go[at.leg][at.spot]
+  if spare_time < 0 or @tried.has(at) { return none }
+  @tried.add(at)
+
+  var moves: List<Move> = [Move { heading: none, gait: :walking }]
+  for heading in Heading.all {
+    if not @to_go[at.leg].has(at.spot.step(heading)) { continue }
+    gait = if spare_time > 0 { gait_for(game, at.spot, heading, habit) } else { :walking }
+    moves.push(Move { heading, gait })
+  }
+
+  moves.sort_by(move => {
+    spot = move.end(at.spot)
+    ahead =
+      (spot.x - at.spot.x) * (goal.x - at.spot.x) + (spot.y - at.spot.y) * (goal.y - at.spot.y)
+    (@to_go[at.leg][spot], -ahead)
+  })
+
+  for move in moves {
+    (spot, paces) = (move.end(at.spot), at.paces + if move.gait is :sweeping { 2 } else { 1 })
+    if game.watch.lights(game.valley, spot, paces) { continue }
+    if @moves_from(game, Progress { spot, leg: at.leg, paces }) is some(rest) {
+      return [move] + rest
+    }
+  }
+
+  none
+}
+
+fn Move.end(self, from: Spot) -> Spot { @heading.map(heading => from.step(heading)) else from }
+
+// The legs end at the den. If they can't be walked unseen by dawn, she stays in.
+fn play_night(edit game: Winter, legs: [Leg]) {
+  var planner = Planner.new(game, legs)
+  for move in planner.moves_from(game, Progress { spot: game.yeti, leg: 0, paces: 0 }) else [] {
+    if move.heading is some(heading) { game.step(heading, move.gait) } else { game.wait() }
   }
 
   _ = game.sleep()

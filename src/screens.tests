@@ -385,7 +385,7 @@ test "the screens tell the truth when she skips raids, or stays out until dawn" 
 }
 
 // Random winters are short. This is the way through valley 1 that test/run.py takes, one night to a
-// line. A capital is a step with the broom out.
+// line. A capital is a step with the broom out, and a dot is a wait.
 const winning_nights: Str = embed "../test/winning_nights.txt"
 
 table heading_of(key: Char) -> Heading {
@@ -401,14 +401,15 @@ test "the screens tell the truth all through a long winter, with a full notebook
   for steps in winning_nights.lines() {
     for key in steps.chars {
       app.gait = if key is 'A'..='Z' { :sweeping } else { :walking }
-      app.step(heading_of(key.lower_ascii()))
+      if key == '.' { app.wait() } else { app.step(heading_of(key.lower_ascii())) }
+      expect not app.winter.is_lit(app.winter.yeti)
     }
 
     sleep_and_look(edit app)
   }
 
   notes = app.winter.team.notebook
-  expect notes.clues.size > 100 and not notes.ruled_out.is_empty()
+  expect notes.clues.size > 100 and not notes.ruled_out.is_empty() and app.winter.alarm == 12
   expect screen_after(edit app, "").contains("SPRING!")
 }
 

@@ -12,7 +12,8 @@ import termios
 
 REDRAW = "\x0c"
 
-# A way through valley 1, one night to a line. A capital is a step with the broom out.
+# A way through valley 1, one night to a line. A capital is a step with the broom out, and a dot
+# is a wait.
 NIGHTS = pathlib.Path(__file__).with_name("winning_nights.txt").read_text().split()
 
 keyboard, terminal = pty.openpty()

@@ -1,12 +1,12 @@
-wwwwwaawwwaSasaSSSADDDDSDSDS
-AAAWWAWAwwDwdwdSSaSaSasaDDDDDSDS
-wwawawawawaadsDsDSDSDSDS
-WWWAWAWAWAWAAWsddsdSSSDSDSDS
-awwaawawawawdsssaDDDDSDSDS
-wawawawawawawassDsDDDSDSDSDS
-wwwawawawawaawssssDDDSDSDSDS
-wwwwwaawwawaSaaSdSDSDSDSDSDS
-wawawawawawawawawawawawaddddsdsdSSSSdSDSDSDSDSDs
-wwwwwaawwwawawwwaaaaadsdsdSSSSdSDSDSDSDSDS
-wawawawawawawawawadddSSddddwdddddwdwdssssSSASASAassa
-wwwwawawawaaawwSSSdSDSDSDSDSDS
+wawawawawawawaddssssadDDdSDSDS
+wwwawawawawassssDDdSDSDS
+aaawwa.DawaDwwwwwdSSsssdSDSDS
+wwwwwaawwwawasssssSawwaD.sswwaD.sswwwsssadsdDdDSDS
+wwawawawawawawa.SdddwwdSDsssssSDSDS
+wwwawawawa.dswaaaaawwdawS.daadddaawSSsdddSDSDsdSdsds
+wwwwawaaawaSDwaSwSawasDw.dwdwwdwwddsssddddsSaaaSsssss
+wwwwwaa.wawwdaaSSSSDsdSDSDS
+wwwwwwdw.wawaddwwwwwsassdssSSSaSSSSSS
+wwwwwwdw.wwawsdwwsaasdddsSSaaSSSSSS
+wwwwwwdwwawa.ddwwsaassddSSaSSSSSS
+wwwwwaawwwawwaww.wwaaasasasaddssddSSdddwddwsasssssSDSds
