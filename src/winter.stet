@@ -23,6 +23,9 @@ pub type Ending = spring | discovered | abandoned | starved
 // `traces` is what she'll have left, before tonight's snow falls on it.
 pub data Preview { traces: Traces, report: Report, interest: Size, ending: Ending? }
 
+// Where the watch saw her, and how many paces after dusk.
+pub data Sighting { spot: Spot, paces: Size }
+
 pub type Winter {
   pub readonly valley: Frozen<Valley>,
   pub readonly den: Cave,
@@ -37,10 +40,13 @@ pub type Winter {
   pub readonly larder: Size = first_larder,
   pub readonly has_raided: Bool = false,
   pub readonly alarm: Size = 0,
+  pub readonly sighting: Sighting? = none,
   pub readonly ending: Ending? = none,
 }
   // The notebook goes by ids, so this is why they never take a new print for an old one.
   claim every clue in @team.notebook.clues { @traces.has_issued(clue.evidence) }
+  // Being seen ends her night.
+  claim @sighting is none or @time_left == 0
   // The land, the den and the almanac are settled at the start.
   claim every method {
     identical(@valley, old @valley) and @den == old @den and @outlooks == old @outlooks
@@ -63,7 +69,7 @@ pub type Winter {
 pub fn Winter.new(seed: u32) -> Winter {
   claim result.night == 0 and result.outlooks.size == 12 and result.ending is none
   claim result.larder == 3 and not result.has_raided
-  claim result.alarm == 0 and result.watch.size() == 0
+  claim result.alarm == 0 and result.watch.size() == 0 and result.sighting is none
   claim result.team.notebook.clues.is_empty() and result.team.notebook.ruled_out.is_empty()
 
   // Only this function picks the den, and the scientists still begin from the land alone.
@@ -107,7 +113,8 @@ pub fn Winter.loot(self) -> Size {
   if @has_raided and not @is_caught_by_dawn() { @tonight().dish.meals } else { 0 }
 }
 
-fn Winter.paces_spent(self) -> Size { night_length - @time_left }
+// The lanterns go by this, so they stop when she's seen.
+fn Winter.paces_spent(self) -> Size { @sighting?.paces else (night_length - @time_left) }
 
 pub fn Winter.lanterns(self) -> List<Lantern> { @watch.lanterns_after(@paces_spent()) }
 
@@ -134,7 +141,7 @@ pub fn Winter.step(edit self, heading: Heading, gait: Gait) {
       and paces <= old @time_left
       and @valley.ground_at(from.step(heading)) is :snow | :ice | :rock)
   claim if succeeds {
-    @yeti == from.step(heading) and @time_left == old @time_left - paces
+    @yeti == from.step(heading) and @has_spent(paces, old @time_left)
   }
 
   claim if fails { identical(self, old self) }
@@ -166,9 +173,9 @@ pub fn Winter.step(edit self, heading: Heading, gait: Gait) {
   if time > @time_left { fail Refusal.out_of_time }
   if not @valley.ground_at(@yeti.step(heading)).is_walkable { fail Refusal.blocked }
 
-  @time_left -= time
   @move(heading, gait)
   if @yeti == @team.site.camp { @has_raided = true }
+  @spend(time)
 }
 
 // Spends a pace where she stands.
@@ -177,14 +184,33 @@ pub fn Winter.wait(edit self) {
   claim if fails { identical(self, old self) }
 
   // It leaves no mark, sets off no camera and steals nothing.
-  claim if succeeds {
-    identical(self, Winter { ..old self, time_left: old @time_left - 1 })
-  }
+  claim identical(self, Winter { ..old self, time_left: @time_left, sighting: @sighting })
+  claim if succeeds { @has_spent(1, old @time_left) }
 
   if @ending is not none { fail Refusal.winter_is_over }
   if @time_left == 0 { fail Refusal.out_of_time }
 
-  @time_left -= 1
+  @spend(1)
+}
+
+// The lanterns move for all of these paces, and only then does the watch look.
+fn Winter.spend(edit self, paces: Size) {
+  @time_left -= paces
+  if @is_lit(@yeti) {
+    @sighting = Sighting { spot: @yeti, paces: @paces_spent() }
+    @time_left = 0
+  }
+}
+
+// The lanterns have moved on by just these paces, and she's seen just if her spot is now lit. Then
+// it's as if dawn had caught her there, and otherwise only those paces are gone.
+spec fn Winter.has_spent(self, paces: Int, time_before: Int) -> Bool {
+  @paces_spent() == 60 - time_before + paces
+    and if @is_lit(@yeti) {
+      @sighting?.spot == @yeti and @time_left == 0 and not @is_home()
+    } else {
+      @sighting is none and @time_left == time_before - paces
+    }
 }
 
 spec fn Winter.photos_follow(self, before: Traces, heading: Heading) -> Bool {
@@ -285,6 +311,7 @@ pub fn Winter.sleep(edit self) -> Report {
   spec meals = old @larder
     + if (old self).is_home() and old @has_raided { (old self).tonight().dish.meals } else { 0 }
   claim if succeeds { @larder == max(meals - appetite, 0) and not @has_raided }
+  claim if succeeds { @sighting is none }
 
   // Only a step into the camp raises the alarm, and a bolt through it doesn't.
   claim if succeeds {
@@ -378,6 +405,7 @@ pub fn Winter.sleep(edit self) -> Report {
   @larder = max(food - appetite, 0)
   @alarm = @next_alarm()
   @has_raided = false
+  @sighting = none
   @ending = @ending_after(report, food)
   if @ending is none {
     @team.move_on(@valley, report)

@@ -247,16 +247,97 @@ test "once dawn has caught her, the preview includes the prints of her bolt" {
   expect winter.sleep() == preview.report
 }
 
+// One lantern walks west from the camp at (13, 9) to a camera at (8, 9), and back.
+fn watched_from(x: Int, y: Int, time_left: Size = night_length) -> Winter {
+  var winter = Winter { ..winter_with([0, 0], boredom: 10), yeti: Spot { x, y }, time_left }
+  winter.team = Expedition.arrive(Site.pitch(winter.valley, valley.center, [Spot { x: 8, y: 9 }]))
+  winter.watch = posted(winter.team, winter.valley, 2)
+  winter
+}
+
+test "she's seen if the light comes to her, and then her night is over and the lanterns stop" {
+  var winter = watched_from(12, 11)
+  winter.wait()
+  expect winter.sighting == Sighting { spot: winter.yeti, paces: 1 } and winter.time_left == 0
+  expect winter.lanterns()[0].spot == Spot { x: 12, y: 9 } and winter.is_lit(winter.yeti)
+  expect winter.wait() fails :out_of_time
+  expect winter.go("s") fails :out_of_time
+  _ = winter.sleep()
+  expect winter.is_home() and winter.sighting is none and winter.time_left == night_length
+}
+
+test "she may step onto a spot that the light is leaving" {
+  var winter = watched_from(13, 12)
+  expect winter.is_lit(Spot { x: 13, y: 11 })
+  winter.go("n")
+  expect winter.sighting is none and winter.time_left == night_length - 1
+}
+
+test "only the end of a sweep counts" {
+  // After 1 pace the light is on (12, 11), and after 2 it's on (11, 11).
+  var passed_over = watched_from(12, 12), met = watched_from(11, 12)
+  passed_over.go("N")
+  met.go("N")
+  expect passed_over.sighting is none and met.sighting?.paces == 2
+}
+
+test "she can be seen on the last pace of the night" {
+  var winter = watched_from(13, 11, time_left: 1)
+  winter.wait()
+  expect winter.sighting?.paces == night_length
+}
+
+test "nobody sees her during a bolt" {
+  var winter = watched_from(17, 9, time_left: 1)
+  winter.wait()
+  expect winter.sighting is none
+    and winter.valley.path(winter.yeti, winter.valley.mouth(:g)).any(spot => winter.is_lit(spot))
+  report = winter.sleep()
+  expect winter.team.interest == 50 - 10 + expedition.earned(report.clues)
+}
+
 // The same evening, had she lived in another cave and left the same traces.
 fn Winter.moved_to(self, den: Cave) -> Winter { Winter { ..self, den, yeti: @valley.mouth(den) } }
+
+// Plays the raid that makes tonight's watch fair.
+fn Winter.raid_unseen(edit self) {
+  walk = @watch.find_raid(@valley, @yeti, @team.site.camp, night_length)
+    else panic("there's always a way")
+  for spot in walk[1..] {
+    heading = Heading.all.first_where(each => @yeti.step(each) == spot)
+    if heading is some(way) { @step(way, :walking) } else { @wait() }
+  }
+
+  expect @is_home() and @has_raided and @sighting is none
+}
+
+test "every night has an unseen raid from every unsearched cave, however high the alarm" (
+  seed: u32,
+) {
+  set_time_limit(120s)
+  var winter = Winter { ..Winter.new(seed), alarm: each(1, 5) }
+  for edit outlook in winter.outlooks { outlook.boredom = 0 }
+  while winter.ending is none {
+    // She lives on in the cave that's least suspected, so that the winter is a long one.
+    homes = winter.team.notebook.open_caves()
+    for home in homes {
+      var twin = winter.moved_to(home)
+      twin.raid_unseen()
+    }
+
+    winter = winter.moved_to(
+      homes.min_by(cave => winter.team.notebook.suspicion(cave)) else panic("her den is still open")
+    )
+    winter.raid_unseen()
+    _ = winter.sleep()
+  }
+}
 
 test "with the same evidence, the scientists do the same wherever she lives" (seed: u32) {
   set_time_limit(120s)
   var winter = Winter { ..Winter.new(seed), larder: 99 }, rng = random.new(seed)
   while winter.ending is none {
-    for goal in [winter.team.site.camp, winter.valley.mouth(winter.den)] {
-      for heading in winter.valley.route(winter.yeti, goal) { winter.step(heading, :walking) }
-    }
+    winter.raid_unseen()
 
     // She carries on from either den, so that suspicion builds up on several caves.
     homes = winter.team.notebook.open_caves()

@@ -33,7 +33,8 @@ pub fn warning(game: Winter, preview: Preview) -> Text? {
 
 pub fn errand(game: Winter) -> Text {
   if game.is_caught_by_dawn() {
-    return "Dawn! Press Enter to bolt for home, unswept and empty-handed."
+    cause = if game.sighting is none { "Dawn!" } else { "You've been seen!" }
+    return "{cause} Press Enter to bolt for home, unswept and empty-handed."
   }
 
   dish = game.tonight().dish
