@@ -16,6 +16,9 @@ pub const certainty = 50
 pub const tracking_range = 2
 pub const stamina = 10
 
+// The interest that it earns if the watch has seen her.
+pub const sighting_interest = 20
+
 // One morning's work. `reached` is in the order that they got there.
 pub data Report { reached: List<Spot>, clues: List<Clue>, entered: Cave? }
 
@@ -33,10 +36,20 @@ pub fn Expedition.arrive(take site: Site) -> Expedition {
   Expedition { site, notebook: Notebook.new(), interest: first_interest }
 }
 
+// The spot where she was seen joins the end of the morning's round, unless it's in it already.
+spec fn Expedition.round_after(self, sighting: Spot?) -> [Spot] {
+  if sighting is some(spot) and not @site.round.has(spot) {
+    @site.round + [spot]
+  } else {
+    @site.round
+  }
+}
+
 // They walk their whole round. Each spot after that is within 2 steps of one that they had already
 // reached, and that has a print which is new to them.
-pub spec fn Expedition.is_led_to(self, reached: [Spot], left: Traces) -> Bool {
-  @site.round.is_prefix_of(reached) and every at in @site.round.size..reached.size {
+pub spec fn Expedition.is_led_to(self, reached: [Spot], left: Traces, sighting: Spot?) -> Bool {
+  round = @round_after(sighting)
+  round.is_prefix_of(reached) and every at in round.size..reached.size {
     any earlier in 0..at { @leads_from(reached[earlier], reached[at], left) }
   }
 }
@@ -49,10 +62,11 @@ spec fn Expedition.leads_from(self, from: Spot, to: Spot, left: Traces) -> Bool 
 }
 
 // Their round, and wherever fresh prints lead them from it. Brush marks are too faint to follow.
-fn Expedition.reach(self, land: Valley, left: Traces) -> List<Spot> {
-  claim @is_led_to(result, left)
+fn Expedition.reach(self, land: Valley, left: Traces, sighting: Spot?) -> List<Spot> {
+  claim @is_led_to(result, left, sighting)
 
   var reached = @site.round, done = 0, followed = 0
+  if sighting is some(spot) { reached.push_unique(spot) }
   round_size = reached.size
   while done < reached.size and followed < stamina {
     if @is_fresh_print(left, reached[done]) {
@@ -72,9 +86,10 @@ fn Expedition.is_fresh_print(self, left: Traces, spot: Spot) -> Bool {
     and not @notebook.has(mark.evidence)
 }
 
-// A print earns 2, a photo 12 and a brush mark nothing, and interest stays between 0 and 100.
-pub spec fn interest_after(before: Int, clues: [Clue], boredom: Int) -> Int {
-  max(0, min(before + worth(clues) - boredom, 100))
+// A print earns 2, a photo 12, a sighting 20 and a brush mark nothing, and interest stays between 0
+// and 100.
+pub spec fn interest_after(before: Int, clues: [Clue], was_seen: Bool, boredom: Int) -> Int {
+  max(0, min(before + worth(clues) + (if was_seen { 20 } else { 0 }) - boredom, 100))
 }
 
 spec fn worth(clues: [Clue]) -> Int {
@@ -101,9 +116,15 @@ fn cave_to_enter(notes: Notebook) -> Cave? {
 }
 
 // Examines what's in reach, and enters a cave if they're sure of it. `boredom` is the interest that
-// the day costs them.
-pub fn Expedition.search(edit self, land: Valley, left: Traces, boredom: Size) -> Report {
-  claim (old self).is_led_to(result.reached, left)
+// the day costs them, and `sighting` is where the watch saw her in the night.
+pub fn Expedition.search(
+  edit self,
+  land: Valley,
+  left: Traces,
+  boredom: Size,
+  sighting: Spot? = none,
+) -> Report {
+  claim (old self).is_led_to(result.reached, left, sighting)
 
   // The notebook gains only what really lies where they went, and that it didn't have.
   claim @notebook.clues == (old @notebook).clues + result.clues
@@ -125,8 +146,8 @@ pub fn Expedition.search(edit self, land: Valley, left: Traces, boredom: Size) -
     if left.photos.get(spot) is some(photo) { @notebook.has(photo) }
   }
 
-  // Only those new clues earn interest.
-  claim @interest == interest_after(old @interest, result.clues, boredom)
+  // Only those new clues and a sighting earn interest.
+  claim @interest == interest_after(old @interest, result.clues, sighting is not none, boredom)
   claim if result.entered is some(cave) { @notebook.suspicion(cave) >= certainty }
 
   // A cave is searched when it's due, and crossed off only when it's searched.
@@ -136,9 +157,10 @@ pub fn Expedition.search(edit self, land: Valley, left: Traces, boredom: Size) -
     none => (old @notebook).ruled_out
   }
 
-  reached = @reach(land, left)
+  reached = @reach(land, left, sighting)
   clues = @notebook.examine(left.lying_in(reached), land)
-  @interest = (@interest + earned(clues) - boredom).clamp(0, max_interest)
+  excitement = if sighting is none { 0 } else { sighting_interest }
+  @interest = (@interest + earned(clues) + excitement - boredom).clamp(0, max_interest)
 
   entered = cave_to_enter(@notebook)
   if entered is some(cave) { @notebook.rule_out(cave) }

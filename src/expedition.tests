@@ -28,6 +28,28 @@ test "they follow a trail out of their round, over a gap of one but not of two" 
   expect columns_found(trail([10, 9, 7, 6, 3, 2])) == [10, 9, 7, 6]
 }
 
+test "a sighting earns 20, and casts no suspicion" {
+  var team = without_cameras()
+  report = team.search(land, Traces.new(), 5, sighting: Spot { x: 4, y: 11 })
+  expect team.interest == first_interest + 20 - 5
+  expect report.clues.is_empty() and team.notebook == Notebook.new()
+}
+
+test "the spot where she was seen joins the end of that morning's round, if it isn't in it" {
+  var team = without_cameras()
+  (round, outside) = (team.site.round, Spot { x: 4, y: 11 })
+  expect team.search(land, Traces.new(), 0, sighting: outside).reached == round + [outside]
+  expect team.search(land, Traces.new(), 0, sighting: valley.center).reached == round
+  expect team.search(land, Traces.new(), 0).reached == round
+}
+
+test "they pick up her trail where she was seen, and follow it as far as one from their round" {
+  var left = trail([8, 7, 6, 5, 4, 3, 2]), team = without_cameras()
+  for y in 1..9 { left.tread(Spot { x: 1, y }, :north) }
+  expect columns_found(left).is_empty()
+  expect team.search(land, left, 0, sighting: Spot { x: 8, y: 9 }).clues.size == 1 + 10 + 2
+}
+
 test "they note a brush mark, but don't follow it" {
   var left = trail([10, 9, 8, 7])
   left.sweep(Spot { x: 10, y: 9 })

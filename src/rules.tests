@@ -45,9 +45,11 @@ fn roam(edit game: Winter, edit diary: List<Entry>, edit rng: Rng) {
   }
 }
 
-// Whether they could have walked to every spot from the camp, without leaving the spots they list.
+// Whether they could have walked to every spot from the camp or a sighting, without leaving the
+// spots they list.
 fn is_one_walk(dusk: Winter, report: Report) -> Bool {
   var walked = [dusk.team.site.camp] + List<Spot>(), done = 0
+  if dusk.sighting is some(sighting) { walked.push_unique(sighting.spot) }
   while done < walked.size {
     for heading in Heading.all {
       next = walked[done].step(heading)
@@ -97,7 +99,9 @@ test "the scientists find just the new marks that lie where they walked" (seed: 
     expect game.traces.marks.size == diary.count(entry => entry.is_visible())
 
     photos = report.clues.size - marks.size
-    interest = dusk.team.interest + 2 * prints + 12 * photos - dusk.tonight().boredom
+    sightings = if dusk.sighting is none { 0 } else { 1 }
+    interest =
+      dusk.team.interest + 2 * prints + 12 * photos + 20 * sightings - dusk.tonight().boredom
     expect game.team.interest == interest.clamp(0, 100)
     expect game.team.notebook.clues.size == dusk.team.notebook.clues.size + report.clues.size
   }

@@ -273,6 +273,10 @@ fn expect_news(night: Str, morning: Str, dusk: Winter, dawn: Winter, found: [Clu
     expect if count > 0 { morning.contains(" {count} {noun}") } else { not morning.contains(noun) }
   }
 
+  is_seen = dusk.sighting is not none
+  expect night.contains("You've been seen!") == is_seen
+    and morning.contains("You were seen") == is_seen
+  expect not (is_seen and morning.contains("nobody mentions yetis"))
   if dawn.ending is not none { return }
   for cave in Cave.all {
     is_searched =
@@ -590,4 +594,57 @@ test "a lantern stays in bed for the sake of a cave that isn't hers" {
   (land, site) = (app.winter.valley, app.winter.team.site)
   unfair = Cave.all.filter(cave => Watch.post(land, site, [cave], 2, 60).size() == 0)
   expect app.winter.den == :e and unfair.has(:a) and not unfair.has(:e)
+}
+
+test "she's seen when she steps into the light, and can take it back or bolt" {
+  var app = night_3()
+  expect gauge(screen_after(edit app, "wwa"), "Dark").last() == "57" and app.winter.sighting is none
+
+  seen = screen_after(edit app, "w")
+  expect seen.contains("You've been seen!") and gauge(seen, "Dark").last() == "0"
+  expect app.winter.lanterns()[0].spot == app.winter.yeti.step(:north)
+  expect_readings(seen, [("Interest", "47→79"), ("Alarm", "2→1")])
+  expect_readings(seen, [("∩C", "8→16"), ("∩D", "0→8"), ("⌂E", "24→40"), ("∩F", "8→10")])
+  for key in ["s", "."] {
+    refused = screen_after(edit app, key)
+    expect refused.contains("isn't enough night left")
+      and refused.lines()[..20] == seen.lines()[..20]
+  }
+
+  unseen = screen_after(edit app, "u")
+  expect not unseen.contains("seen")
+  expect_readings(unseen, [("Dark", "57"), ("Interest", "47→41")])
+
+  expect screen_after(edit app, "w\r\r").contains("You were seen by the watch. You bolted home.")
+  night = screen_after(edit app, "\r")
+  expect app.winter.team.interest == 79 and app.winter.larder == 4
+  expect gauge(night, "Alarm") == ["Alarm", "1→0", "0", "lanterns"]
+}
+
+test "a wait or a sweep can get her seen too" {
+  var app = night_3()
+  (keys, interest) = each(("wwa.", "47→65"), ("ww a", "47→63"))
+  screen = screen_after(edit app, keys)
+  expect screen.contains("You've been seen!") and gauge(screen, "Interest")[1] == interest
+  sleep_and_look(edit app)
+}
+
+test "if she's seen as she steps into the camp, she drops the dish and raises the alarm" {
+  var app = night_3()
+  screen = screen_after(edit app, "wwaaw")
+  expect screen.contains("You've been seen!") and app.winter.yeti == app.winter.team.site.camp
+  expect_readings(screen, [("Interest", "47→69"), ("⌂E", "24→42"), ("Alarm", "2→3")])
+  sleep_and_look(edit app)
+  expect app.winter.larder == 4
+}
+
+test "if she's seen outside their round, they pick up her trail there" {
+  var app = night_4()
+  screen = screen_after(edit app, ".aaawaa")
+  yeti = app.winter.yeti
+  expect screen.contains("You've been seen!") and not app.winter.team.site.round.has(yeti)
+  expect_readings(screen, [("Interest", "27→28"), ("⌂E", "24→28")])
+  expect (tiles(screen)[yeti], tiles(screen)[yeti.step(:east)]) == ("ÖÖ", "→E")
+  morning = tiles(screen_after(edit app, "\r\r"))
+  expect (morning[yeti], morning[yeti.step(:east)]) == ("→E", "→E")
 }

@@ -299,7 +299,7 @@ fn Winter.break_day(edit self) -> Report {
   claim identical(Search { team: @team, report: result }, (old self).next_search())
 
   @traces.snow(@tonight().snowfall)
-  @team.search(@valley, @traces, @tonight().boredom)
+  @team.search(@valley, @traces, @tonight().boredom, @sighting?.spot)
 }
 
 // Ends the night, and plays out the morning. If dawn has caught her outside, she bolts for home
@@ -329,13 +329,16 @@ pub fn Winter.sleep(edit self) -> Report {
 
   claim if succeeds and @ending is none { @traces.photos.is_empty() }
 
-  // The morning's finds are all that the scientists gain.
+  // The morning's finds and any sighting are all that the scientists gain.
+  spec was_seen = old @sighting is not none
   claim if succeeds {
     @team.notebook.clues == (old @team).notebook.clues + result.clues
-      and @team.interest <= (old @team).interest + expedition.earned(result.clues)
+      and @team.interest
+        <= (old @team).interest + expedition.earned(result.clues) + (if was_seen { 20 } else { 0 })
       and @team.interest == expedition.interest_after(
         (old @team).interest,
         result.clues,
+        was_seen,
         @outlooks[old @night].boredom,
       )
   }
@@ -357,7 +360,7 @@ pub fn Winter.sleep(edit self) -> Report {
     }
   }
 
-  // They never peek: all that they do follows from the land and the traces.
+  // They never peek: all that they do follows from the land, the traces and any sighting.
   spec search = (old self).bolted().next_search()
   claim if succeeds {
     result == search.report
@@ -454,14 +457,26 @@ fn snowed(left: Traces, centimeters: Size) -> Traces {
 data Search { team: Expedition, report: Report }
 
 fn Winter.next_search(self) -> Search {
-  searched(@team, @valley, snowed(@traces, @tonight().snowfall), @tonight().boredom)
+  searched(
+    @team,
+    @valley,
+    snowed(@traces, @tonight().snowfall),
+    @tonight().boredom,
+    @sighting?.spot,
+  )
 }
 
 // Don't pass these the den, or a Winter. The proof that they never peek rests on what they aren't
 // told.
-fn searched(team: Expedition, land: Valley, left: Traces, boredom: Size) -> Search {
+fn searched(
+  team: Expedition,
+  land: Valley,
+  left: Traces,
+  boredom: Size,
+  sighting: Spot?,
+) -> Search {
   var after = team
-  report = after.search(land, left, boredom)
+  report = after.search(land, left, boredom, sighting)
   Search { team: after, report }
 }
 

@@ -81,10 +81,11 @@ pub fn findings(report: Report) -> Text {
 
 pub fn bolting(dusk: Winter) -> Text? {
   if dusk.is_home() { return none }
+  cause = if dusk.sighting is none { "" } else { "You were seen by the watch. " }
   if dusk.has_raided {
-    "You bolted home, and dropped {dusk.tonight().dish.title}."
+    "{cause}You bolted home, and dropped {dusk.tonight().dish.title}."
   } else {
-    "You bolted home."
+    "{cause}You bolted home."
   }
 }
 
@@ -117,7 +118,10 @@ pub fn camp_news(dusk: Winter, report: Report, dawn: Winter) -> Text {
     return "Someone is reading the bus timetable aloud."
   }
 
-  if expedition.earned(report.clues) == 0 { return "They play cards, and nobody mentions yetis." }
+  if expedition.earned(report.clues) == 0 and dusk.sighting is none {
+    return "They play cards, and nobody mentions yetis."
+  }
+
   gossip[dusk.night]
 }
 
