@@ -72,6 +72,8 @@ pub fn draw_yeti(edit frame: Frame, game: Winter, gait: Gait) {
   frame.put_row(0, 4, [label("Snow"), Run { text: "{snowfalls[0]} cm{later}" }])
 }
 
+pub fn draw_sighting(edit frame: Frame, mark: Run) { frame.put_row(0, 5, [label("Seen on"), mark]) }
+
 pub fn draw_sleeper(edit frame: Frame, larder: Int) {
   frame.put_row(0, 1, [label("Den"), Run { text: "z z Z" }])
   frame.put_row(0, 3, [label("Larder"), Run { text: "{larder}" }])

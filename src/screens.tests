@@ -130,6 +130,14 @@ fn expect_traces(screen: Str, dusk: Winter, found: [Clue]) {
   _ = expected.swap_remove(dusk.yeti)
   expect evidence_shown(screen) == expected
 
+  // Once she's seen, the panel also has the mark that she's drawn over.
+  expect panel_lines(screen)[5].trim()
+    == if dusk.sighting is not none and left.marks.get(dusk.yeti) is some(mark) {
+      "Seen on  {written(mark.evidence, dusk, found)}".trim()
+    } else {
+      ""
+    }
+
   entries = under_landmarks(dusk).map(((landmark, mark)) => landmark + written(mark, dusk, found))
   expect covered_marks(screen)
     == if entries.is_empty() { "" } else { "Under {entries.join(" ")}".trim() }
@@ -399,13 +407,17 @@ table heading_of(key: Char) -> Heading {
   else => :west
 }
 
+fn take_key(edit app: App, key: Char) {
+  app.gait = if key is 'A'..='Z' { :sweeping } else { :walking }
+  if key == '.' { app.wait() } else { app.step(heading_of(key.lower_ascii())) }
+}
+
 test "the screens tell the truth all through a long winter, with a full notebook" {
   set_time_limit(120s)
   var app = App.new(1)
   for steps in winning_nights.lines() {
     for key in steps.chars {
-      app.gait = if key is 'A'..='Z' { :sweeping } else { :walking }
-      if key == '.' { app.wait() } else { app.step(heading_of(key.lower_ascii())) }
+      take_key(edit app, key)
       expect not app.winter.is_lit(app.winter.yeti)
     }
 
@@ -645,6 +657,46 @@ test "if she's seen outside their round, they pick up her trail there" {
   expect screen.contains("You've been seen!") and not app.winter.team.site.round.has(yeti)
   expect_readings(screen, [("Interest", "27→28"), ("⌂E", "24→28")])
   expect (tiles(screen)[yeti], tiles(screen)[yeti.step(:east)]) == ("ÖÖ", "→E")
+  expect gauge(screen, "Seen") == ["Seen", "on", "→E"]
   morning = tiles(screen_after(edit app, "\r\r"))
   expect (morning[yeti], morning[yeti.step(:east)]) == ("→E", "→E")
+}
+
+// She heads for the camp with random steps, sweeps and waits, and takes back whatever gets her
+// seen.
+test "she's seen just when a step or a wait ends in light that the valley shows" (seed: u32) {
+  set_time_limit(120s)
+  var app = App.new(1), rng = random.new(seed)
+  for steps in winning_nights.lines()[..2 + rng.below(10)] {
+    for key in steps.chars { take_key(edit app, key) }
+    app.sleep()
+    app.morning = none
+  }
+
+  for _ in 0..40 {
+    before = app.winter
+    app.gait = if rng.chance(0.3) { :sweeping } else { :walking }
+    way = before.valley.route(before.yeti, before.team.site.camp).first() else :north
+    key = if rng.chance(0.5) {
+      ["w", "d", "s", "a"][Int(way)]
+    } else {
+      ["w", "d", "s", "a", "."][rng.below(5)]
+    }
+
+    frame = frame_after(edit app, key)
+    is_seen = frame.text().contains("You've been seen!")
+    expect is_seen == lit_spots(frame).has(app.winter.yeti)
+    expect_watch(frame, app.winter)
+    if app.refusal is not none { continue }
+
+    is_sweep =
+      key != "." and app.gait is :sweeping and before.valley.ground_at(before.yeti) is :snow
+    paces = 60 - before.time_left + if is_sweep { 2 } else { 1 }
+    expect app.winter.lanterns() == before.watch.lanterns_after(paces)
+    expect gauge(frame.text(), "Dark").last() == "{if is_seen { 0 } else { 60 - paces }}"
+    if is_seen {
+      if rng.chance(0.2) { return sleep_and_look(edit app) }
+      app.undo()
+    }
+  }
 }

@@ -216,6 +216,12 @@ pub fn covered_marks(game: Winter, preview: Preview) -> List<(Run, Run)> {
   })
 }
 
+// The print that her bolt leaves where she was seen, which `draw_night` hides under her.
+pub fn sighting_mark(game: Winter, preview: Preview) -> Run? {
+  mark = try preview.traces.marks.get(try game.sighting?.spot)
+  evidence_tile(game, mark.evidence, preview.report.clues).run()
+}
+
 // Every clue of the winter so far, including those that have since been swept or buried.
 pub fn draw_map(edit frame: Frame, game: Winter) {
   fill(edit frame, spot => map_tile(game, game.team.notebook.clues, [], spot))

@@ -113,6 +113,10 @@ fn night_screen(app: App) {
     },
     (edit frame) => {
       panel.draw_yeti(edit frame, game, app.gait)
+      if valley_view.sighting_mark(game, preview) is some(mark) {
+        panel.draw_sighting(edit frame, mark)
+      }
+
       panel.draw_team(edit frame, game, preview.report.clues, preview.interest)
       panel.draw_alarm(edit frame, game.alarm, game.next_alarm())
       panel.draw_lanterns(edit frame, game.watch.size())
