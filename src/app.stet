@@ -1,5 +1,6 @@
 // The state of the interface, and what the player can do to it.
 import ./geometry { Heading }
+import ./help { Page }
 import ./morning { Morning }
 import ./winter { Gait, Refusal, Winter }
 
@@ -11,7 +12,8 @@ pub data App {
   // The game before each of tonight's steps and waits.
   earlier: List<Winter> = [],
   is_reading_map: Bool = false,
-  is_reading_help: Bool = false,
+  // The page of the rules that's open.
+  help_page: Page? = none,
   is_confirming_quit: Bool = false,
   is_confirming_sleep: Bool = false,
   gait: Gait = :walking,

@@ -1,4 +1,4 @@
-// The page that explains the game. Its numbers come from the rules themselves.
+// The pages that explain the game. Their numbers come from the rules themselves.
 import extra/term_ui as ui
 import extra/tui { Run, Style }
 import ./almanac
@@ -6,6 +6,7 @@ import ./expedition
 import ./notebook { interest_in, weight_of }
 import ./traces { Sign }
 import ./valley_view
+import ./watch { alarm_per_lantern }
 import ./winter
 
 const portrait = [
@@ -16,11 +17,30 @@ const portrait = [
   `  (oo)-(oo)  `,
 ]
 
-pub fn show() {
+// `title` is what the other page calls this one.
+pub table Page | title: Str {
+  basics       | "previous page"
+  watch        | "next page: the night watch"
+}
+
+pub fn Page.other(self) -> Page {
+  if self is :basics { :watch } else { :basics }
+}
+
+pub fn show(page: Page) {
+  match page {
+    :basics => basics()
+    :watch => night_watch()
+  }
+}
+
+const title_style = Style { bold: true, color: :cyan }
+
+fn basics() {
   ui.row(gap: 2, () => {
     ui.column(width: :fixed(13), () => for line in portrait { ui.label(line) })
     ui.column(width: :fill, () => {
-      ui.label("JUST ENOUGH YETI", style: Style { bold: true, color: :cyan })
+      ui.label("JUST ENOUGH YETI", style: title_style)
       ui.text(
         "You live off the pantry of the scientists who are hunting you. Survive {almanac.nights} nights. "
           + "Fresh evidence keeps their interest up, and at 0 they leave. But it also points to a "
@@ -30,10 +50,7 @@ pub fn show() {
   })
 
   ui.label("")
-  for (swatch, meaning) in valley_view.legend() {
-    ui.styled_text([swatch, Run { text: " {meaning}" }])
-  }
-
+  legend(valley_view.legend())
   ui.label("            Interest  Suspicion  Hidden by  Points to the nearest cave", style: Style {
     dim: true,
   })
@@ -51,6 +68,43 @@ pub fn show() {
     "Walk with the arrows, WASD or HJKL. Space takes out the broom, and then a step on snow takes "
       + "{winter.sweeping_time} paces of your {winter.night_length}. Get home by dawn, and press Enter to sleep."
   )
+}
+
+fn night_watch() {
+  ui.label("THE NIGHT WATCH", style: title_style)
+  ui.text(
+    "Their alarm rises by 1 after a night when you step into the camp, and falls by 1 after any "
+      + "other. An alarm of {alarm_per_lantern} brings out one lantern, {2 * alarm_per_lantern} two, and {3 * alarm_per_lantern} three. Time your raid, or "
+      + "live off your larder until they calm down."
+  )
+
+  ui.label("")
+  legend(valley_view.watch_legend())
+  ui.label("")
+  ui.text(
+    "A lantern starts in the camp, and takes one step for each pace of yours: out to its camera, "
+      + "back, and out again. The leftmost cameras get theirs first. There's always a way to raid "
+      + "unseen, though it may leave no time to sweep."
+  )
+
+  ui.label("")
+  ui.label("Press . to wait for a pace. That leaves no mark, and sets off no camera.")
+  ui.label("")
+  ui.text(
+    "You're seen if your spot is lit after a step or a wait, once the lanterns have moved. Only "
+      + "the end of a sweep counts. Then undo, or bolt for home, unswept and empty-handed. A "
+      + "sighting earns {expedition.sighting_interest} interest and casts no suspicion, but they look for your trail at that spot."
+  )
+
+  ui.label("")
+  ui.text(
+    "The panel's \"Under\" line lists the marks that the camp and the cameras hide, so /\\→B is a "
+      + "print under the camp. \"Seen on\" is the mark under you, once seen."
+  )
+}
+
+fn legend(entries: [(Run, Text)]) {
+  for (swatch, meaning) in entries { ui.styled_text([swatch, Run { text: " {meaning}" }]) }
 }
 
 fn evidence_row(name: Str, sign: Sign, hidden_by: Str, direction: Str) {

@@ -269,3 +269,16 @@ pub fn legend() -> List<(Run, Text)> {
   ]
   entries.map(((shown, meaning)) => (shown.run(), "{meaning}"))
 }
+
+pub fn watch_legend() -> List<(Run, Text)> {
+  var lantern = lantern_tile(:east), snow = ground_tile(:snow)
+  lantern.light()
+  snow.light()
+  [
+    (lantern.run(), "A lantern, and the way that it will step next. It blocks nothing."),
+    (
+      snow.run(),
+      "Its light reaches a {watch.light_range}-step walk, so pines give shade. Caves are never lit.",
+    ),
+  ]
+}

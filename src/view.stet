@@ -49,10 +49,14 @@ pub fn show(edit app: App) {
 }
 
 fn screen(edit app: App) {
-  if app.is_reading_help {
-    help.show()
+  if app.help_page is some(page) {
+    help.show(page)
     if is_pressed(:enter, help: "play") or is_pressed(:escape) or is_pressed(:char('?')) {
-      app.is_reading_help = false
+      app.help_page = none
+    }
+
+    if is_pressed(:char(' '), help: page.other().title) or is_pressed(:left) or is_pressed(:right) {
+      app.help_page = page.other()
     }
   } else {
     if app.morning is some(replay) {
@@ -63,7 +67,7 @@ fn screen(edit app: App) {
       if app.is_confirming_sleep { sleep_question_keys(edit app) } else { night_keys(edit app) }
     }
 
-    if is_pressed(:char('?'), help: "help") { app.is_reading_help = true }
+    if is_pressed(:char('?'), help: "help") { app.help_page = :basics }
   }
 
   quit_key(edit app)

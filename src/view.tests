@@ -327,6 +327,22 @@ test "the help fits on the screen, and the game waits behind it" {
   expect screen_after("d?dd" + each("\r", "?")) == screen_after("d")
 }
 
+test "the help's second page explains the watch, waiting and the panel's last line" {
+  expect screen_after("?").contains("space next page")
+  screen = screen_after("?" + each(" ", "\x1b[C", "\x1b[D"))
+  for words in ["THE NIGHT WATCH", "Press . to wait", "earns 20", `"Under" line`, "once seen."] {
+    expect screen.contains(words)
+  }
+
+  expect screen.contains("q quit") and not screen.contains("…")
+}
+
+test "the help's pages turn both ways, and it closes from either and reopens at the first" {
+  expect screen_after("?  ") == screen_after("?")
+  expect screen_after("d? .d" + each("\r", "?", "\x1b")) == screen_after("d")
+  expect screen_after("? ??") == screen_after("?")
+}
+
 fn quits_after(keys: Str) -> Bool {
   var app = bare_app(), session = ui.Session.new((80, 24))
   session.send_keys(keys)
@@ -355,6 +371,7 @@ table Place      | keys: Str      | columns: Int {
   night          | "dd"           | 80
   map            | "ddm"          | 80
   rules          | "dd?"          | 80
+  watch_rules    | "dd? "         | 80
   quit_question  | "ddq"          | 80
   sleep_question | "\r"           | 80
   replay         | "da\r"         | 80

@@ -102,11 +102,22 @@ pub fn Watch.find_raid(self, land: Valley, home: Spot, camp: Spot, dawn: Size) -
   (to_camp, to_home) = (land.steps_from(camp), land.steps_from(home))
   var walk: List<Spot> = [home], tried = Set<(Spot, Int, Bool)>()
   while walk.last() is some(spot) {
+    invariant walk.is_empty() or walk[0] == home
+    invariant walk.size - 1 <= dawn and @misses(walk, land)
+
     (paces, has_raided) = (walk.size, walk.has(camp))
     if has_raided and spot == home { return walk }
 
     var best: Spot? = none, fewest = dawn - paces + 1
     for next in Heading.all.map(heading => spot.step(heading)) + [spot] {
+      invariant fewest <= dawn - paces + 1
+      invariant if best is some(way) {
+        paces <= dawn
+          and steps_apart(spot, way) <= 1
+          and land.ground_at(way).is_walkable
+          and not @lights(land, way, paces)
+      }
+
       if not land.ground_at(next).is_walkable or tried.has((next, paces, has_raided)) { continue }
       to_go = if has_raided { to_home[next] } else { to_camp[next] + to_home[camp] }
       if to_go < fewest and not @lights(land, next, paces) {

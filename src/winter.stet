@@ -373,6 +373,11 @@ pub fn Winter.sleep(edit self) -> Report {
   // Nor does the watch: it follows from the land, the alarm and what the scientists know.
   claim if succeeds and @ending is none { identical(@watch, posted(@team, @valley, @alarm)) }
 
+  // They can't cross off her den without finding her, so the watch always leaves her a raid.
+  claim if succeeds and @ending is none and not (old @team).notebook.ruled_out.has(@den) {
+    not @team.notebook.ruled_out.has(@den) and @watch.is_fair_to(@den, @valley, @team.site.camp, 60)
+  }
+
   // She loses only for one of these reasons.
   claim if succeeds {
     match @ending {
