@@ -103,6 +103,8 @@ pub fn Watch.find_raid(self, land: Valley, home: Spot, camp: Spot, dawn: Size) -
   var walk: List<Spot> = [home], tried = Set<(Spot, Int, Bool)>()
   while walk.last() is some(spot) {
     invariant walk.is_empty() or walk[0] == home
+
+    // Any start of an unseen walk is unseen too, so backing out of a dead end keeps this true.
     invariant walk.size - 1 <= dawn and @misses(walk, land)
 
     (paces, has_raided) = (walk.size, walk.has(camp))
