@@ -10,7 +10,7 @@ Survive 12 nights.
     tmp/main            # a random valley
     tmp/main --seed 1   # the same valley, weather and menu each time
 
-It needs a terminal of at least 80 by 24, and opens with a page that explains the rules.
+It needs a terminal of at least 80 by 24, and opens with the rules. Space turns to their second page.
 
 | Key | What it does |
 |-|-|
@@ -30,27 +30,45 @@ under the camp or a camera is listed below the gauges. Sweeping leaves a faint m
 snow has fallen, so watch the forecast. A decoy that draws too much suspicion is searched and crossed
 off, and then prints point past it, perhaps at you.
 
+Raids raise the scientists' alarm, and quiet nights lower it. From an alarm of 2 they post a watch, of up
+to three lanterns, ☼, that walk from the camp to the cameras and back, one step for each of your paces.
+If a step or a wait leaves you in their light, you're seen. That earns 20 interest, but you have to bolt
+for home, unswept and empty-handed, and they may pick up your trail. So time your raid, or live off your
+larder until they calm down.
+
 ## What's proved
 These hold for every step and every morning that finishes. They're about the game's rules, and stop
 short of the screen and the keys. That the game never crashes is only tested.
 
 - **They never peek.** Where the scientists begin follows from the land. All that they do after that
-  follows from the land, the traces, and what they already knew, and never from which cave is yours.
-  They learn nothing while you're out.
+  follows from the land, the traces, any sighting, and what they already knew, and never from which cave
+  is yours. Their map doesn't change while you're out. The watch is posted from the land, the alarm and
+  what they know, and its beats stay the same all night.
 - **Their map holds what they reached.** A morning adds to the notebook only evidence that lies in a
   spot they reached, and they overlook no mark or photo in such a spot. They walk their whole round,
-  and leave it only for spots within 2 steps of a new print that they've reached. Where the round
-  goes, and that they follow a trail as far as they should, are only tested.
+  which ends at the spot of any sighting outside it, and leave it only for spots within 2 steps of a new
+  print that they've reached. Where the round goes, and that they follow a trail as far as they should,
+  are only tested.
 - **Each clue is read rightly.** It has the cave and the weight that NOTES.md gives it, and a cave's
   suspicion is the sum of its clues. Each morning they search the likeliest unsearched cave if it has
   50 suspicion, and otherwise none. Only a search crosses a cave off.
 - **A print earns interest once.** No piece of evidence is in the notebook twice, and only that
-  morning's new entries earn interest: 2 for a print and 12 for a photo. Snow doesn't turn an old print
-  into a new one, and a new mark is never taken for an old one.
+  morning's new entries earn interest, at 2 for a print and 12 for a photo, along with 20 for a
+  sighting. Snow doesn't turn an old print into a new one, and a new mark is never taken for an old one.
 - **A step leaves just what it should.** On snow that's a print with its heading, or if you sweep, a
   brush mark in place of any print. No other mark changes. A camera takes your first step onto or beside
   it, with that step's heading. A step is refused only if it's blocked, there's no time for it, or the
-  winter is over.
+  winter is over. A wait takes one pace, leaves no mark or photo, and is refused only at dawn, once
+  you're seen, or if the winter is over.
+- **The alarm follows your raids.** It starts at 0. Each morning it rises by 1 if you stepped into the
+  camp, and otherwise falls by 1, as far as 0. No more lanterns come out than it calls for. That no fewer
+  do, unless fairness needs it, is only tested.
+- **The watch leaves you a way.** Whenever a lantern is out, your den and every other unsearched cave has
+  a walk of steps and waits into the camp and back by dawn, in which no pace ends in the light.
+- **You're seen just when you're lit.** The lanterns move on by the paces of each step or wait, and you're
+  seen just if your spot is then lit. Your night ends there, outside your den. A cave's mouth is never
+  lit, nor is anything over 2 steps from a lantern, and nobody sees a bolt. Where the lanterns walk, and
+  just which spots they light, are only tested.
 - **Snow hides marks on time.** Each night's forecast snow falls, and hides a brush mark once 3 cm lie on
   it, and a print at 6 cm, and no sooner.
 - **A bolt gets you home.** It leaves a print on all the snow along its way, and changes no other mark.
@@ -68,7 +86,7 @@ short of the screen and the keys. That the game never crashes is only tested.
 ## What's checked as the game runs
 - Each valley is checked, as it's made, for a walk to everywhere that's open.
 - Each place for the camp is checked for a walk of at most 30 steps to every cave, so that a raid fits
-  in a night. That the steps are counted rightly is only tested.
+  in a night with no lanterns. That the steps are counted rightly is only tested.
 
 ## What's only tested
 - Where the camp, the cameras and the round move to.
@@ -76,12 +94,15 @@ short of the screen and the keys. That the game never crashes is only tested.
 - The screens and the keys, including undo. The scientists' map, your own tracks, the gauges and the
   warnings are read back off the screen through whole winters, and compared with the game. Of the
   colors, only the marks' are checked, and that nothing in the night's valley matches its background.
+- That the valley shows each lantern and all of its light, with or without color, and that you're seen
+  just when it shows you lit.
 - That every clue which the gauges count is in view, in the valley or the panel. Each kind and heading
   of evidence is proved to have its own symbol, but drawing it is only tested.
 - That Enter alone never sleeps through a night without a step, and that a key which loses the winter
   is warned of. Random keys are tried on every screen.
 - The balance: robots that never sweep are found, those that always sweep are usually abandoned, and
-  those that plan usually see the spring. Not every valley is known to be winnable.
+  those that plan usually see the spring. All of them keep out of the light. Not every valley is known to
+  be winnable.
 
-Random winters are checked against a plain diary of every mark, and test/run.py plays a whole winter
-in the built program.
+Random winters are checked against a plain diary of every mark, and the watch against plain models of
+its light and its fairness. test/run.py plays a whole winter in the built program.
