@@ -2,9 +2,10 @@
 
 ## Open questions
 SPEC.md is a brief, so the length of the winter and every other number are our choices. So is this:
-- When she's seen, should the bolt's first print be drawn in her place? The night watch's ticket has that
-  print showing (case 7), but it lies where she stands. We still draw her there, and show the print in
-  the panel, as in `Seen on  →E`.
+- What should give when a short night has no time for a raid? The camp may be 30 steps from the den, and
+  night 12 has 42 paces, so the ticket's table can clash with rule 6. We keep rule 6: that night lasts just
+  as long as the walk to the camp and back. The camp could be held nearer instead, but it would have to
+  allow for every unsearched cave, and valley 20166 has no campsite within 21 steps of them all.
 
 ## Rules that must always hold
 1. The scientists' map holds only evidence that they reached and examined. They never peek at where
@@ -24,9 +25,16 @@ SPEC.md is a brief, so the length of the winter and every other number are our c
    may cover the night, and no key can end it until they're closed.
 9. I'm seen just when a step or a wait ends in light that the valley shows.
 10. Where the lanterns go never depends on which cave is mine.
+11. The dark that the panel shows is just the paces that I have left.
+12. The shortening of the nights changes nothing in nights 1 to 6.
 
 ## Other rules
-- A night is 60 paces. A step takes 1, or 2 if it sweeps snow. Ice, rock and cave mouths take no marks.
+- Nights 1 to 6 have 60 paces, and nights 7 to 12 have 57, 54, 51, 48, 45 and 42. Paces that she doesn't
+  use aren't carried over, and undo goes back as far as dusk.
+- If the shortest walk from her den to the camp and back is longer than that, the night has just that
+  walk's paces instead. Later nights keep their own.
+- The panel's "Dark" line starts at the night's paces, and its bar is full at 60 on every night.
+- A step takes 1 pace, or 2 if it sweeps snow. Ice, rock and cave mouths take no marks.
 - On any night, a wait spends 1 pace where she stands, even with the broom out. It leaves no mark and
   sets off no camera. Like a step, it can be taken back, and it puts the map down.
 - A mark goes on the spot that she leaves, and replaces any mark there. A new print on an old one is
@@ -83,10 +91,13 @@ SPEC.md is a brief, so the length of the winter and every other number are our c
 - A lantern lights every spot within a 2-step walk, so pines give shade. Cave mouths are never lit,
   though a lantern or its light may pass over one.
 - If some unsearched cave would have no way to step into the camp and get back unseen by dawn, with waits
-  and no sweeping, the last lantern stays in bed, and so on until each has a way.
+  and no sweeping, the last lantern stays in bed, and so on until each has a way. That goes by the night's
+  usual paces, whichever cave is hers, so a night that's lengthened for a raid has no lanterns.
 - She's seen if her spot is lit after a step or a wait, once the lanterns have moved. In a 2-pace sweep
   only the end counts. The dark then goes to 0 and the lanterns stop, and she can undo, or bolt as if dawn
   had caught her there. Nobody sees her during a bolt.
+- When she's seen, she's drawn where she stands, and the print under her is shown in the panel, as in
+  `Seen on  →E`.
 - A sighting casts no suspicion, and isn't drawn on their map. Her spot joins the end of that morning's
   round, if it isn't in it. The gauges, marks and warnings allow for that from the moment that she's
   seen, and the morning's report tells of it.
@@ -96,4 +107,4 @@ SPEC.md is a brief, so the length of the winter and every other number are our c
   Lit spots are yellow, or in reverse video without color, whatever lies on them. The scientists' map and
   the morning's valley show no lanterns or light.
 - The rules have two pages, and open at the first. Space, ← or → turns the page, and Enter plays from
-  either.
+  either. The first page lists the paces of the short nights.
