@@ -4,9 +4,9 @@ aaawwa.DawaDwwwwwdSSsssdSDSDS
 wwwwwaawwwawasssssSawwaD.sswwaD.sswwwsssadsdDdDSDS
 wwawawawawawawa.SdddwwdSDsssssSDSDS
 wwwawawawa.dswaaaaawwdawS.daadddaawSSsdddSDSDsdSdsds
-wwwwawaaawaSDwaSwSawasDw.dwdwwdwwddsssddddsSaaaSsssss
-wwwwwaa.wawwdaaSSSSDsdSDSDS
-wwwwwwdw.wawaddwwwwwsassdssSSSaSSSSSS
-wwwwwwdw.wwawsdwwsaasdddsSSaaSSSSSS
-wwwwwwdwwawa.ddwwsaassddSSaSSSSSS
-wwwwwaawwwawwaww.wwaaasasasaddssddSSdddwddwsasssssSDSds
+wwwwwwddwaSaSaaaawwwwdw.Sw.S..wwddsssddSSaSSSsss
+wWWWWAAw.aw..SwSdadwaS.wWDsssssSDSDS
+wwwwwwdwwa.dawdwswsaasaawwawwaaasssssdsdsdsdsdsdsds
+wwwwwwdwwa.dawdwswsaaddwwwwwsasdsssSSSassssss
+wwwwwwdwwww.wwwadsssasasddSSaSSSSSS
+wwwwwwdw.dawddsaawawasasssssSDSDS
