@@ -3,6 +3,12 @@ import random { Rng }
 
 pub const nights = 12
 
+// Time is counted in paces. The winter begins with its long nights, and then each is shorter than
+// the one before.
+pub const long_nights = 6
+pub const longest_night = 60
+const nightly_shortening = 3
+
 // Every winter has these snowfalls, in centimeters, so that none is much luckier than another.
 const snowfalls: List<Size> = [0, 0, 0, 0, 1, 1, 2, 2, 3, 3, 4, 7]
 
@@ -38,6 +44,14 @@ pub fn draw(edit rng: Rng) -> List<Outlook> {
     boredom: first_boredom + night,
     dish: menu[night],
   })
+}
+
+// `night` counts from 0.
+pub fn usual_paces(night: Size) -> Size {
+  claim if night < 6 { result == 60 }
+  claim if 6 <= night < 12 { result == [57, 54, 51, 48, 45, 42][night - 6] }
+
+  longest_night - nightly_shortening * max(night + 1 - long_nights, 0)
 }
 
 test "there's an outlook for every night, and the first is clear" (seed: u32) {

@@ -46,7 +46,7 @@ fn Planner.moves_from(edit self, game: Winter, at: Progress) -> List<Move>? {
   leg = @legs.get(at.leg) else return []
   if at.spot == leg.goal { return @moves_from(game, Progress { ..at, leg: at.leg + 1 }) }
   (goal, habit) = (leg.goal, leg.habit)
-  spare_time = winter.night_length - at.paces - @to_go[at.leg][at.spot]
+  spare_time = game.night_length - at.paces - @to_go[at.leg][at.spot]
   if spare_time < 0 or @tried.has(at) { return none }
   @tried.add(at)
 

@@ -66,7 +66,7 @@ fn basics() {
   ui.label("")
   ui.text(
     "Walk with the arrows, WASD or HJKL. Space takes out the broom, and then a step on snow takes "
-      + "{winter.sweeping_time} paces of your {winter.night_length}. Get home by dawn, and press Enter to sleep."
+      + "{winter.sweeping_time} paces of your {almanac.longest_night}. Get home by dawn, and press Enter to sleep."
   )
 }
 

@@ -1,9 +1,10 @@
 // The gauges beside the valley: the yeti's night above, and the scientists' state of mind below.
 import extra/tui { Color, Frame, Run, Style }
+import ./almanac { longest_night }
 import ./expedition { certainty, max_interest }
 import ./notebook { Clue }
 import ./valley { Cave }
-import ./winter { Gait, Winter, appetite, night_length }
+import ./winter { Gait, Winter, appetite }
 
 pub const width = 25
 
@@ -42,9 +43,9 @@ pub fn draw_yeti(edit frame: Frame, game: Winter, gait: Gait) {
   steps_home = game.way_home().size
   spare_time = game.time_left - steps_home
   dark = bar(
-    spare_time.clamp(0, night_length),
+    spare_time.clamp(0, longest_night),
     game.time_left,
-    night_length,
+    longest_night,
     12,
     if spare_time < 0 { :red } else { :blue },
   )

@@ -329,7 +329,8 @@ fn sleep_and_look(edit app: App) {
   frame = frame_after(edit app, "")
   night = frame.text()
   behind_map = screen_after(edit app, "m")
-  morning = screen_after(edit app, if dusk.time_left == 60 { "\ry\r" } else { "\r\r" })
+  morning =
+    screen_after(edit app, if dusk.time_left == dusk.night_length { "\ry\r" } else { "\r\r" })
   dawn = app.winter
   clues = dawn.team.notebook.clues
   found = clues[dusk.team.notebook.clues.size..]
@@ -662,12 +663,15 @@ test "if she's seen outside their round, they pick up her trail there" {
   expect (morning[yeti], morning[yeti.step(:east)]) == ("→E", "→E")
 }
 
+const paces_by_night = [60, 60, 60, 60, 60, 60, 57, 54, 51, 48, 45, 42]
+
 // She heads for the camp with random steps, sweeps and waits, and takes back whatever gets her
 // seen.
 test "she's seen just when a step or a wait ends in light that the valley shows" (seed: u32) {
   set_time_limit(120s)
   var app = App.new(1), rng = random.new(seed)
-  for steps in winning_nights.lines()[..2 + rng.below(10)] {
+  night = 2 + rng.below(10)
+  for steps in winning_nights.lines()[..night] {
     for key in steps.chars { take_key(edit app, key) }
     app.sleep()
     app.morning = none
@@ -691,9 +695,10 @@ test "she's seen just when a step or a wait ends in light that the valley shows"
 
     is_sweep =
       key != "." and app.gait is :sweeping and before.valley.ground_at(before.yeti) is :snow
-    paces = 60 - before.time_left + if is_sweep { 2 } else { 1 }
+    paces = paces_by_night[night] - before.time_left + if is_sweep { 2 } else { 1 }
     expect app.winter.lanterns() == before.watch.lanterns_after(paces)
-    expect gauge(frame.text(), "Dark").last() == "{if is_seen { 0 } else { 60 - paces }}"
+    expect gauge(frame.text(), "Dark").last()
+      == "{if is_seen { 0 } else { paces_by_night[night] - paces }}"
     if is_seen {
       if rng.chance(0.2) { return sleep_and_look(edit app) }
       app.undo()

@@ -7,7 +7,8 @@ pub const width = 27
 pub const height = 18
 pub const center = Spot { x: 13, y: 9 }
 
-// A raid has to fit in a night, so the camp is never a longer walk than this from any cave.
+// A raid has to fit in the longest night, so the camp is never a longer walk than this from any
+// cave.
 pub const longest_commute = 30
 
 const pine_groves = 20
@@ -151,6 +152,11 @@ pub fn Valley.steps_from(self, origin: Spot, limit: Int = width * height) -> Map
 pub fn Valley.is_handy_for_every_cave(self, spot: Spot) -> Bool {
   steps = @steps_from(spot, longest_commute)
   Cave.all.all(cave => steps.has(@mouth(cave)))
+}
+
+// The steps in a shortest walk from a cave to the camp, which is always handy for it.
+pub fn Valley.commute(self, cave: Cave, camp: Spot) -> Int {
+  @steps_from(camp, longest_commute)[@mouth(cave)]
 }
 
 // A shortest walk between two walkable spots, which keeps close to the straight line.

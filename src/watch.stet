@@ -74,7 +74,7 @@ fn shines(land: Valley, lantern: Spot, spot: Spot) -> Bool {
   lantern.distance(spot) <= light_range and land.steps_from(lantern, light_range).has(spot)
 }
 
-// With no lanterns there's nothing to search for, since the camp is always handy for every cave.
+// With no lanterns there's nothing to search for, since her night always has time for the walk.
 pub fn Watch.is_fair_to(self, cave: Cave, land: Valley, camp: Spot, dawn: Size) -> Bool {
   @beats.is_empty() or @find_raid(land, land.mouth(cave), camp, dawn) is not none
 }

@@ -1,6 +1,6 @@
 // One game: the yeti's nights, and what comes of them.
 import random
-import ./almanac { Outlook }
+import ./almanac { Outlook, longest_night, usual_paces }
 import ./expedition { Expedition, Report }
 import ./geometry { Heading, Spot }
 import ./site { Site }
@@ -8,8 +8,7 @@ import ./traces { Traces }
 import ./valley { Cave, Valley }
 import ./watch { Lantern, Watch }
 
-// Time is counted in paces, and a plain step takes one.
-pub const night_length = 60
+// A plain step takes one pace.
 pub const sweeping_time = 2
 
 // She eats this many meals at the end of each night.
@@ -36,7 +35,9 @@ pub type Winter {
   pub readonly yeti: Spot,
   // This counts from 0.
   pub readonly night: Size = 0,
-  pub readonly time_left: Size = night_length,
+  // The paces that tonight began with.
+  pub readonly night_length: Size = longest_night,
+  pub readonly time_left: Size = longest_night,
   pub readonly larder: Size = first_larder,
   pub readonly has_raided: Bool = false,
   pub readonly alarm: Size = 0,
@@ -45,6 +46,8 @@ pub type Winter {
 }
   // The notebook goes by ids, so this is why they never take a new print for an old one.
   claim every clue in @team.notebook.clues { @traces.has_issued(clue.evidence) }
+  // She never has more paces than the night began with.
+  claim @time_left <= @night_length
   // Being seen ends her night.
   claim @sighting is none or @time_left == 0
   // The land, the den and the almanac are settled at the start.
@@ -55,6 +58,7 @@ pub type Winter {
   // their watch.
   claim every pub method except [sleep] {
     @night == old @night
+      and @night_length == old @night_length
       and @ending == old @ending
       and @larder == old @larder
       and @alarm == old @alarm
@@ -74,7 +78,7 @@ pub fn Winter.new(seed: u32) -> Winter {
 
   // Only this function picks the den, and the scientists still begin from the land alone.
   claim identical(result.team, Expedition.arrive(Site.first(result.valley)))
-  claim result.is_home() and result.time_left == 60
+  claim result.is_home() and result.time_left == 60 and result.night_length == 60
   claim result.traces.marks.is_empty() and result.traces.photos.is_empty()
 
   var rng = random.new(seed)
@@ -114,7 +118,7 @@ pub fn Winter.loot(self) -> Size {
 }
 
 // The lanterns go by this, so they stop when she's seen.
-fn Winter.paces_spent(self) -> Size { @sighting?.paces else (night_length - @time_left) }
+fn Winter.paces_spent(self) -> Size { @sighting?.paces else (@night_length - @time_left) }
 
 pub fn Winter.lanterns(self) -> List<Lantern> { @watch.lanterns_after(@paces_spent()) }
 
@@ -205,7 +209,7 @@ fn Winter.spend(edit self, paces: Size) {
 // The lanterns have moved on by just these paces, and she's seen just if her spot is now lit. Then
 // it's as if dawn had caught her there, and otherwise only those paces are gone.
 spec fn Winter.has_spent(self, paces: Int, time_before: Int) -> Bool {
-  @paces_spent() == 60 - time_before + paces
+  @paces_spent() == @night_length - time_before + paces
     and if @is_lit(@yeti) {
       @sighting?.spot == @yeti and @time_left == 0 and not @is_home()
     } else {
@@ -370,12 +374,27 @@ pub fn Winter.sleep(edit self) -> Report {
       )
   }
 
-  // Nor does the watch: it follows from the land, the alarm and what the scientists know.
-  claim if succeeds and @ending is none { identical(@watch, posted(@team, @valley, @alarm)) }
+  // Nor does the watch: it follows from the land, the alarm, the date and what the scientists know.
+  claim if succeeds and @ending is none {
+    identical(@watch, posted(@team, @valley, @alarm, @night))
+  }
+
+  // The next night has its usual paces, whatever was left of this one, unless they're too few to
+  // walk to the camp and back. Then it has just enough, which never changes the first six nights.
+  claim if succeeds and @ending is none {
+    round_trip = 2 * @valley.commute(@den, @team.site.camp)
+    @time_left == @night_length
+      and round_trip <= @time_left
+      and usual_paces(@night) <= @time_left
+      and (@time_left == usual_paces(@night) or @time_left == round_trip)
+  }
+
+  claim if succeeds and @ending is none and @night < 6 { @time_left == 60 }
 
   // They can't cross off her den without finding her, so the watch always leaves her a raid.
   claim if succeeds and @ending is none and not (old @team).notebook.ruled_out.has(@den) {
-    not @team.notebook.ruled_out.has(@den) and @watch.is_fair_to(@den, @valley, @team.site.camp, 60)
+    not @team.notebook.ruled_out.has(@den)
+      and @watch.is_fair_to(@den, @valley, @team.site.camp, usual_paces(@night))
   }
 
   // She loses only for one of these reasons.
@@ -399,7 +418,7 @@ pub fn Winter.sleep(edit self) -> Report {
     } else if old @night == @outlooks.size - 1 {
       @ending == :spring
     } else {
-      @ending is none and @night == old @night + 1 and @time_left == 60
+      @ending is none and @night == old @night + 1
     }
   }
 
@@ -417,13 +436,19 @@ pub fn Winter.sleep(edit self) -> Report {
   @ending = @ending_after(report, food)
   if @ending is none {
     @team.move_on(@valley, report)
-    @watch = posted(@team, @valley, @alarm)
     @traces.reload_cameras()
     @night += 1
-    @time_left = night_length
+    @begin_night()
   }
 
   report
+}
+
+// Every night has time for a raid, so if the camp is too far for a short one, dawn waits.
+fn Winter.begin_night(edit self) {
+  @watch = posted(@team, @valley, @alarm, @night)
+  @night_length = max(usual_paces(@night), 2 * @valley.commute(@den, @team.site.camp))
+  @time_left = @night_length
 }
 
 fn Winter.ending_after(self, report: Report, food: Int) -> Ending? {
@@ -434,9 +459,10 @@ fn Winter.ending_after(self, report: Report, food: Int) -> Ending? {
   none
 }
 
-// Don't pass this the den, or a Winter, or the lanterns could give her away.
-fn posted(team: Expedition, land: Valley, alarm: Size) -> Watch {
-  Watch.post(land, team.site, team.notebook.open_caves(), alarm, night_length)
+// Don't pass this the den, or a Winter, or the lanterns could give her away. So could the length of
+// her night, which is why this goes by the usual one.
+fn posted(team: Expedition, land: Valley, alarm: Size, night: Size) -> Watch {
+  Watch.post(land, team.site, team.notebook.open_caves(), alarm, usual_paces(night))
 }
 
 // What follows is only for the claims above, which can't call a method that edits its receiver.

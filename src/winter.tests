@@ -32,19 +32,19 @@ test "walking leaves prints, sweeping leaves brush marks, and rock takes neither
   expect winter.sign_at(4, 11) == :print(:east)
   expect winter.sign_at(5, 11) == :brush_mark
   expect winter.sign_at(5, 10) == :print(:east)
-  expect winter.time_left == night_length - 3 - sweeping_time
+  expect winter.time_left == longest_night - 3 - sweeping_time
 }
 
 test "a cliff stops her, and costs no time" {
   var winter = winter_with([0])
   winter.go("ww")
   expect winter.go("w") fails :blocked
-  expect winter.time_left == night_length - 2
+  expect winter.time_left == longest_night - 2
 }
 
 test "the last pace of the night is enough to walk, but not to sweep" {
   var winter = winter_with([0])
-  winter.go("e" + "ew".repeat(night_length / 2 - 1))
+  winter.go("e" + "ew".repeat(longest_night / 2 - 1))
   expect winter.go("W") fails :out_of_time
   winter.go("w")
   expect winter.go("e") fails :out_of_time
@@ -55,13 +55,13 @@ test "a wait takes a pace, and leaves no mark or photo" {
   winter.yeti = winter.team.site.cameras[0].step(:east)
   before = winter
   winter.wait()
-  expect winter.time_left == night_length - 1 and winter.yeti == before.yeti
+  expect winter.time_left == longest_night - 1 and winter.yeti == before.yeti
   expect winter.traces == before.traces
 }
 
 test "she can wait until dawn, and no longer" {
   var winter = winter_with([0])
-  for _ in 0..night_length { winter.wait() }
+  for _ in 0..longest_night { winter.wait() }
   expect winter.wait() fails :out_of_time
   _ = winter.sleep()
   expect winter.wait() fails :winter_is_over
@@ -75,9 +75,9 @@ test "she can't sleep outside while it's dark" {
 
 test "caught by the dawn, she bolts home and leaves prints all the way" {
   var winter = winter_with([0, 0])
-  winter.go("eeee" + "ew".repeat(night_length / 2 - 2))
+  winter.go("eeee" + "ew".repeat(longest_night / 2 - 2))
   _ = winter.sleep()
-  expect winter.is_home() and winter.night == 1 and winter.time_left == night_length
+  expect winter.is_home() and winter.night == 1 and winter.time_left == longest_night
   expect winter.sign_at(each(4..=7), 11) == :print(:west)
 }
 
@@ -138,7 +138,7 @@ test "a raid brings home one dish, however often she steps into the camp" {
 
 test "bolting home drops the loot, and steals nothing on the way through the camp" {
   var winter = winter_with([0, 0], larder: 5)
-  winter.go(to_camp + "ee" + "ew".repeat(night_length / 2 - 7))
+  winter.go(to_camp + "ee" + "ew".repeat(longest_night / 2 - 7))
   _ = winter.sleep()
   expect winter.larder == 3 and winter.loot() == 0
 }
@@ -155,7 +155,7 @@ test "the alarm rises after a raid, and otherwise falls as far as 0" {
 
 test "a dropped dish raises the alarm, and a bolt through the camp doesn't" {
   var winter = winter_with([0, 0])
-  winter.go(to_camp + "ew".repeat(night_length / 2 - 6))
+  winter.go(to_camp + "ew".repeat(longest_night / 2 - 6))
   _ = winter.sleep()
   expect winter.alarm == 1
 
@@ -242,16 +242,16 @@ test "the preview in the den is just what the morning brings" {
 
 test "once dawn has caught her, the preview includes the prints of her bolt" {
   var winter = winter_with([0, 0])
-  winter.go(to_camp + "ew".repeat(night_length / 2 - 6))
+  winter.go(to_camp + "ew".repeat(longest_night / 2 - 6))
   preview = winter.preview()
   expect winter.sleep() == preview.report
 }
 
 // One lantern walks west from the camp at (13, 9) to a camera at (8, 9), and back.
-fn watched_from(x: Int, y: Int, time_left: Size = night_length) -> Winter {
+fn watched_from(x: Int, y: Int, time_left: Size = longest_night) -> Winter {
   var winter = Winter { ..winter_with([0, 0], boredom: 10), yeti: Spot { x, y }, time_left }
   winter.team = Expedition.arrive(Site.pitch(winter.valley, valley.center, [Spot { x: 8, y: 9 }]))
-  winter.watch = posted(winter.team, winter.valley, 2)
+  winter.watch = posted(winter.team, winter.valley, 2, winter.night)
   winter
 }
 
@@ -263,14 +263,14 @@ test "she's seen if the light comes to her, and then her night is over and the l
   expect winter.wait() fails :out_of_time
   expect winter.go("s") fails :out_of_time
   _ = winter.sleep()
-  expect winter.is_home() and winter.sighting is none and winter.time_left == night_length
+  expect winter.is_home() and winter.sighting is none and winter.time_left == longest_night
 }
 
 test "she may step onto a spot that the light is leaving" {
   var winter = watched_from(13, 12)
   expect winter.is_lit(Spot { x: 13, y: 11 })
   winter.go("n")
-  expect winter.sighting is none and winter.time_left == night_length - 1
+  expect winter.sighting is none and winter.time_left == longest_night - 1
 }
 
 test "only the end of a sweep counts" {
@@ -284,7 +284,7 @@ test "only the end of a sweep counts" {
 test "she can be seen on the last pace of the night" {
   var winter = watched_from(13, 11, time_left: 1)
   winter.wait()
-  expect winter.sighting?.paces == night_length
+  expect winter.sighting?.paces == longest_night
 }
 
 test "nobody sees her during a bolt" {
@@ -299,9 +299,16 @@ test "nobody sees her during a bolt" {
 // The same evening, had she lived in another cave and left the same traces.
 fn Winter.moved_to(self, den: Cave) -> Winter { Winter { ..self, den, yeti: @valley.mouth(den) } }
 
+// The same dusk, had she lived in another cave.
+fn Winter.waking_in(self, den: Cave) -> Winter {
+  var twin = @moved_to(den)
+  twin.begin_night()
+  twin
+}
+
 // Plays the raid that makes tonight's watch fair.
 fn Winter.raid_unseen(edit self) {
-  walk = @watch.find_raid(@valley, @yeti, @team.site.camp, night_length)
+  walk = @watch.find_raid(@valley, @yeti, @team.site.camp, @night_length)
     else panic("there's always a way")
   for spot in walk[1..] {
     heading = Heading.all.first_where(each => @yeti.step(each) == spot)
@@ -316,16 +323,18 @@ test "every night has an unseen raid from every unsearched cave, however high th
 ) {
   set_time_limit(120s)
   var winter = Winter { ..Winter.new(seed), alarm: each(1, 5) }
+  winter.begin_night()
   for edit outlook in winter.outlooks { outlook.boredom = 0 }
   while winter.ending is none {
     // She lives on in the cave that's least suspected, so that the winter is a long one.
     homes = winter.team.notebook.open_caves()
     for home in homes {
-      var twin = winter.moved_to(home)
+      var twin = winter.waking_in(home)
+      expect twin.watch == winter.watch
       twin.raid_unseen()
     }
 
-    winter = winter.moved_to(
+    winter = winter.waking_in(
       homes.min_by(cave => winter.team.notebook.suspicion(cave)) else panic("her den is still open")
     )
     winter.raid_unseen()
@@ -355,6 +364,7 @@ fn raid_after(game: Winter, leads: [Cave]) -> Winter {
   var winter = game, site = game.team.site
   for lead in leads { site = site.follow(game.valley, [lead], none) }
   winter.team = Expedition.arrive(site)
+  winter.begin_night()
   for goal in [site.camp, game.yeti] {
     for heading in game.valley.route(winter.yeti, goal) { winter.step(heading, :walking) }
   }
@@ -374,11 +384,56 @@ type Leads = List<Cave> where it.size <= 11
 
 test "wherever the camp goes, there's time to raid it from every cave" (seed: u32, leads: Leads) {
   set_time_limit(120s)
-  game = Winter.new(seed).moved_to(each(Cave.all))
+  game = Winter { ..Winter.new(seed).moved_to(each(Cave.all)), night: each(0, 11) }
   expect raid_after(game, leads).larder == 3 + game.tonight().dish.meals - 2
 }
 
-expect 2 * valley.longest_commute <= night_length
+expect 2 * valley.longest_commute <= longest_night
+
+test "the nights shorten after the sixth, and spare paces aren't carried over" {
+  var winter = winter_with(List.filled(12, 0), larder: 24)
+  waits = each(0, 1, 42)
+  for paces in [60, 60, 60, 60, 60, 60, 57, 54, 51, 48, 45, 42] {
+    expect winter.time_left == paces
+    for _ in 0..waits { winter.wait() }
+    _ = winter.sleep()
+  }
+
+  expect winter.ending == :spring
+}
+
+// The paces of a night, counted from 1, if the camp is this many steps from the den.
+fn paces_with_commute(night: Size, steps: Int) -> Int {
+  var winter = Winter { ..winter_with(List.filled(12, 0)), night: night - 2 }
+  camp = Spot { x: 3 + steps - 8, y: 3 }
+  winter.team =
+    Expedition.arrive(Site.pitch(winter.valley, camp, Site.first(winter.valley).cameras))
+  _ = winter.sleep()
+  winter.time_left
+}
+
+test paces_with_commute {
+  6, 30  => 60
+  7, 28  => 57
+  7, 29  => 58
+  8, 27  => 54
+  8, 28  => 56
+  12, 21 => 42
+  12, 22 => 44
+  12, 30 => 60
+}
+
+test "a night that's lengthened has just time for a raid, and no lanterns" {
+  // One of this valley's caves is 28 steps from the first camp.
+  dusk = Winter { ..Winter.new(20166), night: 10, alarm: 6 }
+  var winter = dusk.waking_in(
+    Cave.all.max_by(cave => dusk.valley.route(valley.center, dusk.valley.mouth(cave)).size)
+      else panic("there are caves")
+  )
+  expect winter.time_left == 56 and winter.watch.size() == 0
+  winter.raid_unseen()
+  expect winter.time_left == 0 and winter.loot() == winter.tonight().dish.meals
+}
 
 test "any cave can be the den" {
   expect Set.of(List.filled_by(40, seed => Winter.new(u32(seed)).den)).size == Cave.all.size
