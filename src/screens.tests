@@ -10,7 +10,7 @@ import ./site { can_see }
 import ./traces { Evidence, Sign, Traces }
 import ./valley { Cave }
 import ./view
-import ./watch { Watch }
+import ./watch { Lantern, Watch }
 import ./winter { Ending, Winter }
 
 fn frame_after(edit app: App, keys: Str, columns: Int = 80) -> Frame {
@@ -704,4 +704,105 @@ test "she's seen just when a step or a wait ends in light that the valley shows"
       app.undo()
     }
   }
+}
+
+// Another way through valley 1, with no sweeping. Each line is one night's keys.
+const racing_nights: List<Text> = [
+  "aaawawawwwwdddsdssssds",
+  "aaawwawasdsdsddd",
+  "aasawwsddd",
+  "",
+  "aasawwwawassddsddd",
+  "aaawwawaaasasaddddddsddd",
+  "..",
+  "awwaawawwwwaawsssssssdsddddd",
+  "wwwwawawawaaawwsssdsdsdsdsdsds",
+  "aaasawdwwddsds",
+  "..awwaaddsds",
+  "wwawawawwwaaawwssdsdsdsdsdsdss",
+]
+
+// Types the keys, sleeps, and returns the screen after the morning.
+fn finish_night(edit app: App, keys: Str) -> Text {
+  is_asked = screen_after(edit app, keys + "\r").contains("Sleep through the night?")
+  screen_after(edit app, if is_asked { "y\r\r" } else { "\r\r" })
+}
+
+// `night` counts from 1.
+fn racing_dusk(night: Int) -> App {
+  var app = App.new(1)
+  for keys in racing_nights[..night - 1] { _ = finish_night(edit app, keys) }
+  app
+}
+
+fn dark(screen: Str) -> Text { gauge(screen, "Dark")[2] }
+
+test "the dark begins at each night's paces, and at 60 again in the next winter" {
+  var app = App.new(1), screen = screen_after(edit app, "")
+  for night, keys in racing_nights {
+    expect dark(screen) == "{paces_by_night[night]}"
+    expect dark(screen_after(edit app, keys)) == "{paces_by_night[night] - keys.size}"
+    expect app.winter.sighting is none
+    screen = finish_night(edit app, "")
+  }
+
+  expect screen.contains("SPRING!") and app.winter.team.interest == 4
+  expect gauge(screen, "Larder") == ["Larder", "0"]
+  expect dark(screen_after(edit app, "r")) == "60"
+}
+
+test "a short night begins with its lantern in the camp, and undo goes no further back" {
+  var app = racing_dusk(7)
+  (dusk, camp) = (screen_after(edit app, ""), app.winter.team.site.camp)
+  expect gauge(dusk, "Dark") == ["Dark", "███████████·", "57"]
+  expect app.winter.lanterns().map(lantern => lantern.spot) == [camp]
+
+  frame = frame_after(edit app, ".")
+  expect dark(frame.text()) == "56"
+  expect app.winter.lanterns() == [Lantern { spot: camp.step(:west), heading: :south }]
+  expect_watch(frame, app.winter)
+
+  expect screen_after(edit app, "uu") == dusk
+  expect app.winter.lanterns().map(lantern => lantern.spot) == [camp]
+}
+
+test "she can wait out a short night, and no longer" {
+  var app = racing_dusk(7)
+  dawn = screen_after(edit app, ".".repeat(57))
+  expect dark(dawn) == "0" and not dawn.contains("isn't enough night left")
+  expect screen_after(edit app, ".").contains("isn't enough night left")
+  expect screen_after(edit app, "\r").contains("Sleep through the night?")
+  night_8 = screen_after(edit app, "y\r\r")
+  expect night_8.contains("Night 8 of 12") and dark(night_8) == "54"
+  expect app.winter.team.interest == 13 and app.winter.larder == 1
+}
+
+test "the last pace of a short night is enough to walk home, but not to sweep" {
+  var app = racing_dusk(7)
+  expect dark(screen_after(edit app, "w" + ".".repeat(55))) == "1"
+  refused = screen_after(edit app, " s")
+  expect refused.contains("isn't enough night left") and dark(refused) == "1"
+  expect dark(screen_after(edit app, " s")) == "0" and app.winter.is_home()
+}
+
+test "she can get home on the last pace of the winter" {
+  var app = racing_dusk(12)
+  expect gauge(screen_after(edit app, ""), "Dark") == ["Dark", "████████····", "42"]
+  home = screen_after(edit app, ".".repeat(12) + racing_nights[11])
+  expect dark(home) == "0" and home.contains("You've stolen a tin of cocoa! Press Enter to sleep.")
+  expect finish_night(edit app, "").contains("SPRING!")
+}
+
+test "one wait too many on the last night starves her, and she's warned" {
+  var app = racing_dusk(12)
+  in_camp = screen_after(edit app, ".".repeat(13) + "wwawawawwwaaaww")
+  expect app.winter.yeti == app.winter.team.site.camp and dark(in_camp) == "14"
+  expect in_camp.contains("You can't get home before dawn.")
+
+  caught = screen_after(edit app, "ssdsdsdsdsdsds")
+  expect caught.contains("Dawn!") and caught.contains("1 step away")
+  expect caught.contains("You'll starve")
+  morning = finish_night(edit app, "")
+  expect morning.contains("You bolted home, and dropped a tin of cocoa.")
+  expect morning.contains("STARVED OUT")
 }
