@@ -49,7 +49,6 @@ fn basics() {
     })
   })
 
-  ui.label("")
   legend(valley_view.legend())
   ui.label("            Interest  Suspicion  Hidden by  Points to the nearest cave", style: Style {
     dim: true,
@@ -66,8 +65,17 @@ fn basics() {
   ui.label("")
   ui.text(
     "Walk with the arrows, WASD or HJKL. Space takes out the broom, and then a step on snow takes "
-      + "{winter.sweeping_time} paces of your {almanac.longest_night}. Get home by dawn, and press Enter to sleep."
+      + "{winter.sweeping_time} paces, not 1. Get home by dawn, and press Enter to sleep."
   )
+  ui.label(night_lengths())
+}
+
+fn night_lengths() -> Text {
+  short = List.filled_by(
+    almanac.nights - almanac.long_nights,
+    later => "{almanac.usual_paces(almanac.long_nights + later)}",
+  )
+  "Nights 1 to {almanac.long_nights} have {almanac.longest_night} paces, then {short.join(", ")}. Stock up in time."
 }
 
 fn night_watch() {
@@ -84,7 +92,8 @@ fn night_watch() {
   ui.text(
     "A lantern starts in the camp, and takes one step for each pace of yours: out to its camera, "
       + "back, and out again. The leftmost cameras get theirs first. There's always a way to raid "
-      + "unseen, though it may leave no time to sweep."
+      + "unseen, though it may leave no time to sweep. If the camp is too far for a short night, dawn "
+      + "waits just long enough to walk there and back."
   )
 
   ui.label("")

@@ -337,6 +337,12 @@ test "the help's second page explains the watch, waiting and the panel's last li
   expect screen.contains("q quit") and not screen.contains("…")
 }
 
+test "the help says how the nights shorten, and that a raid still fits" {
+  expect screen_after("?").contains("Nights 1 to 6 have 60 paces, then 57, 54, 51, 48, 45, 42.")
+  expect screen_after("?").contains(each("Stock up in time.", "q quit"))
+  expect screen_after("? ").contains("dawn waits just long enough to walk there")
+}
+
 test "the help's pages turn both ways, and it closes from either and reopens at the first" {
   expect screen_after("?  ") == screen_after("?")
   expect screen_after("d? .d" + each("\r", "?", "\x1b")) == screen_after("d")
