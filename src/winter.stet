@@ -446,6 +446,8 @@ pub fn Winter.sleep(edit self) -> Report {
 
 // Every night has time for a raid, so if the camp is too far for a short one, dawn waits.
 fn Winter.begin_night(edit self) {
+  proved require @sighting is none
+
   @watch = posted(@team, @valley, @alarm, @night)
   @night_length = max(usual_paces(@night), 2 * @valley.commute(@den, @team.site.camp))
   @time_left = @night_length
