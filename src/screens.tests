@@ -806,3 +806,33 @@ test "one wait too many on the last night starves her, and she's warned" {
   expect morning.contains("You bolted home, and dropped a tin of cocoa.")
   expect morning.contains("STARVED OUT")
 }
+
+// In valley 27, these ten nights lure the camp 23 steps from the den.
+const luring_nights = [
+  "dSDSDSDSdwddddsdssssaawawwwwAAAAWAWAWA",
+  "dddsdsdsddssdsdsdswwwwwdaAAAAAAAWAWAWA",
+  "",
+  "dsdsdsdssssdsddddsdawawawwwwAAAAWAWAWA",
+  "dsdsdsddddssssdd.ddssaaWAWAWWWWAAAAWAWAWA",
+  "dddddddsdsdsdsdsdsddssdsaaaaaawaWaWwwwAAAAWAWAWA",
+  "",
+  "",
+  "",
+  "ddddddsdsdsdsdsdsdsdsdsaaaaawaWaWwwwaaaawawawa",
+]
+
+test "if the camp is too far for a short night, the dark has just the paces for a raid" {
+  var app = App.new(27)
+  for steps in luring_nights {
+    for key in steps.chars { take_key(edit app, key) }
+    _ = finish_night(edit app, "")
+  }
+
+  dusk = screen_after(edit app, "u")
+  expect dusk.contains("Night 11 of 12") and dark(dusk) == "46"
+  expect gauge(dusk, "Alarm") == ["Alarm", "2→1", "0", "lanterns"]
+  expect screen_after(edit app, "ddddddsdsdsdsdsdsdsdsds").contains("23 steps away")
+  home = screen_after(edit app, "aaaaawawawwwwaaaawawawa")
+  expect dark(home) == "0" and home.contains("You've stolen") and app.winter.is_home()
+  sleep_and_look(edit app)
+}
