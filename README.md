@@ -36,14 +36,18 @@ If a step or a wait leaves you in their light, you're seen. That earns 20 intere
 for home, unswept and empty-handed, and they may pick up your trail. So time your raid, or live off your
 larder until they calm down.
 
+Spring shortens the nights. The first six have 60 paces, and the rest have 57, 54, 51, 48, 45 and 42, so
+fill your larder in time. If the camp is too far for a short night, dawn waits just long enough for you to
+walk there and back.
+
 ## What's proved
 These hold for every step and every morning that finishes. They're about the game's rules, and stop
 short of the screen and the keys. That the game never crashes is only tested.
 
 - **They never peek.** Where the scientists begin follows from the land. All that they do after that
   follows from the land, the traces, any sighting, and what they already knew, and never from which cave
-  is yours. Their map doesn't change while you're out. The watch is posted from the land, the alarm and
-  what they know, and its beats stay the same all night.
+  is yours. Their map doesn't change while you're out. The watch is posted from the land, the alarm, the
+  date and what they know, and its beats stay the same all night.
 - **Their map holds what they reached.** A morning adds to the notebook only evidence that lies in a
   spot they reached, and they overlook no mark or photo in such a spot. They walk their whole round,
   which ends at the spot of any sighting outside it, and leave it only for spots within 2 steps of a new
@@ -55,6 +59,9 @@ short of the screen and the keys. That the game never crashes is only tested.
 - **A print earns interest once.** No piece of evidence is in the notebook twice, and only that
   morning's new entries earn interest, at 2 for a print and 12 for a photo, along with 20 for a
   sighting. Snow doesn't turn an old print into a new one, and a new mark is never taken for an old one.
+- **The nights shorten on time.** Nights 1 to 6 begin with 60 paces. Each later one begins with the paces
+  above, or with twice the steps from your den to the camp if that's more. Nothing is carried over, and
+  you never have more paces than the night began with. That those steps are counted rightly is only tested.
 - **A step leaves just what it should.** On snow that's a print with its heading, or if you sweep, a
   brush mark in place of any print. No other mark changes. A camera takes your first step onto or beside
   it, with that step's heading. A step is refused only if it's blocked, there's no time for it, or the
@@ -85,8 +92,8 @@ short of the screen and the keys. That the game never crashes is only tested.
 
 ## What's checked as the game runs
 - Each valley is checked, as it's made, for a walk to everywhere that's open.
-- Each place for the camp is checked for a walk of at most 30 steps to every cave, so that a raid fits
-  in a night with no lanterns. That the steps are counted rightly is only tested.
+- Each place for the camp is checked for a walk of at most 30 steps to every cave, so that a raid with no
+  lanterns fits in 60 paces. That the steps are counted rightly is only tested.
 
 ## What's only tested
 - Where the camp, the cameras and the round move to.
@@ -94,6 +101,7 @@ short of the screen and the keys. That the game never crashes is only tested.
 - The screens and the keys, including undo. The scientists' map, your own tracks, the gauges and the
   warnings are read back off the screen through whole winters, and compared with the game. Of the
   colors, only the marks' are checked, and that nothing in the night's valley matches its background.
+- That the panel's dark is just the paces that you have left, and that undo stops at dusk.
 - That the valley shows each lantern and all of its light, with or without color, and that you're seen
   just when it shows you lit.
 - That every clue which the gauges count is in view, in the valley or the panel. Each kind and heading
