@@ -47,53 +47,52 @@ short of the screen and the keys. That the game never crashes is only tested.
 - **They never peek.** Where the scientists begin follows from the land. All that they do after that
   follows from the land, the traces, any sighting, and what they already knew, and never from which cave
   is yours. Their map doesn't change while you're out. The watch is posted from the land, the alarm, the
-  date and what they know, and its beats stay the same all night.
-- **Their map holds what they reached.** A morning adds to the notebook only evidence that lies in a
-  spot they reached, and they overlook no mark or photo in such a spot. They walk their whole round,
-  which ends at the spot of any sighting outside it, and leave it only for spots within 2 steps of a new
-  print that they've reached. Where the round goes, and that they follow a trail as far as they should,
-  are only tested.
+  date and what they know, and the lanterns' routes stay the same all night.
+- **Their map holds what they reached.** A morning adds to their map only evidence that lies in a
+  spot they reached, and they overlook no mark or photo in such a spot. They walk their whole round, and
+  visit the spot where you were seen, if you were. Beyond that they go only within 2 steps of a new print
+  that they've reached. Where the round goes, and how far they follow a trail, are only tested.
 - **Each clue is read rightly.** It has the cave and the weight that NOTES.md gives it, and a cave's
   suspicion is the sum of its clues. Each morning they search the likeliest unsearched cave if it has
   50 suspicion, and otherwise none. Only a search crosses a cave off.
-- **A print earns interest once.** No piece of evidence is in the notebook twice, and only that
-  morning's new entries earn interest, at 2 for a print and 12 for a photo, along with 20 for a
-  sighting. Snow doesn't turn an old print into a new one, and a new mark is never taken for an old one.
+- **A print earns interest once.** No piece of evidence is counted twice. A morning earns interest only
+  for its new finds, at 2 for a print and 12 for a photo, and for a sighting, at 20. Snow doesn't turn
+  an old print into a new one, and the mark that a step leaves is never taken for an old one.
 - **The nights shorten on time.** Nights 1 to 6 begin with 60 paces. Each later one begins with the paces
   above, or with twice the steps from your den to the camp if that's more. Nothing is carried over, and
   you never have more paces than the night began with. That those steps are counted rightly is only tested.
 - **A step leaves just what it should.** On snow that's a print with its heading, or if you sweep, a
-  brush mark in place of any print. No other mark changes. A camera takes your first step onto or beside
-  it, with that step's heading. A step is refused only if it's blocked, there's no time for it, or the
-  winter is over. A wait takes one pace, leaves no mark or photo, and is refused only at dawn, once
+  brush mark in place of any print. No other mark changes. A camera photographs your first step onto or
+  beside it, with that step's heading. A step is refused only if it's blocked, there's no time for it, or
+  the winter is over. A wait takes one pace, leaves no mark or photo, and is refused only at dawn, once
   you're seen, or if the winter is over.
 - **The alarm follows your raids.** It starts at 0. Each morning it rises by 1 if you stepped into the
-  camp, and otherwise falls by 1, as far as 0. No more lanterns come out than it calls for. That no fewer
-  do, unless fairness needs it, is only tested.
-- **The watch leaves you a way.** Whenever a lantern is out, your den and every other unsearched cave has
-  a walk of steps and waits into the camp and back by dawn, in which no pace ends in the light.
+  camp, and otherwise falls by 1, as far as 0. How many lanterns it brings out is only tested.
 - **You're seen just when you're lit.** The lanterns move on by the paces of each step or wait, and you're
   seen just if your spot is then lit. Your night ends there, outside your den. A cave's mouth is never
-  lit, nor is anything over 2 steps from a lantern, and nobody sees a bolt. Where the lanterns walk, and
-  just which spots they light, are only tested.
+  lit, and nobody sees a bolt. Where the lanterns walk, and which other spots they light, are only tested.
 - **Snow hides marks on time.** Each night's forecast snow falls, and hides a brush mark once 3 cm lie on
   it, and a print at 6 cm, and no sooner.
 - **A bolt gets you home.** It leaves a print on all the snow along its way, and changes no other mark.
-  That the way is a shortest walk, which way the prints point, and the photos that it sets off are only
-  tested.
+  The rest is only tested: that it takes a shortest way, that its prints are new and point the right way,
+  and which photos it sets off.
 - **The winter ends when it should.** You starve if you're short of a night's meals. Otherwise you're
   discovered if they search your den, which takes 50 suspicion, or else abandoned if their interest is
   0. If none of those happens, spring comes after the 12th night, and no sooner.
 - **Food comes from the pantry.** The larder gains only the night's dish, once, and only if you stepped
   into the camp and slept in your den.
-- **The preview is exact.** Whenever you can sleep, it has just the finds, the searched cave, the
-  interest and the ending that the morning brings. It also has the marks and photos as you'll leave
-  them, after any bolt, and every find is one of those.
+- **The preview is exact.** The gauges and warnings come from a preview of the morning. Whenever you can
+  sleep, it has the same finds, searched cave, interest and ending as the real morning. It also has the
+  marks and photos as you'll leave them, after any bolt, and every find is one of those.
 
 ## What's checked as the game runs
 - Each valley is checked, as it's made, for a walk to everywhere that's open.
 - Each place for the camp is checked for a walk of at most 30 steps to every cave, so that a raid with no
   lanterns fits in 60 paces. That the steps are counted rightly is only tested.
+- The watch leaves you a way. Before any lantern comes out, the game searches for a raid from your den and
+  from every other unsearched cave, and keeps lanterns in bed until each cave has one. Any raid that the
+  search finds is proved to reach the camp and get back in the paces allowed, with no pace ending in the
+  light. That the search is given the right paces, and the same light that you meet, is only tested.
 
 ## What's only tested
 - Where the camp, the cameras and the round move to.
@@ -101,6 +100,7 @@ short of the screen and the keys. That the game never crashes is only tested.
 - The screens and the keys, including undo. The scientists' map, your own tracks, the gauges and the
   warnings are read back off the screen through whole winters, and compared with the game. Of the
   colors, only the marks' are checked, and that nothing in the night's valley matches its background.
+  Those checks are for 256 colors. With 16, some prints can't be seen (REVIEWS.md).
 - That the panel's dark is just the paces that you have left, and that undo stops at dusk.
 - That the valley shows each lantern and all of its light, with or without color, and that you're seen
   just when it shows you lit.
