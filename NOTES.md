@@ -1,11 +1,7 @@
 # Notes
 
 ## Open questions
-SPEC.md is a brief, so the length of the winter and every other number are our choices. So is this:
-- What should give when a short night has no time for a raid? The camp may be 30 steps from the den, and
-  night 12 has 42 paces, so the ticket's table can clash with rule 6. We keep rule 6: that night lasts just
-  as long as the walk to the camp and back. The camp could be held nearer instead, but it would have to
-  allow for every unsearched cave, and valley 20166 has no campsite within 21 steps of them all.
+SPEC.md is a brief, so the length of the winter and every other number are our choices.
 
 ## Rules that must always hold
 1. The scientists' map holds only evidence that they reached and examined. They never peek at where
@@ -32,7 +28,7 @@ SPEC.md is a brief, so the length of the winter and every other number are our c
 - Nights 1 to 6 have 60 paces, and nights 7 to 12 have 57, 54, 51, 48, 45 and 42. Paces that she doesn't
   use aren't carried over, and undo goes back as far as dusk.
 - If the shortest walk from her den to the camp and back is longer than that, the night has just that
-  walk's paces instead. Later nights keep their own.
+  walk's paces instead. The camp isn't held nearer to make a raid fit. Later nights keep their own paces.
 - The panel's "Dark" line starts at the night's paces, and its bar is full at 60 on every night.
 - A step takes 1 pace, or 2 if it sweeps snow. Ice, rock and cave mouths take no marks.
 - On any night, a wait spends 1 pace where she stands, even with the broom out. It leaves no mark and
