@@ -2,7 +2,7 @@
 import sockets { FakeSignals }
 import system { FakeEnv, FakeLog, FakeStdin, FakeStdout }
 import unix { FakeTerminal }
-import extra/tui
+import extra/tui { Color, Frame, Style }
 
 with Env = FakeEnv.new(),
   Log = FakeLog.new(),
@@ -76,4 +76,89 @@ test "a photo doesn't look like a print, with color or without" {
   Stdin.after(1s, "\rwwawawawawaaawawawaw")
   Stdin.after(2s, "qy")
   expect main() == 0 and has_shown("⇐A←A")
+}
+
+// Plays a valley from its opening rules, with a pause before each piece of typing. Returns every
+// screen that was drawn, as the terminal shows it.
+fn screens_of(seed: u32, pieces: [Text], pause: Duration = 10ms) -> List<Frame> {
+  run_as_written()
+  Env.arguments = ["--seed", "{seed}"]
+  Stdout.out = []
+  for index, piece in pieces { Stdin.after(pause * (index + 1), piece) }
+  Stdin.after(pause * pieces.size + 1s, "\x03")
+  expect main() == 130
+
+  // Each screen ends by telling the terminal that it's complete.
+  var terminal = tui.Pane.new(80, 24, 0), screens = List<Frame>(), rest = Stdout.out[..]
+  while rest.cut_bytes("\x1b[?2026l") is (drawing, some(later)) {
+    _ = terminal.push(drawing)
+    screens.push(terminal.frame(0))
+    rest = later
+  }
+
+  screens
+}
+
+fn last_screen(seed: u32, pieces: [Text], pause: Duration = 10ms) -> Frame {
+  screens_of(seed, pieces, pause).last() else panic("the game opens with its rules")
+}
+
+data Cell { symbol: Char, style: Style }
+
+fn cells(screen: Frame) -> List<List<Cell>> {
+  screen.runs().map(runs => runs.flat_map(run => {
+    run.text.char_list().map(symbol => Cell { symbol, style: run.style })
+  }))
+}
+
+// A color's number, with 8 to 15 counted as the colors that they're the bright forms of.
+fn hue(color: Color, usual: Int) -> Int {
+  match color {
+    :numbered(number) => if number < 16 { Int(number % 8) } else { Int(number) }
+    else =>
+      [Color.black, :red, :green, :yellow, :blue, :magenta, :cyan, :white].find(color) else usual
+  }
+}
+
+// The terminal's own colors are taken to be white on black.
+fn is_readable(style: Style) -> Bool {
+  hue(style.color, usual: 7) != hue(style.background, usual: 0)
+}
+
+// What a player can make out in a spot. The valley begins on the second line.
+fn read_at(screen: Frame, x: Int, y: Int) -> Text {
+  cells(screen)[y + 1][2 * x..2 * x + 2]
+    .map(cell => if is_readable(cell.style) { "{cell.symbol}" } else { " " })
+    .join("")
+}
+
+// These have 16 colors, as long as COLORTERM, TMUX and NO_COLOR aren't set.
+const plain_terminals: List<Text> = ["xterm", "screen", "linux"]
+
+test "with 16 colors, prints that point home can be read on the round, at night and in the morning" {
+  Env.vars["TERM"] = each(plain_terminals)
+  screen = last_screen(1, ["\rwwawawawawasdsdsdsdsds", each("", "\r\r")])
+  expect screen.text().contains("⌂E ▒▒············ 0→4")
+  expect read_at(screen, 13, 10) == "→E" and read_at(screen, 14, 11) == "→E"
+}
+
+// In valley 1154, these nights get cave F searched, and move the camp onto an old photo's spot.
+const to_night_4 = "\rssssssssssssd wwwwwww a wwwww\r\r\r"
+  + "sssdssssssssa wwwwwwwwwww\r\r\r"
+  + "ssssdssssda wwww a wwww\r\r\r"
+
+test "with 16 colors, a searched cave, rock, ice and a faint mark can be read" {
+  Env.vars["TERM"] = each(plain_terminals)
+  night = last_screen(1154, [to_night_4])
+  expect night.text().contains("Night 4 of 12")
+  expect read_at(night, 11, 15) == "×F" and read_at(night, 7, 1) == "::"
+  expect read_at(night, 17, 1) == "==" and read_at(night, 12, 2) == "~b"
+  expect read_at(last_screen(1154, [to_night_4, "m"]), 11, 15) == "×F"
+}
+
+test "with 16 colors, ice can be read on the rules page" {
+  Env.vars["TERM"] = each(plain_terminals)
+  ice = cells(last_screen(1, [])).first_where(row => row.first()?.symbol == '=')
+    else panic("the legend has ice")
+  expect ice[..2].all(cell => cell.symbol == '=' and is_readable(cell.style))
 }
