@@ -1,8 +1,10 @@
 // These tests run the real main on a fake terminal. Time is simulated, so waiting takes no time.
+import random
 import sockets { FakeSignals }
 import system { FakeEnv, FakeLog, FakeStdin, FakeStdout }
 import unix { FakeTerminal }
 import extra/tui { Color, Frame, Style }
+import ./app { App }
 
 with Env = FakeEnv.new(),
   Log = FakeLog.new(),
@@ -161,4 +163,110 @@ test "with 16 colors, ice can be read on the rules page" {
   ice = cells(last_screen(1, [])).first_where(row => row.first()?.symbol == '=')
     else panic("the legend has ice")
   expect ice[..2].all(cell => cell.symbol == '=' and is_readable(cell.style))
+}
+
+// `ink` and `paper` are the hues that a spot is seen in, after any reverse video.
+data SeenSpot { glyph: Text, ink: Int, paper: Int, is_lit: Bool }
+
+fn seen_spots(screen: Frame) -> List<SeenSpot> {
+  cells(screen)[1..=18].flat_map(row => row[..54].chunks(2).map(pair => {
+    style = pair[0].style
+    (color, background) = (hue(style.color, usual: 7), hue(style.background, usual: 0))
+    (ink, paper) = if style.reverse { (background, color) } else { (color, background) }
+    SeenSpot { glyph: "{pair[0].symbol}{pair[1].symbol}", ink, paper, is_lit: style.reverse }
+  }))
+}
+
+fn expect_apart(these: [Int], those: [Int]) { expect not Set.of(these).has_any(Set.of(those)) }
+
+// Every symbol can be read, apart from the cliffs' shading. In the valley, whatever a player goes
+// by has colors of its own.
+fn expect_clear(screen: Frame) {
+  for y, row in cells(screen) {
+    for x, cell in row {
+      is_cliff = cell.symbol == '▒' and 1 <= y <= 18 and x < 54
+      expect cell.symbol == ' ' or is_cliff or is_readable(cell.style)
+    }
+  }
+
+  text = screen.text()
+  if not text.contains("Suspicion (search") or text.contains("Give up") { return }
+  spots = seen_spots(screen)
+  (lit, unlit) = (spots.filter(spot => spot.is_lit), spots.filter(spot => not spot.is_lit))
+  expect_apart(lit.map(spot => spot.paper), unlit.map(spot => spot.paper))
+
+  // These begin the glyphs of plain snow, the round and a camera's view.
+  [snow, round, watched] = [" ", "·", "*"].map(start => {
+    unlit.filter(spot => spot.glyph.starts_with(start)).map(spot => spot.paper)
+  }) else panic("there are three")
+
+  expect_apart(snow, round + watched)
+  expect_apart(round, watched)
+
+  den = (text.cut_text("⌂").1 else panic("the panel names the den"))[..1]
+  marks = spots.filter(spot => "↑→↓←~".contains("{spot.glyph.char_list()[0]}"))
+  expect_apart(
+    marks.filter(mark => mark.glyph.upper_ascii().ends_with(den)).map(mark => mark.ink),
+    marks.filter(mark => not mark.glyph.upper_ascii().ends_with(den)).map(mark => mark.ink),
+  )
+}
+
+// Looks at the map, both pages of rules and the question about giving up. Then it sleeps, and
+// looks at the morning before and after its replay.
+const look_and_sleep: List<Text> = ["m", "m?", " ", "\rq", "n", "\r", "\r", "\r"]
+
+// The keys for a winter of raids and detours with some sweeping, which take no care of the light.
+fn random_winter(seed: u32) -> List<Text> {
+  var app = App.new(seed), rng = random.new(seed), pieces: List<Text> = ["\r"]
+  while app.winter.ending is none {
+    game = app.winter
+    stray = rng.choice(game.team.site.round) else panic("a round is never empty")
+    for goal in [game.team.site.camp, stray, game.yeti] {
+      var keys = ""
+      for heading in game.valley.route(app.winter.yeti, goal) {
+        key = ["w", "d", "s", "a"][Int(heading)]
+        app.gait = if app.winter.time_left > 1 and rng.chance(0.4) { :sweeping } else { :walking }
+        keys.add(if app.gait is :sweeping { " {key} " } else { key })
+        app.step(heading)
+      }
+
+      pieces.push(keys)
+    }
+
+    app.sleep()
+    pieces.extend(look_and_sleep)
+  }
+
+  pieces
+}
+
+test "every screen of a random winter is clear, with 16 colors or 256" (seed: u32) {
+  set_time_limit(120s)
+  for terminal in ["xterm", "xterm-256color"] {
+    Env.vars["TERM"] = terminal
+    screens = screens_of(seed, random_winter(seed))
+    for screen in screens { expect_clear(screen) }
+    expect screens[screens.size - 1].text().contains("try this valley again")
+  }
+}
+
+// Random winters are short, and this one has all three lanterns and a full map. Each line is a
+// night, and a capital is a step with the broom out.
+const winning_nights: Str = embed "../test/winning_nights.txt"
+
+test "every screen of a long winter is clear, with 16 colors or 256" {
+  set_time_limit(120s)
+  Env.vars["TERM"] = each("xterm", "xterm-256color")
+  var pieces: List<Text> = ["\r"]
+  for steps in winning_nights.lines() {
+    for key in steps.chars {
+      pieces.push(if key is 'A'..='Z' { " {key} " } else { "{key}" })
+    }
+
+    pieces.extend(look_and_sleep)
+  }
+
+  screens = screens_of(1, pieces)
+  for screen in screens { expect_clear(screen) }
+  expect screens[screens.size - 1].text().contains("SPRING!")
 }
