@@ -23,6 +23,7 @@ SPEC.md is a brief, so the length of the winter and every other number are our c
 10. Where the lanterns go never depends on which cave is mine.
 11. The dark that the panel shows is just the paces that I have left.
 12. The shortening of the nights changes nothing in nights 1 to 6.
+13. I can read every symbol that the game draws, with 256 colors, with 16 or with none.
 
 ## Other rules
 - Nights 1 to 6 have 60 paces, and nights 7 to 12 have 57, 54, 51, 48, 45 and 42. Paces that she doesn't
@@ -102,5 +103,10 @@ SPEC.md is a brief, so the length of the winter and every other number are our c
   had gone on. She, a mark, a photo, a landmark or an earlier lantern in the same spot is drawn instead.
   Lit spots are yellow, or in reverse video without color, whatever lies on them. The scientists' map and
   the morning's valley show no lanterns or light.
+- No symbol on any screen has its background's color, or with 16 colors, a brighter or dimmer form of it.
+  The cliffs' shading is the one exception.
+- A mark that shows her den's letter is red, and no other mark is.
+- With 16 colors, snow is white by night and by day, the round is cyan, a camera's view is green, and
+  nothing in the valley is yellow but the light.
 - The rules have two pages, and open at the first. Space, ← or → turns the page, and Enter plays from
   either. The first page lists the paces of the short nights.

@@ -10,7 +10,8 @@ Survive 12 nights.
     tmp/main            # a random valley
     tmp/main --seed 1   # the same valley, weather and menu each time
 
-It needs a terminal of at least 80 by 24, and opens with the rules. Space turns to their second page.
+It needs a terminal of at least 80 by 24, with 256 colors, 16 or none. It opens with the rules, and Space
+turns to their second page.
 
 | Key | What it does |
 |-|-|
@@ -98,9 +99,9 @@ short of the screen and the keys. That the game never crashes is only tested.
 - Where the camp, the cameras and the round move to.
 - Each winter's snowfalls, dishes and daily loss of interest.
 - The screens and the keys, including undo. The scientists' map, your own tracks, the gauges and the
-  warnings are read back off the screen through whole winters, and compared with the game. Of the
-  colors, only the marks' are checked, and that nothing in the night's valley matches its background.
-  Those checks are for 256 colors. With 16, some prints can't be seen (REVIEWS.md).
+  warnings are read back off the screen through whole winters, and compared with the game.
+- The colors, as a terminal with 16 or 256 shows them through whole winters: that every symbol can be
+  read, and that the light, the round, a camera's view and marks that point home stand out.
 - That the panel's dark is just the paces that you have left, and that undo stops at dusk.
 - That the valley shows each lantern and all of its light, with or without color, and that you're seen
   just when it shows you lit.

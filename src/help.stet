@@ -1,4 +1,5 @@
 // The pages that explain the game. Their numbers come from the rules themselves.
+import colors { ColorSupport }
 import extra/term_ui as ui
 import extra/tui { Run, Style }
 import ./almanac
@@ -27,16 +28,16 @@ pub fn Page.other(self) -> Page {
   if self is :basics { :watch } else { :basics }
 }
 
-pub fn show(page: Page) {
+pub fn show(page: Page, palette: ColorSupport) {
   match page {
-    :basics => basics()
-    :watch => night_watch()
+    :basics => basics(palette)
+    :watch => night_watch(palette)
   }
 }
 
 const title_style = Style { bold: true, color: :cyan }
 
-fn basics() {
+fn basics(palette: ColorSupport) {
   ui.row(gap: 2, () => {
     ui.column(width: :fixed(13), () => for line in portrait { ui.label(line) })
     ui.column(width: :fill, () => {
@@ -49,7 +50,7 @@ fn basics() {
     })
   })
 
-  legend(valley_view.legend())
+  legend(valley_view.legend(palette))
   ui.label("            Interest  Suspicion  Hidden by  Points to the nearest cave", style: Style {
     dim: true,
   })
@@ -78,7 +79,7 @@ fn night_lengths() -> Text {
   "Nights 1 to {almanac.long_nights} have {almanac.longest_night} paces, then {short.join(", ")}. Stock up in time."
 }
 
-fn night_watch() {
+fn night_watch(palette: ColorSupport) {
   ui.label("THE NIGHT WATCH", style: title_style)
   ui.text(
     "Their alarm rises by 1 after a night when you step into the camp, and falls by 1 after any "
@@ -87,7 +88,7 @@ fn night_watch() {
   )
 
   ui.label("")
-  legend(valley_view.watch_legend())
+  legend(valley_view.watch_legend(palette))
   ui.label("")
   ui.text(
     "A lantern starts in the camp, and takes one step for each pace of yours: out to its camera, "

@@ -16,7 +16,7 @@ import ./winter { Ending, Winter }
 fn frame_after(edit app: App, keys: Str, columns: Int = 80) -> Frame {
   var session = ui.Session.new((columns, 24))
   session.send_keys(keys)
-  session.render((edit provider) => with ui.View = edit provider { view.show(edit app) })
+  session.render((edit provider) => with ui.View = edit provider { view.show(edit app, :ansi256) })
 }
 
 fn screen_after(edit app: App, keys: Str) -> Text { frame_after(edit app, keys).text() }

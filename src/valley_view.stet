@@ -1,66 +1,62 @@
 // Draws the valley. Each spot is two columns wide, so that it's about square. The game can be
 // played without color.
+import colors { ColorSupport }
 import extra/tui { Frame, Run, Style }
 import ./geometry { Heading, Spot }
 import ./morning { Morning }
 import ./notebook { Clue }
+import ./paint { Paint }
 import ./site
 import ./traces { Evidence, Sign }
 import ./valley { Cave, Ground }
 import ./watch { Lantern }
 import ./winter { Gait, Preview, Winter }
 
-// These are from the terminal's 256 colors.
-const black = 16
-const white = 231
-const snow_color = 189
-const ice_glint = 195
-const daylight_color = 255
-const round_color = 223
-const camera_color = 90
-const watched_color = 218
+// A glyph in `ink`, on a background of `paper`.
+data Tile { glyph: Text, ink: Paint, paper: Paint, is_bold: Bool = false, is_lit: Bool = false }
 
-data Tile { glyph: Text, style: Style }
+fn tile(glyph: Str, ink: Paint, paper: Paint) -> Tile { Tile { glyph, ink, paper } }
 
-fn tile(glyph: Str, color: u8, background: u8) -> Tile {
-  Tile { glyph, style: Style { color: :numbered(color), background: :numbered(background) } }
+// Light is in reverse video, which shows even without color, whatever the glyph. Its colors are
+// swapped to allow for that.
+fn Tile.style(self, palette: ColorSupport) -> Style {
+  (ink, paper) = (@ink.color(palette), @paper.color(palette))
+  (color, background) = if @is_lit { (paper, ink) } else { (ink, paper) }
+  Style { color, background, bold: @is_bold, reverse: @is_lit }
 }
 
-fn Tile.run(self) -> Run { Run { text: @glyph, style: @style } }
+fn Tile.run(self, palette: ColorSupport) -> Run { Run { text: @glyph, style: @style(palette) } }
 
 fn Tile.shade_as_round(edit self) {
-  if @glyph.is_blank() { self = round_tile } else { @style.background = :numbered(round_color) }
+  if @glyph.is_blank() { self = round_tile } else { @paper = :round }
 }
 
-// Reverse video shows even without color, whatever the glyph. Its colors are swapped to allow for
-// that. The round and a camera's view each keep a tint of their own.
+// The round and a camera's view each keep a tint of their own.
 fn Tile.light(edit self) {
-  is_pale_on_dark = @style.color == :numbered(white) or @style.color == :numbered(ice_glint)
-  ink = if is_pale_on_dark { @style.background } else { @style.color }
-  glow: u8 = if @style.background == :numbered(watched_color) {
-    220
-  } else if @style.background == :numbered(round_color) {
-    226
-  } else {
-    228
+  is_pale_on_dark = @ink is :white | :ice_glint
+  if is_pale_on_dark { @ink = @paper }
+  @paper = match @paper {
+    :watched => :lit_watched
+    :round => :lit_round
+    else => :light
   }
 
-  @style = Style { ..@style, color: :numbered(glow), background: ink, reverse: true }
+  @is_lit = true
 }
 
-const camp_tile = tile("/\\", black, 208)
-const round_tile = tile("· ", 137, round_color)
-const camera_tile = tile("[o", white, camera_color)
+const camp_tile = tile("/\\", :black, :camp)
+const round_tile = tile("· ", :round_dot, :round)
+const camera_tile = tile("[o", :white, :camera)
 
-fn den_tile(den: Cave) -> Tile { tile("⌂{den.letter}", white, 160) }
+fn den_tile(den: Cave) -> Tile { tile("⌂{den.letter}", :white, :home) }
 
 fn ground_tile(ground: Ground) -> Tile {
   match ground {
-    :snow => tile("  ", black, snow_color)
-    :ice => tile("==", ice_glint, 74)
-    :rock => tile("::", 239, 247)
-    :pine => tile("▲▲", 22, snow_color)
-    :cliff => tile("▒▒", 238, 235)
+    :snow => tile("  ", :black, :snow)
+    :ice => tile("==", :ice_glint, :ice)
+    :rock => tile("::", :rock_grain, :rock)
+    :pine => tile("▲▲", :pine, :snow)
+    :cliff => tile("▒▒", :cliff_shading, :cliff)
   }
 }
 
@@ -85,38 +81,44 @@ claim every a: Sign, b: Sign {
 fn clue_tile(clue: Clue, den: Cave, is_found: Bool) -> Tile {
   letter = clue.cave?.letter else " "
   glyph = symbol(clue.evidence.sign) + if is_found { "{letter}" } else { letter.lower_ascii() }
-  color: u8 = match (clue.cave == den, is_found) {
-    (true, true) => 160
-    (true, false) => 168
-    (false, true) => black
-    (false, false) => 61
+  ink: Paint = match (clue.cave == den, is_found) {
+    (true, true) => :home
+    (true, false) => :faint_home
+    (false, true) => :black
+    (false, false) => :faint_mark
   }
 
-  Tile { glyph, style: Style { ..tile(glyph, color, snow_color).style, bold: is_found } }
+  Tile { glyph, ink, paper: :snow, is_bold: is_found }
 }
 
 // Once evidence has been examined, it's just a dent in the snow.
 fn evidence_tile(game: Winter, evidence: Evidence, found: [Clue]) -> Tile {
   notes = game.team.notebook
-  if notes.has(evidence) { return tile("{symbol(evidence.sign)} ", 247, snow_color) }
+  if notes.has(evidence) {
+    return tile("{symbol(evidence.sign)} ", :examined_mark, :snow)
+  }
+
   is_found = found.any(clue => clue.evidence == evidence)
   clue_tile(notes.interpret(evidence, game.valley), game.den, is_found)
 }
 
 fn yeti_tile(gait: Gait) -> Tile {
   glyph = if gait is :sweeping { "ÖΨ" } else { "ÖÖ" }
-  Tile { glyph, style: Style { ..tile(glyph, white, 19).style, bold: true } }
+  Tile { glyph, ink: :white, paper: :yeti, is_bold: true }
 }
 
 fn lantern_tile(heading: Heading) -> Tile {
   glyph = "☼{symbol(:print(heading))}"
-  Tile { glyph, style: Style { ..tile(glyph, 130, snow_color).style, bold: true } }
+  Tile { glyph, ink: :lantern, paper: :snow, is_bold: true }
 }
 
 fn cave_tile(game: Winter, cave: Cave) -> Tile {
   if cave == game.den { return den_tile(cave) }
-  if game.team.notebook.ruled_out.has(cave) { return tile("×{cave.letter}", 245, 238) }
-  tile("∩{cave.letter}", white, black)
+  if game.team.notebook.ruled_out.has(cave) {
+    return tile("×{cave.letter}", :searched_letter, :searched_cave)
+  }
+
+  tile("∩{cave.letter}", :white, :black)
 }
 
 // The caves, the camp and the cameras, which are drawn in place of the ground.
@@ -130,7 +132,7 @@ fn landmark_tile(game: Winter, spot: Spot) -> Tile? {
 fn night_tile(game: Winter, preview: Preview, lanterns: [Lantern], spot: Spot) -> Tile {
   found = preview.report.clues
   if preview.traces.photos.get(spot) is some(photo) {
-    return tile(evidence_tile(game, photo, found).glyph, white, camera_color)
+    return tile(evidence_tile(game, photo, found).glyph, :white, :camera)
   }
 
   if landmark_tile(game, spot) is some(landmark) { return landmark }
@@ -143,13 +145,13 @@ fn night_tile(game: Winter, preview: Preview, lanterns: [Lantern], spot: Spot) -
   } else if lanterns.first_where(each => each.spot == spot) is some(lantern) {
     lantern_tile(lantern.heading)
   } else if is_watched {
-    tile("*" + ground_tile(ground).glyph.last_bytes(1), camera_color, watched_color)
+    tile("*" + ground_tile(ground).glyph.last_bytes(1), :camera, :watched)
   } else {
     ground_tile(ground)
   }
 
   if is_watched {
-    shown.style.background = :numbered(watched_color)
+    shown.paper = :watched
   } else if ground is :snow and game.team.site.round.has(spot) {
     shown.shade_as_round()
   }
@@ -161,7 +163,7 @@ fn night_tile(game: Winter, preview: Preview, lanterns: [Lantern], spot: Spot) -
 fn map_tile(game: Winter, clues: [Clue], covered: [Spot], spot: Spot) -> Tile {
   clue = clues.last_where(each => each.evidence.spot == spot)
   if clue is some(found) and found.evidence.sign is :photo(_) {
-    return tile(clue_tile(found, game.den, true).glyph, white, camera_color)
+    return tile(clue_tile(found, game.den, true).glyph, :white, :camera)
   }
 
   if clue is none or spot == game.team.site.camp {
@@ -175,25 +177,33 @@ fn map_tile(game: Winter, clues: [Clue], covered: [Spot], spot: Spot) -> Tile {
     ground_tile(ground)
   }
 
-  if ground is :snow | :pine { shown.style.background = :numbered(daylight_color) }
+  if ground is :snow | :pine { shown.paper = :daylit_snow }
   if ground is :snow and covered.has(spot) { shown.shade_as_round() }
   shown
 }
 
-fn put(edit frame: Frame, spot: Spot, shown: Tile) {
-  frame.put(2 * spot.x, spot.y, shown.glyph, shown.style)
+fn put(edit frame: Frame, palette: ColorSupport, spot: Spot, shown: Tile) {
+  frame.put(2 * spot.x, spot.y, shown.glyph, shown.style(palette))
 }
 
-fn fill(edit frame: Frame, tile_at: fn(Spot) -> Tile) {
+fn fill(edit frame: Frame, palette: ColorSupport, tile_at: fn(Spot) -> Tile) {
   for y in 0..valley.height {
-    for x in 0..valley.width { put(edit frame, Spot { x, y }, tile_at(Spot { x, y })) }
+    for x in 0..valley.width {
+      put(edit frame, palette, Spot { x, y }, tile_at(Spot { x, y }))
+    }
   }
 }
 
 // The marks and photos come from the same preview as the gauges, so that the two agree.
-pub fn draw_night(edit frame: Frame, game: Winter, preview: Preview, gait: Gait) {
+pub fn draw_night(
+  edit frame: Frame,
+  palette: ColorSupport,
+  game: Winter,
+  preview: Preview,
+  gait: Gait,
+) {
   lanterns = game.lanterns()
-  fill(edit frame, spot => {
+  fill(edit frame, palette, spot => {
     var shown = if spot == game.yeti {
       yeti_tile(gait)
     } else {
@@ -207,29 +217,29 @@ pub fn draw_night(edit frame: Frame, game: Winter, preview: Preview, gait: Gait)
 
 // Each mark that `draw_night` hides under the camp or a camera, as (landmark, mark). The camp is
 // first, and then the cameras from left to right.
-pub fn covered_marks(game: Winter, preview: Preview) -> List<(Run, Run)> {
+pub fn covered_marks(palette: ColorSupport, game: Winter, preview: Preview) -> List<(Run, Run)> {
   cameras = game.team.site.cameras_from_left()
   ([game.team.site.camp] + cameras).filter_map(spot => {
     mark = try preview.traces.marks.get(spot)
     landmark = try landmark_tile(game, spot)
-    (landmark.run(), evidence_tile(game, mark.evidence, preview.report.clues).run())
+    (landmark.run(palette), evidence_tile(game, mark.evidence, preview.report.clues).run(palette))
   })
 }
 
 // The print that her bolt leaves where she was seen, which `draw_night` hides under her.
-pub fn sighting_mark(game: Winter, preview: Preview) -> Run? {
+pub fn sighting_mark(palette: ColorSupport, game: Winter, preview: Preview) -> Run? {
   mark = try preview.traces.marks.get(try game.sighting?.spot)
-  evidence_tile(game, mark.evidence, preview.report.clues).run()
+  evidence_tile(game, mark.evidence, preview.report.clues).run(palette)
 }
 
 // Every clue of the winter so far, including those that have since been swept or buried.
-pub fn draw_map(edit frame: Frame, game: Winter) {
-  fill(edit frame, spot => map_tile(game, game.team.notebook.clues, [], spot))
+pub fn draw_map(edit frame: Frame, palette: ColorSupport, game: Winter) {
+  fill(edit frame, palette, spot => map_tile(game, game.team.notebook.clues, [], spot))
 }
 
-pub fn draw_morning(edit frame: Frame, replay: Morning) {
+pub fn draw_morning(edit frame: Frame, palette: ColorSupport, replay: Morning) {
   (game, clues, covered) = (replay.dusk, replay.clues_so_far(), replay.reached_so_far())
-  fill(edit frame, spot => map_tile(game, clues, covered, spot))
+  fill(edit frame, palette, spot => map_tile(game, clues, covered, spot))
 
   // They finish at the cave that they search, or else back in the camp.
   party = if not replay.is_over() {
@@ -238,13 +248,13 @@ pub fn draw_morning(edit frame: Frame, replay: Morning) {
     replay.report.entered.map(cave => beside(game, game.valley.mouth(cave)))
   }
 
-  if party is some(spot) { put(edit frame, spot, tile("@@", black, 208)) }
+  if party is some(spot) { put(edit frame, palette, spot, tile("@@", :black, :camp)) }
 }
 
 // The last spot before `goal` on the way from the camp.
 fn beside(game: Winter, goal: Spot) -> Spot { game.valley.path(goal, game.team.site.camp)[0] }
 
-pub fn legend() -> List<(Run, Text)> {
+pub fn legend(palette: ColorSupport) -> List<(Run, Text)> {
   entries = [
     (
       yeti_tile(:walking),
@@ -254,30 +264,27 @@ pub fn legend() -> List<(Run, Text)> {
     (round_tile, "Their morning round. They examine all of it, and follow trails out of it."),
     (camera_tile, "A camera. It takes one photo a night, as you step onto a * around it."),
     (
-      tile("⇒B", white, camera_color),
+      tile("⇒B", :white, :camera),
       "A photo, which lies at its camera. It has a double arrow: ⇑ ⇒ ⇓ ⇐.",
     ),
     (
-      tile("→B", black, snow_color),
+      tile("→B", :black, :snow),
       "A print that points to cave B. It's →b if they won't find it tomorrow.",
     ),
-    (
-      tile("~B", black, snow_color),
-      "A brush mark, which is what sweeping leaves in place of a print.",
-    ),
+    (tile("~B", :black, :snow), "A brush mark, which is what sweeping leaves in place of a print."),
     (ground_tile(:ice), "Ice takes no prints, and nor does rock, ::. Pines, ▲▲, are in the way."),
   ]
-  entries.map(((shown, meaning)) => (shown.run(), "{meaning}"))
+  entries.map(((shown, meaning)) => (shown.run(palette), "{meaning}"))
 }
 
-pub fn watch_legend() -> List<(Run, Text)> {
+pub fn watch_legend(palette: ColorSupport) -> List<(Run, Text)> {
   var lantern = lantern_tile(:east), snow = ground_tile(:snow)
   lantern.light()
   snow.light()
   [
-    (lantern.run(), "A lantern, and the way that it will step next. It blocks nothing."),
+    (lantern.run(palette), "A lantern, and the way that it will step next. It blocks nothing."),
     (
-      snow.run(),
+      snow.run(palette),
       "Its light reaches a {watch.light_range}-step walk, so pines give shade. Caves are never lit.",
     ),
   ]

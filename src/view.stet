@@ -1,4 +1,5 @@
 // What the screen shows, and what each key does.
+import colors { ColorSupport }
 import extra/term_ui as ui
 import extra/tui { Frame, Key, Run, Style }
 import ./app { App }
@@ -31,7 +32,7 @@ fn is_pressed(key: Key, help: Str = "") -> Bool {
 }
 
 // This runs again after every key or timer, so it changes the state only inside a handler.
-pub fn show(edit app: App) {
+pub fn show(edit app: App, palette: ColorSupport) {
   ui.with_size((columns, rows) => {
     if columns < screen_width or rows < screen_height {
       ui.text(
@@ -42,15 +43,15 @@ pub fn show(edit app: App) {
     }
 
     margins = ((columns - screen_width) / 2, (rows - screen_height) / 2)
-    ui.column(height: :fill, padding: margins, () => screen(edit app))
+    ui.column(height: :fill, padding: margins, () => screen(edit app, palette))
   })
 
   if app.is_confirming_quit { quit_dialog(edit app) }
 }
 
-fn screen(edit app: App) {
+fn screen(edit app: App, palette: ColorSupport) {
   if app.help_page is some(page) {
-    help.show(page)
+    help.show(page, palette)
     if is_pressed(:enter, help: "play") or is_pressed(:escape) or is_pressed(:char('?')) {
       app.help_page = none
     }
@@ -60,10 +61,10 @@ fn screen(edit app: App) {
     }
   } else {
     if app.morning is some(replay) {
-      morning_screen(app, replay)
+      morning_screen(app, replay, palette)
       morning_keys(edit app)
     } else {
-      night_screen(app)
+      night_screen(app, palette)
       if app.is_confirming_sleep { sleep_question_keys(edit app) } else { night_keys(edit app) }
     }
 
@@ -104,27 +105,27 @@ fn board(seed: u32, title: Str, draw_valley: fn(edit Frame), draw_panel: fn(edit
   })
 }
 
-fn night_screen(app: App) {
+fn night_screen(app: App, palette: ColorSupport) {
   game = app.winter
   preview = game.preview()
   board(
     app.seed,
     "Night {game.night + 1} of {game.outlooks.size}",
     (edit frame) => if app.is_reading_map {
-      valley_view.draw_map(edit frame, game)
+      valley_view.draw_map(edit frame, palette, game)
     } else {
-      valley_view.draw_night(edit frame, game, preview, app.gait)
+      valley_view.draw_night(edit frame, palette, game, preview, app.gait)
     },
     (edit frame) => {
       panel.draw_yeti(edit frame, game, app.gait)
-      if valley_view.sighting_mark(game, preview) is some(mark) {
+      if valley_view.sighting_mark(palette, game, preview) is some(mark) {
         panel.draw_sighting(edit frame, mark)
       }
 
       panel.draw_team(edit frame, game, preview.report.clues, preview.interest)
       panel.draw_alarm(edit frame, game.alarm, game.next_alarm())
       panel.draw_lanterns(edit frame, game.watch.size())
-      panel.draw_covered_marks(edit frame, valley_view.covered_marks(game, preview))
+      panel.draw_covered_marks(edit frame, valley_view.covered_marks(palette, game, preview))
     },
   )
 
@@ -167,13 +168,13 @@ fn sleep_question_keys(edit app: App) {
   }
 }
 
-fn morning_screen(app: App, replay: Morning) {
+fn morning_screen(app: App, replay: Morning, palette: ColorSupport) {
   (dusk, dawn) = (replay.dusk, app.winter)
   so_far = if replay.is_over() { dawn } else { dusk }
   board(
     app.seed,
     "Morning {dusk.night + 1} of {dusk.outlooks.size}",
-    (edit frame) => valley_view.draw_morning(edit frame, replay),
+    (edit frame) => valley_view.draw_morning(edit frame, palette, replay),
     (edit frame) => {
       panel.draw_sleeper(edit frame, dawn.larder)
       panel.draw_team(edit frame, dusk, replay.clues_so_far(), so_far.team.interest)

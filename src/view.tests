@@ -17,7 +17,9 @@ const to_next_night = "\r\r\r"
 const idle_night = "\ry\r\r"
 
 fn render(edit session: ui.Session, edit app: App) -> Text {
-  session.render((edit provider) => with ui.View = edit provider { show(edit app) }).text()
+  session
+    .render((edit provider) => with ui.View = edit provider { show(edit app, :ansi256) })
+    .text()
 }
 
 // Returns the text on the screen after these keys are typed.
