@@ -86,6 +86,13 @@ short of the screen and the keys. That the game never crashes is only tested.
   sleep, it has the same finds, searched cave, interest and ending as the real morning. It also has the
   marks and photos as you'll leave them, after any bolt, and every find is one of those.
 
+This is proved about what's drawn:
+
+- **No symbol in the valley is lost in its background.** Each symbol in the valley, on their map and in the
+  rules' legends is given a color that differs from its background's, lit or not, with 256 colors and with
+  16. With 16, it isn't a brighter or dimmer form of it either. The cliffs' shading is the one exception.
+  That the terminal is sent those colors, and the colors of the gauges and the text, are only tested.
+
 ## What's checked as the game runs
 - Each valley is checked, as it's made, for a walk to everywhere that's open.
 - Each place for the camp is checked for a walk of at most 30 steps to every cave, so that a raid with no

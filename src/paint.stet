@@ -39,3 +39,8 @@ pub table Paint   | of_256: u8 | of_16: u8 {
 pub fn Paint.color(self, palette: ColorSupport) -> Color {
   :numbered(if palette is :ansi16 { @of_16 } else { @of_256 })
 }
+
+// Whether a symbol in this paint shows against `paper`, with 256 colors and with 16.
+pub spec fn Paint.shows_on(self, paper: Paint) -> Bool {
+  @of_256 != paper.of_256 and @of_16 % 8 != paper.of_16 % 8
+}

@@ -13,9 +13,25 @@ import ./watch { Lantern }
 import ./winter { Gait, Preview, Winter }
 
 // A glyph in `ink`, on a background of `paper`.
-data Tile { glyph: Text, ink: Paint, paper: Paint, is_bold: Bool = false, is_lit: Bool = false }
+type Tile { glyph: Text, ink: Paint, paper: Paint, is_bold: Bool = false, is_lit: Bool = false }
+  claim is_readable(@glyph, @ink, @paper)
 
-fn tile(glyph: Str, ink: Paint, paper: Paint) -> Tile { Tile { glyph, ink, paper } }
+// A glyph has to show as it is, unless it's the cliffs' shading, and also once it's lit.
+spec fn is_readable(glyph: Str, ink: Paint, paper: Paint) -> Bool {
+  is_cliff = glyph == "▒▒" and paper is :cliff
+  (ink.shows_on(paper) or is_cliff) and lit_ink(ink, paper).shows_on(:light)
+}
+
+// A glyph that's pale on dark takes its background's paint in the light.
+fn lit_ink(ink: Paint, paper: Paint) -> Paint {
+  if ink is :white | :ice_glint { paper } else { ink }
+}
+
+fn tile(glyph: Str, ink: Paint, paper: Paint) -> Tile {
+  proved require is_readable(glyph, ink, paper)
+
+  Tile { glyph, ink, paper }
+}
 
 // Light is in reverse video, which shows even without color, whatever the glyph. Its colors are
 // swapped to allow for that.
@@ -28,13 +44,14 @@ fn Tile.style(self, palette: ColorSupport) -> Style {
 fn Tile.run(self, palette: ColorSupport) -> Run { Run { text: @glyph, style: @style(palette) } }
 
 fn Tile.shade_as_round(edit self) {
+  proved require is_readable(@glyph, @ink, :round)
+
   if @glyph.is_blank() { self = round_tile } else { @paper = :round }
 }
 
 // The round and a camera's view each keep a tint of their own.
 fn Tile.light(edit self) {
-  is_pale_on_dark = @ink is :white | :ice_glint
-  if is_pale_on_dark { @ink = @paper }
+  @ink = lit_ink(@ink, @paper)
   @paper = match @paper {
     :watched => :lit_watched
     :round => :lit_round
