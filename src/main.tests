@@ -270,3 +270,16 @@ test "every screen of a long winter is clear, with 16 colors or 256" {
   for screen in screens { expect_clear(screen) }
   expect screens[screens.size - 1].text().contains("SPRING!")
 }
+
+test "their map shows the camp over an old photo, which still counts, and shows once it moves on" {
+  (name, value) = each(("TERM", "xterm"), ("TERM", "xterm-256color"), ("NO_COLOR", "1"))
+  Env.vars[name] = value
+  map = last_screen(1154, [to_night_4, "m"])
+  expect read_at(map, 13, 6) == "/\\"
+  expect read_at(map, 13, 3) == "⇓E" and read_at(map, 12, 10) == "⇓F"
+  expect map.text().contains("with 50 clues") and map.text().contains("∩E █████········· 18\n")
+
+  next_map = last_screen(1154, [to_night_4, "mm\ry\r\rm"])
+  expect next_map.text().contains("Night 5 of 12")
+  expect read_at(next_map, 13, 5) == "/\\" and read_at(next_map, 13, 6) == "⇓E"
+}
