@@ -50,17 +50,16 @@ table symbol(sign: Sign) -> Str {
   :brush_mark    => "~"
 }
 
-// A map has the latest clue in each spot. The camp hides a mark, and the search party anything.
+// A map has the latest clue in each spot. The camp and the search party hide what's beneath them.
 fn expect_map(screen: Str, clues: [Clue], camp: Spot) {
   var expected = Map<Spot, Text>()
   for clue in clues {
     (spot, sign) = (clue.evidence.spot, clue.evidence.sign)
     expected[spot] = "{symbol(sign)}{clue.cave?.letter else " "}"
-    if spot == camp and sign is not :photo(_) { _ = expected.swap_remove(spot) }
   }
 
   party = tiles(screen).filter_map((spot, tile) => if tile == "@@" { spot } else { none })
-  expected.retain((spot, _) => not party.has(spot))
+  expected.retain((spot, _) => spot != camp and not party.has(spot))
   expect party.size <= 1 and evidence_shown(screen) == expected
 }
 
@@ -356,6 +355,7 @@ fn sleep_and_look(edit app: App) {
 
   map = screen_after(edit app, "\rm")
   expect_map(map, clues, dawn.team.site.camp)
+  expect tiles(map)[dawn.team.site.camp] == "/\\"
   expect map.contains("with {clues.size} clue")
   expect tiles(map).count((_, tile) => tile.starts_with("×")) == dawn.team.notebook.ruled_out.size
 }

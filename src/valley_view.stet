@@ -178,6 +178,9 @@ fn night_tile(game: Winter, preview: Preview, lanterns: [Lantern], spot: Spot) -
 
 // The scientists' map has only these clues on it, and shades the ground that they covered.
 fn map_tile(game: Winter, clues: [Clue], covered: [Spot], spot: Spot) -> Tile {
+  // The map always shows the camp, and nothing else looks like it.
+  claim (result.glyph == "/\\") == (spot == game.team.site.camp)
+
   clue = clues.last_where(each => each.evidence.spot == spot)
   if clue is some(found) and found.evidence.sign is :photo(_) {
     return tile(clue_tile(found, game.den, true).glyph, :white, :camera)
