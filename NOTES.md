@@ -24,6 +24,7 @@ SPEC.md is a brief, so the length of the winter and every other number are our c
 11. The dark that the panel shows is just the paces that I have left.
 12. The shortening of the nights changes nothing in nights 1 to 6.
 13. I can read every symbol that the game draws, with 256 colors, with 16 or with none.
+14. The scientists' map always shows the camp.
 
 ## Other rules
 - Nights 1 to 6 have 60 paces, and nights 7 to 12 have 57, 54, 51, 48, 45 and 42. Paces that she doesn't
@@ -71,7 +72,7 @@ SPEC.md is a brief, so the length of the winter and every other number are our c
   spring.
 - If several endings fall on one morning, starving comes first, then discovery, then abandonment.
 - The scientists' map and the morning's valley show the latest clue in each spot, and the camp hides a
-  mark beneath it.
+  mark or a photo beneath it. That clue still counts, and is on their map once the camp has moved on.
 - At night the panel's last line lists each mark under the camp or a camera, after that landmark's
   symbol, written and colored as on open snow. The camp is first, and then the cameras from left to
   right, the upper one first on a tie. Examined marks and a bolt's are listed, even if a photo or the

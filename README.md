@@ -86,12 +86,14 @@ short of the screen and the keys. That the game never crashes is only tested.
   sleep, it has the same finds, searched cave, interest and ending as the real morning. It also has the
   marks and photos as you'll leave them, after any bolt, and every find is one of those.
 
-This is proved about what's drawn:
+These are proved about what's drawn:
 
 - **No symbol in the valley is lost in its background.** Each symbol in the valley, on their map and in the
   rules' legends is given a color that differs from its background's, lit or not, with 256 colors and with
   16. With 16, it isn't a brighter or dimmer form of it either. The cliffs' shading is the one exception.
   That the terminal is sent those colors, and the colors of the gauges and the text, are only tested.
+- **Their map shows the camp.** Its spot is given `/\`, whatever clue lies there, and no other spot is.
+  Putting that on the screen is only tested.
 
 ## What's checked as the game runs
 - Each valley is checked, as it's made, for a walk to everywhere that's open.

@@ -181,14 +181,13 @@ fn map_tile(game: Winter, clues: [Clue], covered: [Spot], spot: Spot) -> Tile {
   // The map always shows the camp, and nothing else looks like it.
   claim (result.glyph == "/\\") == (spot == game.team.site.camp)
 
+  if spot == game.team.site.camp { return camp_tile }
   clue = clues.last_where(each => each.evidence.spot == spot)
   if clue is some(found) and found.evidence.sign is :photo(_) {
     return tile(clue_tile(found, game.den, true).glyph, :white, :camera)
   }
 
-  if clue is none or spot == game.team.site.camp {
-    if landmark_tile(game, spot) is some(landmark) { return landmark }
-  }
+  if clue is none and landmark_tile(game, spot) is some(landmark) { return landmark }
 
   ground = game.valley.ground_at(spot)
   var shown = if clue is some(found) {
