@@ -283,3 +283,25 @@ test "their map shows the camp over an old photo, which still counts, and shows 
   expect next_map.text().contains("Night 5 of 12")
   expect read_at(next_map, 13, 5) == "/\\" and read_at(next_map, 13, 6) == "⇓E"
 }
+
+// Expects her at this spot, with this much of the dark left.
+fn expect_yeti(screen: Frame, x: Int, y: Int, dark: Int) {
+  expect read_at(screen, x, y) == "ÖÖ" and screen.text().lines()[1].ends_with(" {dark}")
+}
+
+test "an arrow whose bytes arrive apart steps its own way" {
+  (last, x, y) = each(("A", 18, 13), ("B", 18, 15), ("C", 19, 14), ("D", 17, 14))
+  middle = each("[", "O")
+  (front, back) = each(("\x1b{middle}", "{last}"), ("\x1b", "{middle}{last}"))
+  expect_yeti(last_screen(1, ["\rw", front, back], pause: each(80ms, 300ms, 2s)), x, y, dark: 58)
+}
+
+test "a capital that doesn't end an arrow is still a letter" {
+  screen = last_screen(1, [each("\rw", "\rw\x1b", "\rw["), "D"], pause: 300ms)
+  expect_yeti(screen, 19, 14, dark: 58)
+}
+
+test "an arrow whose last byte is late turns the rules' page, and Esc alone closes them" {
+  expect last_screen(1, ["\x1b[", "C"], pause: 300ms).text().contains("THE NIGHT WATCH")
+  expect_yeti(last_screen(1, ["\x1b[", "C", "\x1b"], pause: 300ms), 18, 15, dark: 60)
+}
