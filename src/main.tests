@@ -82,12 +82,17 @@ test "a photo doesn't look like a print, with color or without" {
 
 // Plays a valley from its opening rules, with a pause before each piece of typing. Returns every
 // screen that was drawn, as the terminal shows it.
-fn screens_of(seed: u32, pieces: [Text], pause: Duration = 10ms) -> List<Frame> {
+fn play(seed: u32, typing: [(Duration, Text)]) -> List<Frame> {
   run_as_written()
   Env.arguments = ["--seed", "{seed}"]
   Stdout.out = []
-  for index, piece in pieces { Stdin.after(pause * (index + 1), piece) }
-  Stdin.after(pause * pieces.size + 1s, "\x03")
+  var time = 0s
+  for (pause, piece) in typing {
+    time += pause
+    Stdin.after(time, piece)
+  }
+
+  Stdin.after(time + 1s, "\x03")
   expect main() == 130
 
   // Each screen ends by telling the terminal that it's complete.
@@ -99,6 +104,10 @@ fn screens_of(seed: u32, pieces: [Text], pause: Duration = 10ms) -> List<Frame> 
   }
 
   screens
+}
+
+fn screens_of(seed: u32, pieces: [Text], pause: Duration = 10ms) -> List<Frame> {
+  play(seed, pieces.map(piece => (pause, piece)))
 }
 
 fn last_screen(seed: u32, pieces: [Text], pause: Duration = 10ms) -> Frame {
@@ -304,4 +313,89 @@ test "a capital that doesn't end an arrow is still a letter" {
 test "an arrow whose last byte is late turns the rules' page, and Esc alone closes them" {
   expect last_screen(1, ["\x1b[", "C"], pause: 300ms).text().contains("THE NIGHT WATCH")
   expect_yeti(last_screen(1, ["\x1b[", "C", "\x1b"], pause: 300ms), 18, 15, dark: 60)
+}
+
+test "on every screen, an arrow that arrives in pieces does just what a whole one does" {
+  set_time_limit(120s)
+
+  // The rules, the night, the map, both questions and the morning.
+  place = each("", "\rw", "\rwm", "\rwq", "\r\r", "\rws\r\r")
+  (middle, last) = (each("[", "O"), each("A", "B", "C", "D"))
+  arrow = "\x1b{middle}{last}"
+  whole = last_screen(1, ["{place}{arrow}"]).text()
+  expect last_screen(1, ["{place}\x1b{middle}", last], pause: 2s).text() == whole
+  expect last_screen(1, ["{place}\x1b", middle, last], pause: 20ms).text() == whole
+
+  // An Esc that's well ahead of the rest has acted by itself too.
+  expect last_screen(1, ["{place}\x1b", middle, last], pause: 80ms).text()
+    == last_screen(1, ["{place}\x1b{arrow}"]).text()
+}
+
+test "Esc by itself acts within 60 ms" {
+  screens = play(1, [(1s, "\x1b"), (60ms, "\x03")])
+  expect screens[screens.size - 1].text().contains("Night 1 of 12")
+}
+
+table Pause | length: Duration {
+  instant   | 0s
+  short     | 20ms
+  late      | 80ms
+  long      | 2s
+}
+
+table Middle | text: Str {
+  bracket    | "["
+  letter     | "O"
+}
+
+table Last | text: Str {
+  a        | "A"
+  b        | "B"
+  c        | "C"
+  d        | "D"
+}
+
+// An arrow with a pause before each of its bytes, or one of those bytes or another key by itself.
+type Typed =
+  | arrow(Pause, Pause, Middle, Pause, Last)
+  | escape
+  | middle(Middle)
+  | last(Last)
+  | wait
+  | unknown_key
+
+test "however keys are spaced, just the arrows are read as arrows" (keys: List<Typed>) {
+  set_time_limit(120s)
+  var typing: List<(Duration, Text)> = [(1s, "\rw")]
+  for key in keys {
+    typing.extend(match key {
+      :arrow(first, second, middle, third, last) => [
+        (first.length, "\x1b"),
+        (second.length, middle.text),
+        (third.length, last.text),
+      ]
+      :escape => [(2s, "\x1b")]
+      :middle(middle) => [(2s, middle.text)]
+      :last(last) => [(2s, last.text)]
+      :wait => [(2s, ".")]
+      :unknown_key => [(2s, "\x1b[99~")]
+    })
+  }
+
+  // The same steps and waits, in small letters.
+  var plain = "\rw"
+  for at in 1..typing.size {
+    is_arrow = at >= 2 and typing[at - 2].1 == "\x1b" and typing[at - 1].1 is "[" | "O"
+    plain.add(match typing[at].1 {
+      "A" => if is_arrow { "w" } else { "a" }
+      "B" if is_arrow => "s"
+      "C" if is_arrow => "d"
+      "D" => if is_arrow { "a" } else { "d" }
+      "." => "."
+      else => ""
+    })
+  }
+
+  screens = play(1, typing)
+  expect screens[screens.size - 1].text() == last_screen(1, [plain]).text()
 }
