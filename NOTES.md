@@ -2,6 +2,9 @@
 
 ## Open questions
 SPEC.md is a brief, so the length of the winter and every other number are our choices.
+- Should an arrow that's held with Shift, Ctrl or Alt be mended too? Ctrl-Left is Esc `[1;5D`, and does
+  nothing if it arrives whole. If a slow link splits it just after the Esc or the `[`, its `D` steps east.
+  We keep to the one simple rule in README.md, by which that `D` is a capital like any other.
 
 ## Rules that must always hold
 1. The scientists' map holds only evidence that they reached and examined. They never peek at where
@@ -25,6 +28,7 @@ SPEC.md is a brief, so the length of the winter and every other number are our c
 12. The shortening of the nights changes nothing in nights 1 to 6.
 13. I can read every symbol that the game draws, with 256 colors, with 16 or with none.
 14. The scientists' map always shows the camp.
+15. An arrow key never steps any way but its own.
 
 ## Other rules
 - Nights 1 to 6 have 60 paces, and nights 7 to 12 have 57, 54, 51, 48, 45 and 42. Paces that she doesn't
@@ -41,7 +45,8 @@ SPEC.md is a brief, so the length of the winter and every other number are our c
 - If she has taken no step tonight, or has taken them all back, Enter asks "Sleep through the night?"
   under the valley. `y` sleeps, and `n` or Esc returns to the night unchanged. `?` and `q` still work,
   and no other key does anything.
-- A capital does just what its small letter does, on every screen and in every question.
+- A capital does just what its small letter does, on every screen and in every question, unless it
+  ends an arrow key.
 - All of the night's keys work while the map is up.
 - If dawn catches her outside, she bolts home by a shortest way, leaving prints and dropping her loot.
   From the moment of dawn, the gauges and warnings allow for that, and the valley shows the marks and

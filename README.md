@@ -26,6 +26,10 @@ turns to their second page.
 
 Capitals work too.
 
+Arrows work over a slow link. Esc, then `[` or `O`, then a capital A, B, C or D, with no other key between,
+is Up, Down, Right or Left, however long the gaps. But Esc by itself acts after 50 ms. So if an arrow's Esc
+arrives further ahead of the rest than that, it may close the rules or a question before the arrow acts.
+
 Each new print shows the cave that it points to, and the gauges show what the morning will bring. A mark
 under the camp or a camera is listed below the gauges. Sweeping leaves a faint mark until 3 cm of new
 snow has fallen, so watch the forecast. A decoy that draws too much suspicion is searched and crossed
@@ -111,6 +115,7 @@ These are proved about what's drawn:
   warnings are read back off the screen through whole winters, and compared with the game.
 - The colors, as a terminal with 16 or 256 shows them through whole winters: that every symbol can be
   read, and that the light, the round, a camera's view and marks that point home stand out.
+- That an arrow whose bytes arrive apart does what a whole one does, and that other capitals are letters.
 - That the panel's dark is just the paces that you have left, and that undo stops at dusk.
 - That the valley shows each lantern and all of its light, with or without color, and that you're seen
   just when it shows you lit.

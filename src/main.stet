@@ -7,6 +7,7 @@ import screen_io { ScreenIo }
 import terminal
 import extra/term_ui as ui
 import ./app { App }
+import ./keyboard { Arrows, MendedScreen, Mender }
 import ./view
 
 // A seed that's picked at random is below this, so that it's short enough to pass on.
@@ -29,9 +30,11 @@ const ui_options = ui.Options { uses_mouse: false, uses_alt: false }
 fn run_on_screen(edit app: App) -> ui.Ending {
   (ending, received) = terminal.full_screen(time_to_stop, screen => with ScreenIo = screen.io() {
     palette = ScreenIo.palette()
-    ui.run(edit app, ui_options, (edit draft, edit provider) => with ui.View = edit provider {
-      view.show(edit draft, palette)
-    })
+    with Arrows = Mender {}, ScreenIo = MendedScreen {} {
+      ui.run(edit app, ui_options, (edit draft, edit provider) => with ui.View = edit provider {
+        view.show(edit draft, palette)
+      })
+    }
   })
 
   // If a signal stopped the program, it exits by that signal once main has returned.
