@@ -399,3 +399,11 @@ test "however keys are spaced, just the arrows are read as arrows" (keys: List<T
   screens = play(1, typing)
   expect screens[screens.size - 1].text() == last_screen(1, [plain]).text()
 }
+
+test "Backspace undoes on a terminal that sends it as Ctrl-H" {
+  Env.vars["TERM"] = each("vt100", "xterm-256color")
+  expect_yeti(last_screen(1, ["\rw.", "\x08"]), 18, 14, dark: 59)
+  dusk = last_screen(1, ["\rw.", "\x08\x08"])
+  expect_yeti(dusk, 18, 15, dark: 60)
+  expect last_screen(1, ["\rw.", "\x08\x08\x08"]).text() == dusk.text()
+}
