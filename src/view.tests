@@ -404,6 +404,11 @@ test "a capital does just what its small letter does, on every screen" {
   }
 }
 
+test "the two bytes that terminals send for Backspace do the same, on every screen" {
+  place = each(Place.all)
+  expect outcome(place, '\x08') == outcome(place, '\x7f')
+}
+
 test "a terminal that's too small says so, and the game waits" {
   var app = bare_app(), session = ui.Session.new(each((79, 24), (80, 23)))
   session.send_keys("dd")
