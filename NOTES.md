@@ -47,6 +47,7 @@ SPEC.md is a brief, so the length of the winter and every other number are our c
   and no other key does anything.
 - A capital does just what its small letter does, on every screen and in every question, unless it
   ends an arrow key.
+- Ctrl-H, which is byte 8, does just what Backspace does as byte 127, on every screen and every terminal.
 - All of the night's keys work while the map is up.
 - If dawn catches her outside, she bolts home by a shortest way, leaving prints and dropping her loot.
   From the moment of dawn, the gauges and warnings allow for that, and the valley shows the marks and

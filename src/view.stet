@@ -25,10 +25,12 @@ table keys_for(heading: Heading) -> [Key; 3] {
   :west  => [:left, :char('a'), :char('h')]
 }
 
-// Every key is read through this, so that a letter works with Caps Lock on.
+// Every key is read through this, so that a letter works with Caps Lock on, and Backspace on a
+// terminal that sends it as Ctrl-H.
 fn is_pressed(key: Key, help: Str = "") -> Bool {
   ui.is_pressed(key, help: help)
     or (key is :char(letter) and ui.is_pressed(:char(letter.upper_ascii())))
+    or (key is :backspace and ui.is_pressed(:char('h'), mods: :ctrl))
 }
 
 // This runs again after every key or timer, so it changes the state only inside a handler.
