@@ -46,7 +46,7 @@ fill your larder in time. If the camp is too far for a short night, dawn waits j
 walk there and back.
 
 ## What's proved
-These hold for every step and every morning that finishes. They're about the game's rules, and stop
+The first list holds for every step and every morning that finishes. It's about the game's rules, and stops
 short of the screen and the keys. That the game never crashes is only tested.
 
 - **They never peek.** Where the scientists begin follows from the land. All that they do after that

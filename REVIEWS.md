@@ -1,4 +1,5 @@
 # Reviews
+Every bug below has been fixed, and the owner has decided each point that was left to them.
 
 ## 2027-01-09, after the shorter nights
 One bug found.
