@@ -1,11 +1,5 @@
 # Notes
 
-## Open questions
-SPEC.md is a brief, so the length of the winter and every other number are our choices.
-- Should an arrow that's held with Shift, Ctrl or Alt be mended too? Ctrl-Left is Esc `[1;5D`, and does
-  nothing if it arrives whole. If a slow link splits it just after the Esc or the `[`, its `D` steps east.
-  We keep to the one simple rule in README.md, by which that `D` is a capital like any other.
-
 ## Rules that must always hold
 1. The scientists' map holds only evidence that they reached and examined. They never peek at where
    I live.
@@ -28,9 +22,10 @@ SPEC.md is a brief, so the length of the winter and every other number are our c
 12. The shortening of the nights changes nothing in nights 1 to 6.
 13. I can read every symbol that the game draws, with 256 colors, with 16 or with none.
 14. The scientists' map always shows the camp.
-15. An arrow key never steps any way but its own.
+15. A plain arrow key, pressed without Shift, Ctrl or Alt, never steps any way but its own.
 
 ## Other rules
+SPEC.md is a brief, so the length of the winter and every other number are our choices.
 - Nights 1 to 6 have 60 paces, and nights 7 to 12 have 57, 54, 51, 48, 45 and 42. Paces that she doesn't
   use aren't carried over, and undo goes back as far as dusk.
 - If the shortest walk from her den to the camp and back is longer than that, the night has just that

@@ -26,9 +26,10 @@ turns to their second page.
 
 Capitals work too.
 
-Arrows work over a slow link. Esc, then `[` or `O`, then a capital A, B, C or D, with no other key between,
+Plain arrows work over a slow link. Esc, then `[` or `O`, then a capital A, B, C or D, with no other key between,
 is Up, Down, Right or Left, however long the gaps. But Esc by itself acts after 50 ms. So if an arrow's Esc
 arrives further ahead of the rest than that, it may close the rules or a question before the arrow acts.
+An arrow that's held with Shift, Ctrl or Alt, and split by a slow link, may be read as a capital.
 
 Each new print shows the cave that it points to, and the gauges show what the morning will bring. A mark
 under the camp or a camera is listed below the gauges. Sweeping leaves a faint mark until 3 cm of new
