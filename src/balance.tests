@@ -1,6 +1,7 @@
 // Robots play whole winters, to check that the game rewards leaving just enough.
 import random { Rng }
 import ./geometry { Heading, Spot }
+import ./helpers/steps { Move, make_move }
 import ./traces { Evidence }
 import ./winter { Ending, Gait, Winter }
 
@@ -18,9 +19,6 @@ fn gait_for(game: Winter, spot: Spot, heading: Heading, habit: Habit) -> Gait {
 
   if sweeps and game.valley.ground_at(spot) is :snow { :sweeping } else { :walking }
 }
-
-// With no heading, it's a wait.
-data Move { heading: Heading?, gait: Gait }
 
 // How far a robot has got. `leg` counts the legs that are done.
 data Progress { spot: Spot, leg: Int, paces: Int }
@@ -81,7 +79,7 @@ fn Move.end(self, from: Spot) -> Spot { @heading.map(heading => from.step(headin
 fn play_night(edit game: Winter, legs: [Leg]) {
   var planner = Planner.new(game, legs)
   for move in planner.moves_from(game, Progress { spot: game.yeti, leg: 0, paces: 0 }) else [] {
-    if move.heading is some(heading) { game.step(heading, move.gait) } else { game.wait() }
+    make_move(edit game, move)
   }
 
   _ = game.sleep()

@@ -4,7 +4,9 @@ import sockets { FakeSignals }
 import system { FakeEnv, FakeLog, FakeStdin, FakeStdout }
 import unix { FakeTerminal }
 import extra/tui { Color, Frame, Style }
-import ./app { App }
+import ./helpers/games { valley_1_raid, valley_1_way_out, winning_nights }
+import ./helpers/steps { make_move, moves_in, random_night }
+import ./winter { Winter }
 
 with Env = FakeEnv.new(),
   Log = FakeLog.new(),
@@ -54,7 +56,7 @@ test "lit spots can be told from dark ones, with color or without" {
   run_as_written()
   if each(true, false) { Env.vars["NO_COLOR"] = "1" }
   Env.arguments = ["--seed", "1"]
-  Stdin.after(1s, "\rwwawawawawasdsdsdsdsds\r\r\rwawawawadsdsdsds\r\r\r...")
+  Stdin.after(1s, "\r{valley_1_raid}\r\r\rwawawawadsdsdsds\r\r\r...")
   Stdin.after(2s, "\x03")
   expect main() == 130
 
@@ -75,7 +77,7 @@ test "a photo doesn't look like a print, with color or without" {
   run_as_written()
   if each(true, false) { Env.vars["NO_COLOR"] = "1" }
   Env.arguments = ["--seed", "1"]
-  Stdin.after(1s, "\rwwawawawawaaawawawaw")
+  Stdin.after(1s, "\r{valley_1_way_out}aawawawaw")
   Stdin.after(2s, "qy")
   expect main() == 0 and has_shown("⇐A←A")
 }
@@ -148,7 +150,7 @@ const plain_terminals: List<Text> = ["xterm", "screen", "linux"]
 
 test "with 16 colors, prints that point home can be read on the round, at night and in the morning" {
   Env.vars["TERM"] = each(plain_terminals)
-  screen = last_screen(1, ["\rwwawawawawasdsdsdsdsds", each("", "\r\r")])
+  screen = last_screen(1, ["\r{valley_1_raid}", each("", "\r\r")])
   expect screen.text().contains("⌂E ▒▒············ 0→4")
   expect read_at(screen, 13, 10) == "→E" and read_at(screen, 14, 11) == "→E"
 }
@@ -224,26 +226,17 @@ fn expect_clear(screen: Frame) {
 // looks at the morning before and after its replay.
 const look_and_sleep: List<Text> = ["m", "m?", " ", "\rq", "n", "\r", "\r", "\r"]
 
-// The keys for a winter of raids and detours with some sweeping, which take no care of the light.
+// The keys for a winter of random nights.
 fn random_winter(seed: u32) -> List<Text> {
-  var app = App.new(seed), rng = random.new(seed), pieces: List<Text> = ["\r"]
-  while app.winter.ending is none {
-    game = app.winter
-    stray = rng.choice(game.team.site.round) else panic("a round is never empty")
-    for goal in [game.team.site.camp, stray, game.yeti] {
-      var keys = ""
-      for heading in game.valley.route(app.winter.yeti, goal) {
-        key = ["w", "d", "s", "a"][Int(heading)]
-        app.gait = if app.winter.time_left > 1 and rng.chance(0.4) { :sweeping } else { :walking }
-        keys.add(if app.gait is :sweeping { " {key} " } else { key })
-        app.step(heading)
-      }
-
-      pieces.push(keys)
+  var game = Winter.new(seed), rng = random.new(seed), pieces: List<Text> = ["\r"]
+  while game.ending is none {
+    legs = random_night(game, edit rng)
+    for move in moves_in(legs.join("")) {
+      if game.time_left > 0 { make_move(edit game, move) }
     }
 
-    app.sleep()
-    pieces.extend(look_and_sleep)
+    _ = game.sleep()
+    pieces.extend(legs + look_and_sleep)
   }
 
   pieces
@@ -259,19 +252,12 @@ test "every screen of a random winter is clear, with 16 colors or 256" (seed: u3
   }
 }
 
-// Random winters are short, and this one has all three lanterns and a full map. Each line is a
-// night, and a capital is a step with the broom out.
-const winning_nights: Str = embed "../test/winning_nights.txt"
-
 test "every screen of a long winter is clear, with 16 colors or 256" {
   set_time_limit(120s)
   Env.vars["TERM"] = each("xterm", "xterm-256color")
   var pieces: List<Text> = ["\r"]
-  for steps in winning_nights.lines() {
-    for key in steps.chars {
-      pieces.push(if key is 'A'..='Z' { " {key} " } else { "{key}" })
-    }
-
+  for keys in winning_nights.lines() {
+    pieces.extend(keys.char_list().map(key => "{key}"))
     pieces.extend(look_and_sleep)
   }
 

@@ -3,6 +3,7 @@
 import random { Rng }
 import ./expedition { Report }
 import ./geometry { Heading, Spot }
+import ./helpers/steps { moves_in, random_night }
 import ./traces { Sign }
 import ./winter { Gait, Winter }
 
@@ -31,17 +32,13 @@ fn note_step(edit diary: List<Entry>, game: Winter, from: Spot, heading: Heading
   })
 }
 
-// Raids the camp, strays, and goes home, for as long as the night lasts.
+// Takes a random night's steps, for as long as the night lasts.
 fn roam(edit game: Winter, edit diary: List<Entry>, edit rng: Rng) {
-  stray = rng.choice(game.team.site.round) else panic("a round is never empty")
-  for goal in [game.team.site.camp, stray, game.valley.mouth(game.den)] {
-    for heading in game.valley.route(game.yeti, goal) {
-      if game.time_left == 0 { return }
-      from = game.yeti
-      gait: Gait = if game.time_left > 1 and rng.chance(0.4) { :sweeping } else { :walking }
-      game.step(heading, gait)
-      note_step(edit diary, game, from, heading, gait)
-    }
+  for move in moves_in(random_night(game, edit rng).join("")) {
+    if game.time_left == 0 { return }
+    heading = move.heading else panic("a random night has no waits")
+    note_step(edit diary, game, game.yeti, heading, move.gait)
+    game.step(heading, move.gait)
   }
 }
 

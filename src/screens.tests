@@ -5,6 +5,8 @@ import extra/term_ui as ui
 import extra/tui { Frame, Style }
 import ./app { App }
 import ./geometry { Heading, Spot }
+import ./helpers/games { paces_by_night, valley_1_raid, valley_1_way_out, winning_nights }
+import ./helpers/steps { Move, key_for, keys_to, moves_in, random_night }
 import ./notebook { Clue }
 import ./site { can_see }
 import ./traces { Evidence, Sign, Traces }
@@ -20,6 +22,16 @@ fn frame_after(edit app: App, keys: Str, columns: Int = 80) -> Frame {
 }
 
 fn screen_after(edit app: App, keys: Str) -> Text { frame_after(edit app, keys).text() }
+
+// Takes these steps and waits without drawing a screen for each, which is much quicker.
+fn hurry(edit app: App, keys: Str) {
+  for move in moves_in(keys) { take_turn(edit app, move) }
+}
+
+fn take_turn(edit app: App, move: Move) {
+  app.gait = move.gait
+  if move.heading is some(heading) { app.step(heading) } else { app.wait() }
+}
 
 // The valley begins on the second line, with two columns for each spot.
 fn tiles(screen: Str) -> Map<Spot, Text> {
@@ -364,21 +376,9 @@ test "the screens tell the truth all through a random winter" (seed: u32) {
   set_time_limit(120s)
   var app = App.new(seed), rng = random.new(seed)
   while app.winter.ending is none {
-    game = app.winter
-    stray = rng.choice(game.team.site.round) else panic("a round is never empty")
-    for goal in [game.team.site.camp, stray, game.yeti] {
-      for heading in game.valley.route(app.winter.yeti, goal) {
-        app.gait = if app.winter.time_left > 1 and rng.chance(0.4) { :sweeping } else { :walking }
-        app.step(heading)
-      }
-    }
-
+    hurry(edit app, random_night(app.winter, edit rng).join(""))
     sleep_and_look(edit app)
   }
-}
-
-fn walk_to(edit app: App, goal: Spot) {
-  for heading in app.winter.valley.route(app.winter.yeti, goal) { app.step(heading) }
 }
 
 // These nights bring each kind of loss, and often two at once.
@@ -387,8 +387,8 @@ test "the screens tell the truth when she skips raids, or stays out until dawn" 
   var app = App.new(seed), rng = random.new(seed)
   while app.winter.ending is none {
     (camp, den) = (app.winter.team.site.camp, app.winter.yeti)
-    if rng.chance(0.7) { walk_to(edit app, camp) }
-    if rng.chance(0.6) { walk_to(edit app, den) }
+    if rng.chance(0.7) { hurry(edit app, keys_to(app.winter, [camp])) }
+    if rng.chance(0.6) { hurry(edit app, keys_to(app.winter, [den])) }
     while not app.winter.is_home() and app.winter.time_left > 0 {
       app.step(Heading.all[rng.below(Heading.all.size)])
     }
@@ -397,28 +397,12 @@ test "the screens tell the truth when she skips raids, or stays out until dawn" 
   }
 }
 
-// Random winters are short. This is the way through valley 1 that test/run.py takes, one night to a
-// line. A capital is a step with the broom out, and a dot is a wait.
-const winning_nights: Str = embed "../test/winning_nights.txt"
-
-table heading_of(key: Char) -> Heading {
-  'w'  => :north
-  'd'  => :east
-  's'  => :south
-  else => :west
-}
-
-fn take_key(edit app: App, key: Char) {
-  app.gait = if key is 'A'..='Z' { :sweeping } else { :walking }
-  if key == '.' { app.wait() } else { app.step(heading_of(key.lower_ascii())) }
-}
-
 test "the screens tell the truth all through a long winter, with a full notebook" {
   set_time_limit(120s)
   var app = App.new(1)
-  for steps in winning_nights.lines() {
-    for key in steps.chars {
-      take_key(edit app, key)
+  for keys in winning_nights.lines() {
+    for move in moves_in(keys) {
+      take_turn(edit app, move)
       expect not app.winter.is_lit(app.winter.yeti)
     }
 
@@ -475,12 +459,9 @@ test "a night ends only by a key that means it, on a screen that warns of any lo
   }
 }
 
-// In valley 1, this ends in the camp.
-const to_camp = "wwawawawawa"
-
 test "at dawn the valley shows the prints that her bolt will leave, until she takes a step back" {
   var app = App.new(1)
-  screen = screen_after(edit app, to_camp + "sw".repeat(24) + "s")
+  screen = screen_after(edit app, valley_1_way_out + "sw".repeat(24) + "s")
   (yeti, den) = (app.winter.yeti, app.winter.valley.mouth(:e))
   (east, south_east) = (yeti.step(:east), yeti.step(:east).step(:south))
   shown = tiles(screen)
@@ -497,13 +478,13 @@ test "at dawn the valley shows the prints that her bolt will leave, until she ta
 test "the panel lists the mark under the camp, whether it's a print or a brush mark" {
   var app = App.new(1)
   expect covered_marks(screen_after(edit app, "")) == ""
-  expect covered_marks(screen_after(edit app, to_camp + "sd")) == "Under /\\↓F"
+  expect covered_marks(screen_after(edit app, valley_1_way_out + "sd")) == "Under /\\↓F"
   expect covered_marks(screen_after(edit app, "uu s d")) == "Under /\\~F"
 }
 
 test "the panel lists a mark that has a photo or the yeti drawn over it" {
   var app = App.new(1)
-  expect covered_marks(screen_after(edit app, to_camp + "aawawawaw")) == "Under /\\←G [o↑B"
+  expect covered_marks(screen_after(edit app, valley_1_way_out + "aawawawaw")) == "Under /\\←G [o↑B"
   expect covered_marks(screen_after(edit app, "s")) == "Under /\\←G [o↑B"
   expect app.winter.team.site.cameras.has(app.winter.yeti)
 }
@@ -511,7 +492,7 @@ test "the panel lists a mark that has a photo or the yeti drawn over it" {
 test "the panel has room for the marks under the camp and all three cameras" {
   var app = App.new(4)
   site = app.winter.team.site
-  for goal in site.cameras + [site.camp] { walk_to(edit app, goal) }
+  hurry(edit app, keys_to(app.winter, site.cameras + [site.camp]))
   screen = screen_after(edit app, "a")
   expect_traces(screen, app.winter, app.winter.preview().report.clues)
   expect covered_marks(screen) == "Under /\\←G [o→C [o↑B [o↓E"
@@ -519,11 +500,11 @@ test "the panel has room for the marks under the camp and all three cameras" {
 
 test "a photo has a double arrow, at night, in the morning, on their map and on the rules page" {
   var app = App.new(1)
-  night = tiles(screen_after(edit app, to_camp + "aawawawaw"))
+  night = tiles(screen_after(edit app, valley_1_way_out + "aawawawaw"))
   camera = app.winter.yeti.step(:south)
   expect (night[camera], night[camera.step(:east)]) == ("⇐A", "←A")
 
-  walk_to(edit app, app.winter.valley.mouth(:e))
+  hurry(edit app, keys_to(app.winter, [app.winter.valley.mouth(:e)]))
   expect tiles(screen_after(edit app, "\r\r"))[camera] == "⇐A"
   expect tiles(screen_after(edit app, "\rm"))[camera] == "⇐A"
   expect screen_after(edit app, "?").contains("⇑ ⇒ ⇓ ⇐")
@@ -535,7 +516,7 @@ const to_next_night = "\r\r\r"
 // Two raids in valley 1 bring out its first lantern.
 fn night_3() -> App {
   var app = App.new(1)
-  night_2 = screen_after(edit app, to_camp + "sdsdsdsdsds" + to_next_night)
+  night_2 = screen_after(edit app, valley_1_raid + to_next_night)
   expect gauge(night_2, "Alarm") == ["Alarm", "1→0", "0", "lanterns"]
   _ = screen_after(edit app, "wawawawadsdsdsds" + to_next_night)
   app
@@ -663,16 +644,14 @@ test "if she's seen outside their round, they pick up her trail there" {
   expect (morning[yeti], morning[yeti.step(:east)]) == ("→E", "→E")
 }
 
-const paces_by_night = [60, 60, 60, 60, 60, 60, 57, 54, 51, 48, 45, 42]
-
 // She heads for the camp with random steps, sweeps and waits, and takes back whatever gets her
 // seen.
 test "she's seen just when a step or a wait ends in light that the valley shows" (seed: u32) {
   set_time_limit(120s)
   var app = App.new(1), rng = random.new(seed)
   night = 2 + rng.below(10)
-  for steps in winning_nights.lines()[..night] {
-    for key in steps.chars { take_key(edit app, key) }
+  for keys in winning_nights.lines()[..night] {
+    hurry(edit app, keys)
     app.sleep()
     app.morning = none
   }
@@ -681,11 +660,7 @@ test "she's seen just when a step or a wait ends in light that the valley shows"
     before = app.winter
     app.gait = if rng.chance(0.3) { :sweeping } else { :walking }
     way = before.valley.route(before.yeti, before.team.site.camp).first() else :north
-    key = if rng.chance(0.5) {
-      ["w", "d", "s", "a"][Int(way)]
-    } else {
-      ["w", "d", "s", "a", "."][rng.below(5)]
-    }
+    key = if rng.chance(0.5) { "{key_for(way)}" } else { ["w", "d", "s", "a", "."][rng.below(5)] }
 
     frame = frame_after(edit app, key)
     is_seen = frame.text().contains("You've been seen!")
@@ -809,22 +784,22 @@ test "one wait too many on the last night starves her, and she's warned" {
 
 // In valley 27, these ten nights lure the camp 23 steps from the den.
 const luring_nights = [
-  "dSDSDSDSdwddddsdssssaawawwwwAAAAWAWAWA",
-  "dddsdsdsddssdsdsdswwwwwdaAAAAAAAWAWAWA",
+  "d sdsdsds dwddddsdssssaawawwww aaaawawawa",
+  "dddsdsdsddssdsdsdswwwwwda aaaaaaawawawa",
   "",
-  "dsdsdsdssssdsddddsdawawawwwwAAAAWAWAWA",
-  "dsdsdsddddssssdd.ddssaaWAWAWWWWAAAAWAWAWA",
-  "dddddddsdsdsdsdsdsddssdsaaaaaawaWaWwwwAAAAWAWAWA",
+  "dsdsdsdssssdsddddsdawawawwww aaaawawawa",
+  "dsdsdsddddssssdd.ddssaa wawawwwwaaaawawawa",
+  "dddddddsdsdsdsdsdsddssdsaaaaaawa w a w www aaaawawawa",
   "",
   "",
   "",
-  "ddddddsdsdsdsdsdsdsdsdsaaaaawaWaWwwwaaaawawawa",
+  "ddddddsdsdsdsdsdsdsdsdsaaaaawa w a w wwwaaaawawawa",
 ]
 
 test "if the camp is too far for a short night, the dark has just the paces for a raid" {
   var app = App.new(27)
-  for steps in luring_nights {
-    for key in steps.chars { take_key(edit app, key) }
+  for keys in luring_nights {
+    hurry(edit app, keys)
     _ = finish_night(edit app, "")
   }
 

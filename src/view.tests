@@ -1,13 +1,13 @@
 // A Session runs the view with no terminal.
 import random
-import ./almanac { Outlook }
-import ./valley { Valley }
+import ./helpers/games {
+  bare_raid, bare_way_back, bare_way_out, bare_winter, valley_1_raid, valley_1_way_out,
+}
+import ./helpers/steps { key_for, keys_to }
 import ./winter { Gait, Winter }
 
-// A game in the bare valley, with no snowfall. The den is G, ten steps west of the middle.
-fn bare_app() -> App {
-  outlooks = List.filled(almanac.nights, Outlook { snowfall: 0, boredom: 10, dish: :momos })
-  App { seed: 1, winter: Winter.begin(Valley.bare(), :g, outlooks) }
+fn bare_app(snowfalls: [Size] = [0; 12], boredom: Size = 10) -> App {
+  App { seed: 1, winter: bare_winter(snowfalls, boredom) }
 }
 
 // Enter sleeps, skips the morning's replay, and goes on.
@@ -80,7 +80,7 @@ test "an Enter too many after the replay doesn't starve her, and the warning sta
 }
 
 test "the question about sleeping covers nothing, and leaves the broom and the map as they were" {
-  before = each(" ", "m", "du m", raid + to_next_night)
+  before = each(" ", "m", "du m", bare_raid + to_next_night)
 
   // It takes a blank line, and only the list of keys on the last line changes with it.
   asking = screen_after(before + "\r").replace(sleep_question, "")
@@ -114,14 +114,14 @@ test "a wait doesn't count as a step when Enter decides whether to ask" {
 
 test "the camp is on the screen, and a raid shows what she carries" {
   expect screen_after("").contains("/\\")
-  expect screen_after("wwdddddddddd").contains("Larder   3 +3")
+  expect screen_after(bare_way_out).contains("Larder   3 +3")
 }
 
 test "the panel shows the alarm, and what the morning will make it" {
   expect valley_1_after("").contains("Alarm    0")
     and not valley_1_after("").contains("Alarm    0→")
-  expect valley_1_after("wwawawawawa").contains("Alarm    0→1")
-  expect valley_1_after("wwawawawawa" + "sdsdsdsdsds" + to_next_night).contains("Alarm    1→0")
+  expect valley_1_after(valley_1_way_out).contains("Alarm    0→1")
+  expect valley_1_after(valley_1_raid + to_next_night).contains("Alarm    1→0")
 }
 
 test "a print shows its cave, in capitals if they'll find it, and the gauges show the effect" {
@@ -140,38 +140,30 @@ test "she's warned before she starves, or is caught by the dawn" {
   expect screen_after("dddd" + "da".repeat(28)).contains("Dawn!")
 }
 
-// In the bare valley, each of these walks leaves a trail to the den that's worth over 25 suspicion.
+// In the bare valley, this leaves a trail to the den that's worth over 25 suspicion, as a raid
+// does.
 const out_and_back = "dddddddddaaaaaaaaa"
-const raid = "wwddddddddddssaaaaaaaaaa"
 
 test "she's warned of the discovery that her tracks will bring, and then it's named" {
-  expect not screen_after(raid).contains("walk into your den")
-  second_night = raid + to_next_night + out_and_back
+  expect not screen_after(bare_raid).contains("walk into your den")
+  second_night = bare_raid + to_next_night + out_and_back
   expect screen_after(second_night).contains("they'll walk into your den!")
   expect screen_after(second_night + "\r\r").contains("DISCOVERED")
 }
 
 test "she's warned that the scientists will give up, and then it's named" {
-  var app = bare_app(), session = ui.Session.new((80, 24))
   boredom: Size = each(49, 50)
-  app.winter =
-    Winter.begin(Valley.bare(), :g, List.filled(2, Outlook { snowfall: 0, boredom, dish: :ham }))
+  var app = bare_app([0, 0], boredom), session = ui.Session.new((80, 24))
   expect render(edit session, edit app).contains("they'll give up") == (boredom == 50)
   session.send_keys("\ry\r")
   expect render(edit session, edit app).contains("ABANDONED") == (boredom == 50)
 }
 
 test "she isn't warned of starving if she has just enough, in the larder or in her arms" {
-  var app = bare_app(), session = ui.Session.new((80, 24))
-  app.winter = Winter.begin(Valley.bare(), :g, List.filled(4, Outlook {
-    snowfall: 9,
-    boredom: 0,
-    dish: :momos,
-  }))
-
-  session.send_keys(idle_night + "wwdddddddddd")
+  var app = bare_app([9; 4], boredom: 0), session = ui.Session.new((80, 24))
+  session.send_keys(idle_night + bare_way_out)
   expect not render(edit session, edit app).contains("starve")
-  session.send_keys("ssaaaaaaaaaa" + to_next_night)
+  session.send_keys(bare_way_back + to_next_night)
   screen = render(edit session, edit app)
   expect screen.contains("Larder   2, you eat 2") and not screen.contains("starve")
 }
@@ -182,13 +174,13 @@ test "she's warned as soon as the way home is longer than the night" {
 }
 
 test "the morning says when she has bolted, and what she dropped" {
-  expect not screen_after(raid + "\r\r").contains("bolted")
+  expect not screen_after(bare_raid + "\r\r").contains("bolted")
   expect screen_after("dddd" + "da".repeat(28) + "\r\r").contains("You bolted home.")
-  expect screen_after("wwdddddddddd" + "da".repeat(24) + "\r\r").contains("dropped a tray of momos")
+  expect screen_after(bare_way_out + "da".repeat(24) + "\r\r").contains("dropped a tray of momos")
 }
 
 test "once dawn has caught her, the loot isn't counted, and she's warned if she'll starve" {
-  caught = idle_night + "wwdddddddddd" + "da".repeat(24)
+  caught = idle_night + bare_way_out + "da".repeat(24)
   expect screen_after(caught + "\r\r").contains("STARVED OUT")
   screen = screen_after(caught)
   expect screen.contains("Larder   1, you eat 2")
@@ -196,7 +188,7 @@ test "once dawn has caught her, the loot isn't counted, and she's warned if she'
 }
 
 test "she's warned if her bolt will lead them to the den" {
-  caught = raid + to_next_night + "ddddddddd" + "da".repeat(25) + "d"
+  caught = bare_raid + to_next_night + "ddddddddd" + "da".repeat(25) + "d"
   expect screen_after(caught + "\r\r").contains("DISCOVERED")
   expect screen_after(caught).contains("they'll walk into your den!")
 }
@@ -208,9 +200,7 @@ test "their map doesn't hide a warning, or why a key did nothing" {
 }
 
 test "the forecast gives tonight's snow and two more nights', and what it takes to hide a mark" {
-  var app = bare_app(), session = ui.Session.new((80, 24))
-  outlooks = [2, 3, 6, 0].map(snowfall => Outlook { snowfall, boredom: 0, dish: :ham })
-  app.winter = Winter.begin(Valley.bare(), :g, outlooks)
+  var app = bare_app([2, 3, 6, 0], boredom: 0), session = ui.Session.new((80, 24))
   for (forecast, effect) in [
     (
       "2 cm, then 3, 6",
@@ -224,12 +214,8 @@ test "the forecast gives tonight's snow and two more nights', and what it takes 
     expect screen.contains("Snow     {forecast}") and screen.contains(effect)
 
     // A swept raid keeps her fed and hidden.
-    app.toggle_broom()
-    for goal in [app.winter.team.site.camp, app.winter.yeti] {
-      for heading in app.winter.valley.route(app.winter.yeti, goal) { app.step(heading) }
-    }
-
-    session.send_keys(to_next_night)
+    swept_raid = " " + keys_to(app.winter, [app.winter.team.site.camp, app.winter.yeti])
+    session.send_keys(swept_raid + to_next_night)
   }
 }
 
@@ -295,9 +281,8 @@ test "until dawn, the keys take just the steps that they name, less those taken 
         if earlier.pop() is some(before) { game = before }
       }
       else => {
-        (key, heading) =
-          [("w", Heading.north), ("d", :east), ("s", :south), ("a", :west)][rng.below(4)]
-        session.send_keys(key)
+        heading = Heading.all[rng.below(4)]
+        session.send_keys("{key_for(heading)}")
         earlier.push(game)
         game.step(heading, gait) catch _ { _ = earlier.pop() }
       }

@@ -1,33 +1,17 @@
+import ./helpers/games { bare_raid, bare_way_back, bare_way_out, bare_winter, paces_by_night }
+import ./helpers/steps { Move, go, keys_to, make_move }
 import ./traces { Sign }
 
-const to_camp = "nneeeeeeeeee"
-const from_camp = "sswwwwwwwwww"
-
-// A winter in the bare valley. The den is G, at (3, 11), and the pantry always has 3 meals.
+// A winter in the bare valley, in which she's neither hungry nor boring unless a test says so.
 fn winter_with(snowfalls: [Size], boredom: Size = 0, larder: Size = 20) -> Winter {
-  outlooks = snowfalls.map(snowfall => Outlook { snowfall, boredom, dish: :momos })
-  Winter { ..Winter.begin(Valley.bare(), :g, outlooks), larder }
-}
-
-table heading_of(letter: Char) -> Heading {
-  'n'  => :north
-  'e'  => :east
-  's'  => :south
-  else => :west
-}
-
-// Each letter is a step to the north, east, south or west, and a capital is a sweeping one.
-fn Winter.go(edit self, steps: Str) {
-  for letter in steps.chars {
-    @step(heading_of(letter.lower_ascii()), if letter is 'A'..='Z' { :sweeping } else { :walking })
-  }
+  Winter { ..bare_winter(snowfalls, boredom), larder }
 }
 
 fn Winter.sign_at(self, x: Int, y: Int) -> Sign? { @traces.marks.get(Spot { x, y })?.evidence.sign }
 
 test "walking leaves prints, sweeping leaves brush marks, and rock takes neither" {
   var winter = winter_with([0])
-  winter.go("EeNe")
+  go(edit winter, " d d w d")
   expect winter.sign_at(3, 11) is none
   expect winter.sign_at(4, 11) == :print(:east)
   expect winter.sign_at(5, 11) == :brush_mark
@@ -37,17 +21,17 @@ test "walking leaves prints, sweeping leaves brush marks, and rock takes neither
 
 test "a cliff stops her, and costs no time" {
   var winter = winter_with([0])
-  winter.go("ww")
-  expect winter.go("w") fails :blocked
+  go(edit winter, "aa")
+  expect go(edit winter, "a") fails :blocked
   expect winter.time_left == longest_night - 2
 }
 
 test "the last pace of the night is enough to walk, but not to sweep" {
   var winter = winter_with([0])
-  winter.go("e" + "ew".repeat(longest_night / 2 - 1))
-  expect winter.go("W") fails :out_of_time
-  winter.go("w")
-  expect winter.go("e") fails :out_of_time
+  go(edit winter, "d" + "da".repeat(longest_night / 2 - 1))
+  expect go(edit winter, " a") fails :out_of_time
+  go(edit winter, "a")
+  expect go(edit winter, "d") fails :out_of_time
 }
 
 test "a wait takes a pace, and leaves no mark or photo" {
@@ -69,13 +53,13 @@ test "she can wait until dawn, and no longer" {
 
 test "she can't sleep outside while it's dark" {
   var winter = winter_with([0])
-  winter.go("e")
+  go(edit winter, "d")
   expect winter.sleep() fails :far_from_home
 }
 
 test "caught by the dawn, she bolts home and leaves prints all the way" {
   var winter = winter_with([0, 0])
-  winter.go("eeee" + "ew".repeat(longest_night / 2 - 2))
+  go(edit winter, "dddd" + "da".repeat(longest_night / 2 - 2))
   _ = winter.sleep()
   expect winter.is_home() and winter.night == 1 and winter.time_left == longest_night
   expect winter.sign_at(each(4..=7), 11) == :print(:west)
@@ -83,7 +67,7 @@ test "caught by the dawn, she bolts home and leaves prints all the way" {
 
 test "each night's snow falls on that night's marks too" {
   var winter = winter_with([2, 1, 3, 0])
-  winter.go("eewW")
+  go(edit winter, "dda a")
   _ = winter.sleep()
   expect winter.sign_at(4, 11) == :brush_mark
   _ = winter.sleep()
@@ -98,7 +82,7 @@ test "spring comes after the last night, and then nothing moves" {
   expect winter.ending is none
   _ = winter.sleep()
   expect winter.ending == :spring
-  expect winter.go("e") fails :winter_is_over
+  expect go(edit winter, "d") fails :winter_is_over
   expect winter.sleep() fails :winter_is_over
 }
 
@@ -115,7 +99,7 @@ test "walking straight home from the camp, night after night, brings them to the
   var winter = winter_with([0, 0, 0, 0])
   for night in 0..2 {
     expect winter.ending is none and winter.team.notebook.suspicion(:g) == 28 * night
-    winter.go(to_camp + from_camp)
+    go(edit winter, bare_raid)
     _ = winter.sleep()
   }
 
@@ -124,13 +108,13 @@ test "walking straight home from the camp, night after night, brings them to the
 
 test "prints that the snow has buried by dawn are never found" {
   var winter = winter_with([6, 0])
-  winter.go(to_camp + from_camp)
+  go(edit winter, bare_raid)
   expect winter.sleep().clues.is_empty()
 }
 
 test "a raid brings home one dish, however often she steps into the camp" {
   var winter = winter_with([0, 0], larder: 0)
-  winter.go(to_camp + "ewew" + from_camp)
+  go(edit winter, bare_way_out + "dada" + bare_way_back)
   expect winter.loot() == 3
   _ = winter.sleep()
   expect winter.larder == 1 and winter.loot() == 0 and winter.ending is none
@@ -138,15 +122,15 @@ test "a raid brings home one dish, however often she steps into the camp" {
 
 test "bolting home drops the loot, and steals nothing on the way through the camp" {
   var winter = winter_with([0, 0], larder: 5)
-  winter.go(to_camp + "ee" + "ew".repeat(longest_night / 2 - 7))
+  go(edit winter, bare_way_out + "dd" + "da".repeat(longest_night / 2 - 7))
   _ = winter.sleep()
   expect winter.larder == 3 and winter.loot() == 0
 }
 
 test "the alarm rises after a raid, and otherwise falls as far as 0" {
   var winter = winter_with(List.filled(6, 9))
-  for (steps, alarm) in [("", 0), (to_camp + "ew" + from_camp, 1), ("ew", 0), ("", 0)] {
-    winter.go(steps)
+  for (steps, alarm) in [("", 0), (bare_way_out + "da" + bare_way_back, 1), ("da", 0), ("", 0)] {
+    go(edit winter, steps)
     expect winter.next_alarm() == alarm
     _ = winter.sleep()
     expect winter.alarm == alarm
@@ -155,7 +139,7 @@ test "the alarm rises after a raid, and otherwise falls as far as 0" {
 
 test "a dropped dish raises the alarm, and a bolt through the camp doesn't" {
   var winter = winter_with([0, 0])
-  winter.go(to_camp + "ew".repeat(longest_night / 2 - 6))
+  go(edit winter, bare_way_out + "da".repeat(longest_night / 2 - 6))
   _ = winter.sleep()
   expect winter.alarm == 1
 
@@ -177,11 +161,11 @@ test "she starves when the larder can't give her a night's meals" {
 // How a winter of two nights ends, if its last morning brings just these troubles.
 fn last_ending(is_hungry: Bool, is_tracked_home: Bool, is_bored: Bool) -> Ending? {
   var winter = winter_with([0, 0])
-  winter.go(to_camp + from_camp)
+  go(edit winter, bare_raid)
   _ = winter.sleep()
   winter.outlooks[1].boredom = if is_bored { 999 } else { 0 }
   if is_hungry { winter.larder = 1 }
-  if is_tracked_home { winter.go("eeeeeeeeewwwwwwwww") }
+  if is_tracked_home { go(edit winter, "dddddddddaaaaaaaaa") }
   report = winter.sleep()
   expect (report.entered == :g) == is_tracked_home and (winter.team.interest == 0) == is_bored
   winter.ending
@@ -198,15 +182,10 @@ test last_ending {
   true, true, true    => :starved
 }
 
-fn Winter.sweep_to(edit self, goal: Spot) {
-  for heading in @valley.route(@yeti, goal) { @step(heading, :sweeping) }
-}
-
 test "a camera takes one photo a night, which no broom or blizzard hides" {
   var winter = winter_with([9, 9, 9], boredom: 20)
   camera = winter.team.site.cameras[0]
-  winter.sweep_to(camera)
-  winter.sweep_to(winter.valley.mouth(:g))
+  go(edit winter, " " + keys_to(winter, [camera, winter.yeti]))
   [clue] = winter.sleep().clues else panic("expected one clue")
   expect clue.evidence.spot == camera and clue.evidence.sign is :photo(_)
   expect winter.team.interest == 50 + 12 - 20
@@ -220,7 +199,7 @@ test "a photo has the heading of her first step beside the camera" {
   winter.step(heading, :walking)
   expect winter.traces.photos.is_empty()
   winter.step(heading, each(Gait.walking, :sweeping))
-  winter.go("ns")
+  go(edit winter, "ws")
   expect winter.traces.photos.get(camera)?.sign == :photo(heading)
 }
 
@@ -235,14 +214,14 @@ test "a camera photographs her as she bolts past it" {
 
 test "the preview in the den is just what the morning brings" {
   var winter = winter_with([each(0, 3, 6), 0], boredom: 5)
-  winter.go(to_camp + "sswwwwwwWWWW")
+  go(edit winter, bare_way_out + "ssaaaaaa aaaa")
   preview = winter.preview()
   expect winter.sleep() == preview.report and winter.team.interest == preview.interest
 }
 
 test "once dawn has caught her, the preview includes the prints of her bolt" {
   var winter = winter_with([0, 0])
-  winter.go(to_camp + "ew".repeat(longest_night / 2 - 6))
+  go(edit winter, bare_way_out + "da".repeat(longest_night / 2 - 6))
   preview = winter.preview()
   expect winter.sleep() == preview.report
 }
@@ -261,7 +240,7 @@ test "she's seen if the light comes to her, and then her night is over and the l
   expect winter.sighting == Sighting { spot: winter.yeti, paces: 1 } and winter.time_left == 0
   expect winter.lanterns()[0].spot == Spot { x: 12, y: 9 } and winter.is_lit(winter.yeti)
   expect winter.wait() fails :out_of_time
-  expect winter.go("s") fails :out_of_time
+  expect go(edit winter, "s") fails :out_of_time
   _ = winter.sleep()
   expect winter.is_home() and winter.sighting is none and winter.time_left == longest_night
 }
@@ -269,15 +248,15 @@ test "she's seen if the light comes to her, and then her night is over and the l
 test "she may step onto a spot that the light is leaving" {
   var winter = watched_from(13, 12)
   expect winter.is_lit(Spot { x: 13, y: 11 })
-  winter.go("n")
+  go(edit winter, "w")
   expect winter.sighting is none and winter.time_left == longest_night - 1
 }
 
 test "only the end of a sweep counts" {
   // After 1 pace the light is on (12, 11), and after 2 it's on (11, 11).
   var passed_over = watched_from(12, 12), met = watched_from(11, 12)
-  passed_over.go("N")
-  met.go("N")
+  go(edit passed_over, " w")
+  go(edit met, " w")
   expect passed_over.sighting is none and met.sighting?.paces == 2
 }
 
@@ -312,7 +291,7 @@ fn Winter.raid_unseen(edit self) {
     else panic("there's always a way")
   for spot in walk[1..] {
     heading = Heading.all.first_where(each => @yeti.step(each) == spot)
-    if heading is some(way) { @step(way, :walking) } else { @wait() }
+    make_move(edit self, Move { heading, gait: :walking })
   }
 
   expect @is_home() and @has_raided and @sighting is none
@@ -365,10 +344,7 @@ fn raid_after(game: Winter, leads: [Cave]) -> Winter {
   for lead in leads { site = site.follow(game.valley, [lead], none) }
   winter.team = Expedition.arrive(site)
   winter.begin_night()
-  for goal in [site.camp, game.yeti] {
-    for heading in game.valley.route(winter.yeti, goal) { winter.step(heading, :walking) }
-  }
-
+  go(edit winter, keys_to(winter, [site.camp, game.yeti]))
   _ = winter.sleep()
   winter
 }
@@ -393,7 +369,7 @@ expect 2 * valley.longest_commute <= longest_night
 test "the nights shorten after the sixth, and spare paces aren't carried over" {
   var winter = winter_with(List.filled(12, 0), larder: 24)
   waits = each(0, 1, 42)
-  for paces in [60, 60, 60, 60, 60, 60, 57, 54, 51, 48, 45, 42] {
+  for paces in paces_by_night {
     expect winter.time_left == paces
     for _ in 0..waits { winter.wait() }
     _ = winter.sleep()

@@ -12,9 +12,8 @@ import termios
 
 REDRAW = "\x0c"
 
-# A way through valley 1, one night to a line. A capital is a step with the broom out, and a dot
-# is a wait.
-NIGHTS = pathlib.Path(__file__).with_name("winning_nights.txt").read_text().split()
+# The keys for a way through valley 1, one night to a line.
+NIGHTS = pathlib.Path(__file__).with_name("winning_nights.txt").read_text().splitlines()
 
 keyboard, terminal = pty.openpty()
 fcntl.ioctl(terminal, termios.TIOCSWINSZ, struct.pack("4H", 24, 80, 0, 0))
@@ -49,8 +48,7 @@ def press(keys, shows):
 try:
     wait_for("JUST ENOUGH YETI")
     press("\r", shows="valley 1")
-    for number, steps in enumerate(NIGHTS, 1):
-        keys = re.sub("[A-Z]+", lambda run: f" {run[0].lower()} ", steps)
+    for number, keys in enumerate(NIGHTS, 1):
         press(keys, shows="Press Enter to sleep")
         press("\r\r", shows="They find")  # The second Enter skips the replay.
         if number < len(NIGHTS):

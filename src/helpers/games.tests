@@ -1,0 +1,27 @@
+// The games that tests begin from, and known ways through them.
+import ../almanac { Outlook }
+import ../valley { Valley }
+import ../winter { Winter }
+
+pub const paces_by_night = [60, 60, 60, 60, 60, 60, 57, 54, 51, 48, 45, 42]
+
+// A winter in the bare valley, with a night for each snowfall. The den is G, at (3, 11), the camp
+// begins at (13, 9), and the pantry always has 3 meals.
+pub fn bare_winter(snowfalls: [Size], boredom: Size) -> Winter {
+  outlooks = snowfalls.map(snowfall => Outlook { snowfall, boredom, dish: :momos })
+  Winter.begin(Valley.bare(), :g, outlooks)
+}
+
+// From the bare valley's den to its first camp, and home.
+pub const bare_way_out = "wwdddddddddd"
+pub const bare_way_back = "ssaaaaaaaaaa"
+pub const bare_raid = bare_way_out + bare_way_back
+
+// The same in valley 1, where the den is E, at (18, 15).
+pub const valley_1_way_out = "wwawawawawa"
+pub const valley_1_way_back = "sdsdsdsdsds"
+pub const valley_1_raid = valley_1_way_out + valley_1_way_back
+
+// Random winters are short. This is the way through valley 1 that test/run.py takes, one night to a
+// line. It brings out all three lanterns, and fills their map.
+pub const winning_nights: Str = embed "../../test/winning_nights.txt"
