@@ -3,8 +3,9 @@ import random
 import sockets { FakeSignals }
 import system { FakeEnv, FakeLog, FakeStdin, FakeStdout }
 import unix { FakeTerminal }
-import extra/tui { Color, Frame, Style }
+import extra/tui
 import ./helpers/games { valley_1_raid, valley_1_way_out, winning_nights }
+import ./helpers/reading { Screen, hue, is_in_valley, spot }
 import ./helpers/steps { make_move, moves_in, random_night }
 import ./winter { Winter }
 
@@ -53,24 +54,12 @@ test "it says so if there's no terminal" {
 }
 
 test "lit spots can be told from dark ones, with color or without" {
-  run_as_written()
   if each(true, false) { Env.vars["NO_COLOR"] = "1" }
-  Env.arguments = ["--seed", "1"]
-  Stdin.after(1s, "\r{valley_1_raid}\r\r\rwawawawadsdsdsds\r\r\r...")
-  Stdin.after(2s, "\x03")
-  expect main() == 130
-
-  // This is the last screen before the terminal was put back.
-  var screen = tui.Pane.new(80, 24, 0)
-  _ = screen.push(Stdout.out.cut_bytes("\x1b[?1049l").0)
-  frame = screen.frame(0)
-  lines = frame.text().lines().map(line => "{line}")
-  row = lines.find_where(line => line.contains("/\\")) else panic("the camp is on the screen")
-  camp = lines[row].cut_text("/\\").0.char_count()
-  is_lit = frame.runs()[row].flat_map(run => List.filled(run.text.char_count(), run.style.reverse))
+  screen = last_screen(1, ["\r{valley_1_raid}\r\r\rwawawawadsdsdsds\r\r\r..."])
+  [camp] = screen.glyphs("/").keys() else panic("the camp is on the screen")
 
   // The lantern has gone 3 steps, so the camp is dark, and the spot to its east is lit.
-  expect not is_lit[camp] and is_lit[camp + 2]
+  expect not screen.lit_spots().has(camp) and screen.lit_spots().has(camp.step(:east))
 }
 
 test "a photo doesn't look like a print, with color or without" {
@@ -84,7 +73,7 @@ test "a photo doesn't look like a print, with color or without" {
 
 // Plays a valley from its opening rules, with a pause before each piece of typing. Returns every
 // screen that was drawn, as the terminal shows it.
-fn play(seed: u32, typing: [(Duration, Text)]) -> List<Frame> {
+fn play(seed: u32, typing: [(Duration, Text)]) -> List<Screen> {
   run_as_written()
   Env.arguments = ["--seed", "{seed}"]
   Stdout.out = []
@@ -98,51 +87,22 @@ fn play(seed: u32, typing: [(Duration, Text)]) -> List<Frame> {
   expect main() == 130
 
   // Each screen ends by telling the terminal that it's complete.
-  var terminal = tui.Pane.new(80, 24, 0), screens = List<Frame>(), rest = Stdout.out[..]
+  var terminal = tui.Pane.new(80, 24, 0), screens = List<Screen>(), rest = Stdout.out[..]
   while rest.cut_bytes("\x1b[?2026l") is (drawing, some(later)) {
     _ = terminal.push(drawing)
-    screens.push(terminal.frame(0))
+    screens.push(Screen(terminal.frame(0)))
     rest = later
   }
 
   screens
 }
 
-fn screens_of(seed: u32, pieces: [Text], pause: Duration = 10ms) -> List<Frame> {
+fn screens_of(seed: u32, pieces: [Text], pause: Duration = 10ms) -> List<Screen> {
   play(seed, pieces.map(piece => (pause, piece)))
 }
 
-fn last_screen(seed: u32, pieces: [Text], pause: Duration = 10ms) -> Frame {
+fn last_screen(seed: u32, pieces: [Text], pause: Duration = 10ms) -> Screen {
   screens_of(seed, pieces, pause).last() else panic("the game opens with its rules")
-}
-
-data Cell { symbol: Char, style: Style }
-
-fn cells(screen: Frame) -> List<List<Cell>> {
-  screen.runs().map(runs => runs.flat_map(run => {
-    run.text.char_list().map(symbol => Cell { symbol, style: run.style })
-  }))
-}
-
-// A color's number, with 8 to 15 counted as the colors that they're the bright forms of.
-fn hue(color: Color, usual: Int) -> Int {
-  match color {
-    :numbered(number) => if number < 16 { Int(number % 8) } else { Int(number) }
-    else =>
-      [Color.black, :red, :green, :yellow, :blue, :magenta, :cyan, :white].find(color) else usual
-  }
-}
-
-// The terminal's own colors are taken to be white on black.
-fn is_readable(style: Style) -> Bool {
-  hue(style.color, usual: 7) != hue(style.background, usual: 0)
-}
-
-// What a player can make out in a spot. The valley begins on the second line.
-fn read_at(screen: Frame, x: Int, y: Int) -> Text {
-  cells(screen)[y + 1][2 * x..2 * x + 2]
-    .map(cell => if is_readable(cell.style) { "{cell.symbol}" } else { " " })
-    .join("")
 }
 
 // These have 16 colors, as long as COLORTERM, TMUX and NO_COLOR aren't set.
@@ -151,8 +111,8 @@ const plain_terminals: List<Text> = ["xterm", "screen", "linux"]
 test "with 16 colors, prints that point home can be read on the round, at night and in the morning" {
   Env.vars["TERM"] = each(plain_terminals)
   screen = last_screen(1, ["\r{valley_1_raid}", each("", "\r\r")])
-  expect screen.text().contains("⌂E ▒▒············ 0→4")
-  expect read_at(screen, 13, 10) == "→E" and read_at(screen, 14, 11) == "→E"
+  expect screen.contains("⌂E ▒▒············ 0→4")
+  expect screen.at(spot(13, 10)) == "→E" and screen.at(spot(14, 11)) == "→E"
 }
 
 // In valley 1154, these nights get cave F searched, and move the camp onto an old photo's spot.
@@ -163,62 +123,53 @@ const to_night_4 = "\rssssssssssssd wwwwwww a wwwww\r\r\r"
 test "with 16 colors, a searched cave, rock, ice and a faint mark can be read" {
   Env.vars["TERM"] = each(plain_terminals)
   night = last_screen(1154, [to_night_4])
-  expect night.text().contains("Night 4 of 12")
-  expect read_at(night, 11, 15) == "×F" and read_at(night, 7, 1) == "::"
-  expect read_at(night, 17, 1) == "==" and read_at(night, 12, 2) == "~b"
-  expect read_at(last_screen(1154, [to_night_4, "m"]), 11, 15) == "×F"
+  expect night.contains("Night 4 of 12")
+  expect night.at(spot(11, 15)) == "×F" and night.at(spot(7, 1)) == "::"
+  expect night.at(spot(17, 1)) == "==" and night.at(spot(12, 2)) == "~b"
+  expect last_screen(1154, [to_night_4, "m"]).at(spot(11, 15)) == "×F"
 }
 
 test "with 16 colors, ice can be read on the rules page" {
   Env.vars["TERM"] = each(plain_terminals)
-  ice = cells(last_screen(1, [])).first_where(row => row.first()?.symbol == '=')
+  rules = last_screen(1, [])
+  row = rules.text.lines().find_where(line => line.starts_with("="))
     else panic("the legend has ice")
-  expect ice[..2].all(cell => cell.symbol == '=' and is_readable(cell.style))
+  expect rules.cells(row)[..2].all(cell => cell.symbol == '=' and cell.look.is_readable())
 }
 
-// `ink` and `paper` are the hues that a spot is seen in, after any reverse video.
-data SeenSpot { glyph: Text, ink: Int, paper: Int, is_lit: Bool }
-
-fn seen_spots(screen: Frame) -> List<SeenSpot> {
-  cells(screen)[1..=18].flat_map(row => row[..54].chunks(2).map(pair => {
-    style = pair[0].style
-    (color, background) = (hue(style.color, usual: 7), hue(style.background, usual: 0))
-    (ink, paper) = if style.reverse { (background, color) } else { (color, background) }
-    SeenSpot { glyph: "{pair[0].symbol}{pair[1].symbol}", ink, paper, is_lit: style.reverse }
-  }))
+fn expect_apart(these: [Int], those: [Int]) {
+  expect not Set.of(these.map(hue)).has_any(Set.of(those.map(hue)))
 }
-
-fn expect_apart(these: [Int], those: [Int]) { expect not Set.of(these).has_any(Set.of(those)) }
 
 // Every symbol can be read, apart from the cliffs' shading. In the valley, whatever a player goes
 // by has colors of its own.
-fn expect_clear(screen: Frame) {
-  for y, row in cells(screen) {
-    for x, cell in row {
-      is_cliff = cell.symbol == '▒' and 1 <= y <= 18 and x < 54
-      expect cell.symbol == ' ' or is_cliff or is_readable(cell.style)
+fn expect_clear(screen: Screen) {
+  for row in 0..screen.runs.size {
+    for column, cell in screen.cells(row) {
+      is_cliff = cell.symbol == '▒' and is_in_valley(column, row)
+      expect cell.symbol == ' ' or is_cliff or cell.look.is_readable()
     }
   }
 
-  text = screen.text()
-  if not text.contains("Suspicion (search") or text.contains("Give up") { return }
-  spots = seen_spots(screen)
-  (lit, unlit) = (spots.filter(spot => spot.is_lit), spots.filter(spot => not spot.is_lit))
-  expect_apart(lit.map(spot => spot.paper), unlit.map(spot => spot.paper))
+  if not screen.contains("Suspicion (search") or screen.contains("Give up") { return }
+  squares = screen.squares().values()
+  lit = squares.filter(square => square.look.is_reversed)
+  unlit = squares.filter(square => not square.look.is_reversed)
+  expect_apart(lit.map(square => square.look.paper), unlit.map(square => square.look.paper))
 
   // These begin the glyphs of plain snow, the round and a camera's view.
-  [snow, round, watched] = [" ", "·", "*"].map(start => {
-    unlit.filter(spot => spot.glyph.starts_with(start)).map(spot => spot.paper)
+  [snow, round, camera_view] = [" ", "·", "*"].map(start => {
+    unlit.filter(square => square.glyph.starts_with(start)).map(square => square.look.paper)
   }) else panic("there are three")
 
-  expect_apart(snow, round + watched)
-  expect_apart(round, watched)
+  expect_apart(snow, round + camera_view)
+  expect_apart(round, camera_view)
 
-  den = (text.cut_text("⌂").1 else panic("the panel names the den"))[..1]
-  marks = spots.filter(spot => "↑→↓←~".contains("{spot.glyph.char_list()[0]}"))
+  den = (screen.text.cut_text("⌂").1 else panic("the panel names the den"))[..1]
+  marks = squares.filter(square => "↑→↓←~".contains("{square.glyph.char_list()[0]}"))
   expect_apart(
-    marks.filter(mark => mark.glyph.upper_ascii().ends_with(den)).map(mark => mark.ink),
-    marks.filter(mark => not mark.glyph.upper_ascii().ends_with(den)).map(mark => mark.ink),
+    marks.filter(mark => mark.glyph.upper_ascii().ends_with(den)).map(mark => mark.look.ink),
+    marks.filter(mark => not mark.glyph.upper_ascii().ends_with(den)).map(mark => mark.look.ink),
   )
 }
 
@@ -248,7 +199,7 @@ test "every screen of a random winter is clear, with 16 colors or 256" (seed: u3
     Env.vars["TERM"] = terminal
     screens = screens_of(seed, random_winter(seed))
     for screen in screens { expect_clear(screen) }
-    expect screens[screens.size - 1].text().contains("try this valley again")
+    expect screens[screens.size - 1].contains("try this valley again")
   }
 }
 
@@ -263,25 +214,25 @@ test "every screen of a long winter is clear, with 16 colors or 256" {
 
   screens = screens_of(1, pieces)
   for screen in screens { expect_clear(screen) }
-  expect screens[screens.size - 1].text().contains("SPRING!")
+  expect screens[screens.size - 1].contains("SPRING!")
 }
 
 test "their map shows the camp over an old photo, which still counts, and shows once it moves on" {
   (name, value) = each(("TERM", "xterm"), ("TERM", "xterm-256color"), ("NO_COLOR", "1"))
   Env.vars[name] = value
   map = last_screen(1154, [to_night_4, "m"])
-  expect read_at(map, 13, 6) == "/\\"
-  expect read_at(map, 13, 3) == "⇓E" and read_at(map, 12, 10) == "⇓F"
-  expect map.text().contains("with 50 clues") and map.text().contains("∩E █████········· 18\n")
+  expect map.at(spot(13, 6)) == "/\\"
+  expect map.at(spot(13, 3)) == "⇓E" and map.at(spot(12, 10)) == "⇓F"
+  expect map.contains("with 50 clues") and map.contains("∩E █████········· 18\n")
 
   next_map = last_screen(1154, [to_night_4, "mm\ry\r\rm"])
-  expect next_map.text().contains("Night 5 of 12")
-  expect read_at(next_map, 13, 5) == "/\\" and read_at(next_map, 13, 6) == "⇓E"
+  expect next_map.contains("Night 5 of 12")
+  expect next_map.at(spot(13, 5)) == "/\\" and next_map.at(spot(13, 6)) == "⇓E"
 }
 
 // Expects her at this spot, with this much of the dark left.
-fn expect_yeti(screen: Frame, x: Int, y: Int, dark: Int) {
-  expect read_at(screen, x, y) == "ÖÖ" and screen.text().lines()[1].ends_with(" {dark}")
+fn expect_yeti(screen: Screen, x: Int, y: Int, dark: Int) {
+  expect screen.at(spot(x, y)) == "ÖÖ" and screen.dark() == dark
 }
 
 test "an arrow whose bytes arrive apart steps its own way" {
@@ -297,7 +248,7 @@ test "a capital that doesn't end an arrow is still a letter" {
 }
 
 test "an arrow whose last byte is late turns the rules' page, and Esc alone closes them" {
-  expect last_screen(1, ["\x1b[", "C"], pause: 300ms).text().contains("THE NIGHT WATCH")
+  expect last_screen(1, ["\x1b[", "C"], pause: 300ms).contains("THE NIGHT WATCH")
   expect_yeti(last_screen(1, ["\x1b[", "C", "\x1b"], pause: 300ms), 18, 15, dark: 60)
 }
 
@@ -308,18 +259,18 @@ test "on every screen, an arrow that arrives in pieces does just what a whole on
   place = each("", "\rw", "\rwm", "\rwq", "\r\r", "\rws\r\r")
   (middle, last) = (each("[", "O"), each("A", "B", "C", "D"))
   arrow = "\x1b{middle}{last}"
-  whole = last_screen(1, ["{place}{arrow}"]).text()
-  expect last_screen(1, ["{place}\x1b{middle}", last], pause: 2s).text() == whole
-  expect last_screen(1, ["{place}\x1b", middle, last], pause: 20ms).text() == whole
+  whole = last_screen(1, ["{place}{arrow}"]).text
+  expect last_screen(1, ["{place}\x1b{middle}", last], pause: 2s).text == whole
+  expect last_screen(1, ["{place}\x1b", middle, last], pause: 20ms).text == whole
 
   // An Esc that's well ahead of the rest has acted by itself too.
-  expect last_screen(1, ["{place}\x1b", middle, last], pause: 80ms).text()
-    == last_screen(1, ["{place}\x1b{arrow}"]).text()
+  expect last_screen(1, ["{place}\x1b", middle, last], pause: 80ms).text
+    == last_screen(1, ["{place}\x1b{arrow}"]).text
 }
 
 test "Esc by itself acts within 60 ms" {
   screens = play(1, [(1s, "\x1b"), (60ms, "\x03")])
-  expect screens[screens.size - 1].text().contains("Night 1 of 12")
+  expect screens[screens.size - 1].contains("Night 1 of 12")
 }
 
 table Pause | length: Duration {
@@ -383,7 +334,7 @@ test "however keys are spaced, just the arrows are read as arrows" (keys: List<T
   }
 
   screens = play(1, typing)
-  expect screens[screens.size - 1].text() == last_screen(1, [plain]).text()
+  expect screens[screens.size - 1].text == last_screen(1, [plain]).text
 }
 
 test "Backspace undoes on a terminal that sends it as Ctrl-H" {
@@ -391,5 +342,5 @@ test "Backspace undoes on a terminal that sends it as Ctrl-H" {
   expect_yeti(last_screen(1, ["\rw.", "\x08"]), 18, 14, dark: 59)
   dusk = last_screen(1, ["\rw.", "\x08\x08"])
   expect_yeti(dusk, 18, 15, dark: 60)
-  expect last_screen(1, ["\rw.", "\x08\x08\x08"]).text() == dusk.text()
+  expect last_screen(1, ["\rw.", "\x08\x08\x08"]).text == dusk.text
 }
