@@ -2,36 +2,17 @@
 // the scientists' notebook.
 import random
 import extra/term_ui as ui
-import ./app { App }
 import ./geometry { Heading, Spot }
 import ./helpers/games { paces_by_night, valley_1_raid, valley_1_way_out, winning_nights }
+import ./helpers/playing { Player, in_valley, sleep_question, to_next_night }
 import ./helpers/reading { Look, Screen }
-import ./helpers/steps { Move, key_for, keys_to, moves_in, random_night }
+import ./helpers/steps { key_for, keys_to, moves_in, random_night }
 import ./notebook { Clue }
 import ./site { can_see }
 import ./traces { Evidence, Sign, Traces }
 import ./valley { Cave }
-import ./view
 import ./watch { Lantern, Watch }
 import ./winter { Ending, Winter }
-
-fn screen_after(edit app: App, keys: Str, columns: Int = 80) -> Screen {
-  var session = ui.Session.new((columns, 24))
-  session.send_keys(keys)
-  Screen(session.render((edit provider) => with ui.View = edit provider {
-    view.show(edit app, :ansi256)
-  }))
-}
-
-// Takes these steps and waits without drawing a screen for each, which is much quicker.
-fn hurry(edit app: App, keys: Str) {
-  for move in moves_in(keys) { take_turn(edit app, move) }
-}
-
-fn take_turn(edit app: App, move: Move) {
-  app.gait = move.gait
-  if move.heading is some(heading) { app.step(heading) } else { app.wait() }
-}
 
 table symbol(sign: Sign) -> Str {
   :print(:north) => "↑"
@@ -268,14 +249,13 @@ fn expect_verdict(morning: Screen, ending: Ending?) {
 }
 
 // Sleeps, and checks each screen from the end of this night to the start of the next.
-fn sleep_and_look(edit app: App) {
-  dusk = app.winter
-  app.is_reading_map = false
-  night = screen_after(edit app, "")
-  behind_map = screen_after(edit app, "m")
-  morning =
-    screen_after(edit app, if dusk.time_left == dusk.night_length { "\ry\r" } else { "\r\r" })
-  dawn = app.winter
+fn sleep_and_look(edit player: Player) {
+  dusk = player.app.winter
+  player.app.is_reading_map = false
+  night = player.look()
+  behind_map = player.press("m")
+  morning = player.press(if dusk.time_left == dusk.night_length { "\ry\r" } else { "\r\r" })
+  dawn = player.app.winter
   clues = dawn.team.notebook.clues
   found = clues[dusk.team.notebook.clues.size..]
 
@@ -298,7 +278,7 @@ fn sleep_and_look(edit app: App) {
   expect_verdict(morning, dawn.ending)
   if dawn.ending is not none { return }
 
-  map = screen_after(edit app, "\rm")
+  map = player.press("\rm")
   expect_map(map, clues, dawn.team.site.camp)
   expect map.at(dawn.team.site.camp) == "/\\"
   expect map.contains("with {clues.size} clue")
@@ -307,44 +287,44 @@ fn sleep_and_look(edit app: App) {
 
 test "the screens tell the truth all through a random winter" (seed: u32) {
   set_time_limit(120s)
-  var app = App.new(seed), rng = random.new(seed)
-  while app.winter.ending is none {
-    hurry(edit app, random_night(app.winter, edit rng).join(""))
-    sleep_and_look(edit app)
+  var player = in_valley(seed), rng = random.new(seed)
+  while player.app.winter.ending is none {
+    player.hurry(random_night(player.app.winter, edit rng).join(""))
+    sleep_and_look(edit player)
   }
 }
 
 // These nights bring each kind of loss, and often two at once.
 test "the screens tell the truth when she skips raids, or stays out until dawn" (seed: u32) {
   set_time_limit(120s)
-  var app = App.new(seed), rng = random.new(seed)
-  while app.winter.ending is none {
-    (camp, den) = (app.winter.team.site.camp, app.winter.yeti)
-    if rng.chance(0.7) { hurry(edit app, keys_to(app.winter, [camp])) }
-    if rng.chance(0.6) { hurry(edit app, keys_to(app.winter, [den])) }
-    while not app.winter.is_home() and app.winter.time_left > 0 {
-      app.step(Heading.all[rng.below(Heading.all.size)])
+  var player = in_valley(seed), rng = random.new(seed)
+  while player.app.winter.ending is none {
+    (camp, den) = (player.app.winter.team.site.camp, player.app.winter.yeti)
+    if rng.chance(0.7) { player.hurry(keys_to(player.app.winter, [camp])) }
+    if rng.chance(0.6) { player.hurry(keys_to(player.app.winter, [den])) }
+    while not player.app.winter.is_home() and player.app.winter.time_left > 0 {
+      player.app.step(Heading.all[rng.below(Heading.all.size)])
     }
 
-    sleep_and_look(edit app)
+    sleep_and_look(edit player)
   }
 }
 
 test "the screens tell the truth all through a long winter, with a full notebook" {
   set_time_limit(120s)
-  var app = App.new(1)
+  var player = in_valley(1)
   for keys in winning_nights.lines() {
     for move in moves_in(keys) {
-      take_turn(edit app, move)
-      expect not app.winter.is_lit(app.winter.yeti)
+      player.take_turn(move)
+      expect not player.app.winter.is_lit(player.app.winter.yeti)
     }
 
-    sleep_and_look(edit app)
+    sleep_and_look(edit player)
   }
 
-  notes = app.winter.team.notebook
-  expect notes.clues.size > 100 and not notes.ruled_out.is_empty() and app.winter.alarm == 12
-  expect screen_after(edit app, "").contains("SPRING!")
+  notes = player.app.winter.team.notebook
+  expect notes.clues.size > 100 and not notes.ruled_out.is_empty() and player.app.winter.alarm == 12
+  expect player.look().contains("SPRING!")
 }
 
 // Enter comes up most, and a step is often taken back or retraced.
@@ -353,37 +333,40 @@ const stray_keys = "\r\r\r\r\r\ryyyn\x1bwsuu. m?q"
 // Each key is judged by the screen that it's pressed on, which is sometimes too small for the game.
 test "a night ends only by a key that means it, on a screen that warns of any loss" (seed: u32) {
   set_time_limit(120s)
-  var app = App.new(seed), rng = random.new(seed), are_steps = List<Bool>()
+  var player = in_valley(seed), rng = random.new(seed), are_steps = List<Bool>()
   for _ in 0..60 {
-    if app.winter.ending is not none { return }
+    if player.app.winter.ending is not none { return }
     (key, columns) =
       (stray_keys.chars.list()[rng.below(stray_keys.size)], if rng.chance(0.1) { 79 } else { 80 })
-    dusk = app.winter
-    before = screen_after(edit app, "", columns)
-    after = screen_after(edit app, "{key}", columns)
+    dusk = player.app.winter
+
+    // A session that has quit reads no more keys, so each key gets a new one.
+    player.session = ui.Session.new((columns, 24))
+    before = player.look()
+    after = player.press("{key}")
 
     is_night = before.contains("Night {dusk.night + 1} of") and not before.contains("Give up")
-    is_asked = is_night and before.contains("Sleep through the night?")
+    is_asked = is_night and before.contains(sleep_question)
     has_stepped = are_steps.has(true)
-    has_slept = app.winter.night != dusk.night or app.winter.ending is not none
+    has_slept = player.app.winter.night != dusk.night or player.app.winter.ending is not none
     expect has_slept == match key {
       '\r' => is_night and has_stepped and dusk.can_end_night()
       'y' => is_asked
       else => false
     }
 
-    if has_slept { expect_fair_warning(before, app.winter) }
+    if has_slept { expect_fair_warning(before, player.app.winter) }
     if is_night and key != '?' {
-      expect after.contains("Sleep through the night?")
+      expect after.contains(sleep_question)
         == if is_asked { key is not 'y' | 'n' | '\x1b' } else { key == '\r' and not has_stepped }
     }
 
     // There's an entry for each of tonight's steps and waits that she hasn't taken back.
     if has_slept {
       are_steps.clear()
-    } else if app.winter.time_left < dusk.time_left {
+    } else if player.app.winter.time_left < dusk.time_left {
       are_steps.push(key != '.')
-    } else if app.winter.time_left > dusk.time_left {
+    } else if player.app.winter.time_left > dusk.time_left {
       _ = are_steps.pop()
     }
 
@@ -393,181 +376,179 @@ test "a night ends only by a key that means it, on a screen that warns of any lo
 }
 
 test "at dawn the valley shows the prints that her bolt will leave, until she takes a step back" {
-  var app = App.new(1)
-  screen = screen_after(edit app, valley_1_way_out + "sw".repeat(24) + "s")
-  (yeti, den) = (app.winter.yeti, app.winter.valley.mouth(:e))
+  var player = in_valley(1)
+  screen = player.press(valley_1_way_out + "sw".repeat(24) + "s")
+  (yeti, den) = (player.app.winter.yeti, player.app.winter.valley.mouth(:e))
   (east, south_east) = (yeti.step(:east), yeti.step(:east).step(:south))
   expect (screen.at(yeti), screen.at(east), screen.at(south_east)) == ("ÖÖ", "↓F", "→E")
   expect screen.at(den.step(:north)) == "↓e"
   screen.expect_readings([("Interest", "50→40"), ("⌂E", "0→4"), ("∩F", "0→4"), ("∩G", "0→2")])
 
-  before_dawn = screen_after(edit app, "u").evidence()
+  before_dawn = player.press("u").evidence()
   expect before_dawn[east] == "↑B" and not before_dawn.has(south_east)
 }
 
 test "the panel lists the mark under the camp, whether it's a print or a brush mark" {
-  var app = App.new(1)
-  expect screen_after(edit app, "").covered_marks() == ""
-  expect screen_after(edit app, valley_1_way_out + "sd").covered_marks() == "Under /\\↓F"
-  expect screen_after(edit app, "uu s d").covered_marks() == "Under /\\~F"
+  var player = in_valley(1)
+  expect player.look().covered_marks() == ""
+  expect player.press(valley_1_way_out + "sd").covered_marks() == "Under /\\↓F"
+  expect player.press("uu s d").covered_marks() == "Under /\\~F"
 }
 
 test "the panel lists a mark that has a photo or the yeti drawn over it" {
-  var app = App.new(1)
-  expect screen_after(edit app, valley_1_way_out + "aawawawaw").covered_marks()
-    == "Under /\\←G [o↑B"
-  expect screen_after(edit app, "s").covered_marks() == "Under /\\←G [o↑B"
-  expect app.winter.team.site.cameras.has(app.winter.yeti)
+  var player = in_valley(1)
+  expect player.press(valley_1_way_out + "aawawawaw").covered_marks() == "Under /\\←G [o↑B"
+  expect player.press("s").covered_marks() == "Under /\\←G [o↑B"
+  expect player.app.winter.team.site.cameras.has(player.app.winter.yeti)
 }
 
 test "the panel has room for the marks under the camp and all three cameras" {
-  var app = App.new(4)
-  site = app.winter.team.site
-  hurry(edit app, keys_to(app.winter, site.cameras + [site.camp]))
-  screen = screen_after(edit app, "a")
-  expect_traces(screen, app.winter, app.winter.preview().report.clues)
+  var player = in_valley(4)
+  site = player.app.winter.team.site
+  player.hurry(keys_to(player.app.winter, site.cameras + [site.camp]))
+  screen = player.press("a")
+  expect_traces(screen, player.app.winter, player.app.winter.preview().report.clues)
   expect screen.covered_marks() == "Under /\\←G [o→C [o↑B [o↓E"
 }
 
 test "a photo has a double arrow, at night, in the morning, on their map and on the rules page" {
-  var app = App.new(1)
-  night = screen_after(edit app, valley_1_way_out + "aawawawaw")
-  camera = app.winter.yeti.step(:south)
+  var player = in_valley(1)
+  night = player.press(valley_1_way_out + "aawawawaw")
+  camera = player.app.winter.yeti.step(:south)
   expect (night.at(camera), night.at(camera.step(:east))) == ("⇐A", "←A")
 
-  hurry(edit app, keys_to(app.winter, [app.winter.valley.mouth(:e)]))
-  expect screen_after(edit app, "\r\r").at(camera) == "⇐A"
-  expect screen_after(edit app, "\rm").at(camera) == "⇐A"
-  expect screen_after(edit app, "?").contains("⇑ ⇒ ⇓ ⇐")
+  player.hurry(keys_to(player.app.winter, [player.app.winter.valley.mouth(:e)]))
+  expect player.press("\r\r").at(camera) == "⇐A"
+  expect player.press("\rm").at(camera) == "⇐A"
+  expect player.press("?").contains("⇑ ⇒ ⇓ ⇐")
 }
 
-// Enter sleeps, skips the morning's replay, and goes on.
-const to_next_night = "\r\r\r"
-
 // Two raids in valley 1 bring out its first lantern.
-fn night_3() -> App {
-  var app = App.new(1)
-  night_2 = screen_after(edit app, valley_1_raid + to_next_night)
+fn night_3() -> Player {
+  var player = in_valley(1)
+  night_2 = player.press(valley_1_raid + to_next_night)
   expect night_2.gauge("Alarm") == ["Alarm", "1→0", "0", "lanterns"]
-  _ = screen_after(edit app, "wawawawadsdsdsds" + to_next_night)
-  app
+  _ = player.press("wawawawadsdsdsds" + to_next_night)
+  player
 }
 
 test "two raids bring out a lantern, which is in the camp at dusk" {
-  var app = night_3()
-  screen = screen_after(edit app, "")
+  var player = night_3()
+  screen = player.look()
   expect screen.gauge("Alarm") == ["Alarm", "2→1", "1", "lantern"]
   screen.expect_readings([("Interest", "47→25"), ("Larder", "6,")])
-  camp = app.winter.team.site.camp
-  expect app.winter.lanterns().map(lantern => lantern.spot) == [camp]
+  camp = player.app.winter.team.site.camp
+  expect player.app.winter.lanterns().map(lantern => lantern.spot) == [camp]
   expect screen.at(camp) == "/\\" and screen.lit_spots().has(camp)
 }
 
 test "the lantern walks to its camera and back while she waits, and a quiet night sends it to bed" {
-  var app = night_3()
-  (camp, traces) = (app.winter.team.site.camp, app.winter.traces)
+  var player = night_3()
+  (camp, traces) = (player.app.winter.team.site.camp, player.app.winter.traces)
   var spot = camp
   for heading in [Heading.east, :north, :east] {
-    expect app.winter.lanterns()[0].heading == heading
+    expect player.app.winter.lanterns()[0].heading == heading
     spot = spot.step(heading)
-    expect_watch(screen_after(edit app, "."), app.winter)
-    expect app.winter.lanterns()[0].spot == spot
+    expect_watch(player.press("."), player.app.winter)
+    expect player.app.winter.lanterns()[0].spot == spot
   }
 
-  screen = screen_after(edit app, "")
-  expect app.winter.team.site.cameras.has(spot) and app.winter.traces == traces
+  screen = player.look()
+  expect player.app.winter.team.site.cameras.has(spot) and player.app.winter.traces == traces
   expect screen.dark() == 57
   expect not screen.lit_spots().has(camp) and screen.lit_spots().has(camp.step(:east))
 
-  _ = screen_after(edit app, "...")
-  expect app.winter.lanterns()[0].spot == camp
-  expect screen_after(edit app, "u").dark() == 55
-  expect app.winter.lanterns()[0].spot == camp.step(:east)
-  expect screen_after(edit app, "\r").contains("Sleep through the night?")
-  expect screen_after(edit app, "y\r\r").gauge("Alarm") == ["Alarm", "1→0", "0", "lanterns"]
+  _ = player.press("...")
+  expect player.app.winter.lanterns()[0].spot == camp
+  expect player.press("u").dark() == 55
+  expect player.app.winter.lanterns()[0].spot == camp.step(:east)
+  expect player.press("\r").contains(sleep_question)
+  expect player.press("y\r\r").gauge("Alarm") == ["Alarm", "1→0", "0", "lanterns"]
 }
 
 // An unseen raid on night 3 keeps the alarm up.
-fn night_4() -> App {
-  var app = night_3()
-  home = screen_after(edit app, "..aaawwwdasssddd")
-  expect app.winter.is_home() and home.contains("You've stolen instant noodles!")
+fn night_4() -> Player {
+  var player = night_3()
+  home = player.press("..aaawwwdasssddd")
+  expect player.app.winter.is_home() and home.contains("You've stolen instant noodles!")
   home.expect_readings([("Dark", "44"), ("Interest", "47→27")])
-  _ = screen_after(edit app, to_next_night)
-  app
+  _ = player.press(to_next_night)
+  player
 }
 
 test "raids that are timed to miss the light bring out a second lantern" {
-  var app = night_4()
-  expect screen_after(edit app, "").gauge("Alarm") == ["Alarm", "3→2", "1", "lantern"]
-  expect app.winter.lanterns().map(lantern => lantern.heading) == [:west]
-  expect screen_after(edit app, "wwwaasdssd").contains("Press Enter to sleep")
-  expect screen_after(edit app, to_next_night).gauge("Alarm") == ["Alarm", "4→3", "2", "lanterns"]
-  expect_watch(screen_after(edit app, "."), app.winter)
-  camp = app.winter.team.site.camp
-  expect app.winter.lanterns().map(lantern => lantern.spot) == [camp.step(:west), camp.step(:south)]
+  var player = night_4()
+  expect player.look().gauge("Alarm") == ["Alarm", "3→2", "1", "lantern"]
+  expect player.app.winter.lanterns().map(lantern => lantern.heading) == [:west]
+  expect player.press("wwwaasdssd").contains("Press Enter to sleep")
+  expect player.press(to_next_night).gauge("Alarm") == ["Alarm", "4→3", "2", "lanterns"]
+  expect_watch(player.press("."), player.app.winter)
+  camp = player.app.winter.team.site.camp
+  expect player.app.winter.lanterns().map(lantern => lantern.spot)
+    == [camp.step(:west), camp.step(:south)]
 }
 
 test "a lantern stays in bed for the sake of a cave that isn't hers" {
-  var app = App.new(226)
+  var player = in_valley(226)
   nights = "wwawawwaawasdddsssdsds" + to_next_night + "wwwawawadsssdsds" + to_next_night
-  expect screen_after(edit app, nights).gauge("Alarm") == ["Alarm", "2→1", "0", "lanterns"]
-  (land, site) = (app.winter.valley, app.winter.team.site)
+  expect player.press(nights).gauge("Alarm") == ["Alarm", "2→1", "0", "lanterns"]
+  (land, site) = (player.app.winter.valley, player.app.winter.team.site)
   unfair = Cave.all.filter(cave => Watch.post(land, site, [cave], 2, 60).size() == 0)
-  expect app.winter.den == :e and unfair.has(:a) and not unfair.has(:e)
+  expect player.app.winter.den == :e and unfair.has(:a) and not unfair.has(:e)
 }
 
 test "she's seen when she steps into the light, and can take it back or bolt" {
-  var app = night_3()
-  expect screen_after(edit app, "wwa").dark() == 57 and app.winter.sighting is none
+  var player = night_3()
+  expect player.press("wwa").dark() == 57 and player.app.winter.sighting is none
 
-  seen = screen_after(edit app, "w")
+  seen = player.press("w")
   expect seen.contains("You've been seen!") and seen.dark() == 0
-  expect app.winter.lanterns()[0].spot == app.winter.yeti.step(:north)
+  expect player.app.winter.lanterns()[0].spot == player.app.winter.yeti.step(:north)
   seen.expect_readings([("Interest", "47→79"), ("Alarm", "2→1")])
   seen.expect_readings([("∩C", "8→16"), ("∩D", "0→8"), ("⌂E", "24→40"), ("∩F", "8→10")])
   for key in ["s", "."] {
-    refused = screen_after(edit app, key)
+    refused = player.press(key)
     expect refused.contains("isn't enough night left")
       and refused.text.lines()[..20] == seen.text.lines()[..20]
   }
 
-  unseen = screen_after(edit app, "u")
+  unseen = player.press("u")
   expect not unseen.contains("seen")
   unseen.expect_readings([("Dark", "57"), ("Interest", "47→41")])
 
-  expect screen_after(edit app, "w\r\r").contains("You were seen by the watch. You bolted home.")
-  night = screen_after(edit app, "\r")
-  expect app.winter.team.interest == 79 and app.winter.larder == 4
+  expect player.press("w\r\r").contains("You were seen by the watch. You bolted home.")
+  night = player.press("\r")
+  expect player.app.winter.team.interest == 79 and player.app.winter.larder == 4
   expect night.gauge("Alarm") == ["Alarm", "1→0", "0", "lanterns"]
 }
 
 test "a wait or a sweep can get her seen too" {
-  var app = night_3()
+  var player = night_3()
   (keys, interest) = each(("wwa.", "47→65"), ("ww a", "47→63"))
-  screen = screen_after(edit app, keys)
+  screen = player.press(keys)
   expect screen.contains("You've been seen!") and screen.gauge("Interest")[1] == interest
-  sleep_and_look(edit app)
+  sleep_and_look(edit player)
 }
 
 test "if she's seen as she steps into the camp, she drops the dish and raises the alarm" {
-  var app = night_3()
-  screen = screen_after(edit app, "wwaaw")
-  expect screen.contains("You've been seen!") and app.winter.yeti == app.winter.team.site.camp
+  var player = night_3()
+  screen = player.press("wwaaw")
+  expect screen.contains("You've been seen!")
+    and player.app.winter.yeti == player.app.winter.team.site.camp
   screen.expect_readings([("Interest", "47→69"), ("⌂E", "24→42"), ("Alarm", "2→3")])
-  sleep_and_look(edit app)
-  expect app.winter.larder == 4
+  sleep_and_look(edit player)
+  expect player.app.winter.larder == 4
 }
 
 test "if she's seen outside their round, they pick up her trail there" {
-  var app = night_4()
-  screen = screen_after(edit app, ".aaawaa")
-  yeti = app.winter.yeti
-  expect screen.contains("You've been seen!") and not app.winter.team.site.round.has(yeti)
+  var player = night_4()
+  screen = player.press(".aaawaa")
+  yeti = player.app.winter.yeti
+  expect screen.contains("You've been seen!") and not player.app.winter.team.site.round.has(yeti)
   screen.expect_readings([("Interest", "27→28"), ("⌂E", "24→28")])
   expect (screen.at(yeti), screen.at(yeti.step(:east))) == ("ÖÖ", "→E")
   expect screen.gauge("Seen") == ["Seen", "on", "→E"]
-  morning = screen_after(edit app, "\r\r")
+  morning = player.press("\r\r")
   expect (morning.at(yeti), morning.at(yeti.step(:east))) == ("→E", "→E")
 }
 
@@ -575,34 +556,34 @@ test "if she's seen outside their round, they pick up her trail there" {
 // seen.
 test "she's seen just when a step or a wait ends in light that the valley shows" (seed: u32) {
   set_time_limit(120s)
-  var app = App.new(1), rng = random.new(seed)
+  var player = in_valley(1), rng = random.new(seed)
   night = 2 + rng.below(10)
   for keys in winning_nights.lines()[..night] {
-    hurry(edit app, keys)
-    app.sleep()
-    app.morning = none
+    player.hurry(keys)
+    player.app.sleep()
+    player.app.morning = none
   }
 
   for _ in 0..40 {
-    before = app.winter
-    app.gait = if rng.chance(0.3) { :sweeping } else { :walking }
+    before = player.app.winter
+    player.app.gait = if rng.chance(0.3) { :sweeping } else { :walking }
     way = before.valley.route(before.yeti, before.team.site.camp).first() else :north
     key = if rng.chance(0.5) { "{key_for(way)}" } else { ["w", "d", "s", "a", "."][rng.below(5)] }
 
-    screen = screen_after(edit app, key)
+    screen = player.press(key)
     is_seen = screen.contains("You've been seen!")
-    expect is_seen == screen.lit_spots().has(app.winter.yeti)
-    expect_watch(screen, app.winter)
-    if app.refusal is not none { continue }
+    expect is_seen == screen.lit_spots().has(player.app.winter.yeti)
+    expect_watch(screen, player.app.winter)
+    if player.app.refusal is not none { continue }
 
     is_sweep =
-      key != "." and app.gait is :sweeping and before.valley.ground_at(before.yeti) is :snow
+      key != "." and player.app.gait is :sweeping and before.valley.ground_at(before.yeti) is :snow
     paces = paces_by_night[night] - before.time_left + if is_sweep { 2 } else { 1 }
-    expect app.winter.lanterns() == before.watch.lanterns_after(paces)
+    expect player.app.winter.lanterns() == before.watch.lanterns_after(paces)
     expect screen.dark() == if is_seen { 0 } else { paces_by_night[night] - paces }
     if is_seen {
-      if rng.chance(0.2) { return sleep_and_look(edit app) }
-      app.undo()
+      if rng.chance(0.2) { return sleep_and_look(edit player) }
+      player.app.undo()
     }
   }
 }
@@ -623,85 +604,79 @@ const racing_nights: List<Text> = [
   "wwawawawwwaaawwssdsdsdsdsdsdss",
 ]
 
-// Types the keys, sleeps, and returns the screen after the morning.
-fn finish_night(edit app: App, keys: Str) -> Screen {
-  is_asked = screen_after(edit app, keys + "\r").contains("Sleep through the night?")
-  screen_after(edit app, if is_asked { "y\r\r" } else { "\r\r" })
-}
-
 // `night` counts from 1.
-fn racing_dusk(night: Int) -> App {
-  var app = App.new(1)
-  for keys in racing_nights[..night - 1] { _ = finish_night(edit app, keys) }
-  app
+fn racing_dusk(night: Int) -> Player {
+  var player = in_valley(1)
+  for keys in racing_nights[..night - 1] { _ = player.finish_night(keys) }
+  player
 }
 
 test "the dark begins at each night's paces, and at 60 again in the next winter" {
-  var app = App.new(1), screen = screen_after(edit app, "")
+  var player = in_valley(1), screen = player.look()
   for night, keys in racing_nights {
     expect screen.dark() == paces_by_night[night]
-    expect screen_after(edit app, keys).dark() == paces_by_night[night] - keys.size
-    expect app.winter.sighting is none
-    screen = finish_night(edit app, "")
+    expect player.press(keys).dark() == paces_by_night[night] - keys.size
+    expect player.app.winter.sighting is none
+    screen = player.finish_night("")
   }
 
-  expect screen.contains("SPRING!") and app.winter.team.interest == 4
+  expect screen.contains("SPRING!") and player.app.winter.team.interest == 4
   expect screen.gauge("Larder") == ["Larder", "0"]
-  expect screen_after(edit app, "r").dark() == 60
+  expect player.press("r").dark() == 60
 }
 
 test "a short night begins with its lantern in the camp, and undo goes no further back" {
-  var app = racing_dusk(7)
-  (dusk, camp) = (screen_after(edit app, ""), app.winter.team.site.camp)
+  var player = racing_dusk(7)
+  (dusk, camp) = (player.look(), player.app.winter.team.site.camp)
   expect dusk.gauge("Dark") == ["Dark", "███████████·", "57"]
-  expect app.winter.lanterns().map(lantern => lantern.spot) == [camp]
+  expect player.app.winter.lanterns().map(lantern => lantern.spot) == [camp]
 
-  screen = screen_after(edit app, ".")
+  screen = player.press(".")
   expect screen.dark() == 56
-  expect app.winter.lanterns() == [Lantern { spot: camp.step(:west), heading: :south }]
-  expect_watch(screen, app.winter)
+  expect player.app.winter.lanterns() == [Lantern { spot: camp.step(:west), heading: :south }]
+  expect_watch(screen, player.app.winter)
 
-  expect screen_after(edit app, "uu") == dusk
-  expect app.winter.lanterns().map(lantern => lantern.spot) == [camp]
+  expect player.press("uu") == dusk
+  expect player.app.winter.lanterns().map(lantern => lantern.spot) == [camp]
 }
 
 test "she can wait out a short night, and no longer" {
-  var app = racing_dusk(7)
-  dawn = screen_after(edit app, ".".repeat(57))
+  var player = racing_dusk(7)
+  dawn = player.press(".".repeat(57))
   expect dawn.dark() == 0 and not dawn.contains("isn't enough night left")
-  expect screen_after(edit app, ".").contains("isn't enough night left")
-  expect screen_after(edit app, "\r").contains("Sleep through the night?")
-  night_8 = screen_after(edit app, "y\r\r")
+  expect player.press(".").contains("isn't enough night left")
+  expect player.press("\r").contains(sleep_question)
+  night_8 = player.press("y\r\r")
   expect night_8.contains("Night 8 of 12") and night_8.dark() == 54
-  expect app.winter.team.interest == 13 and app.winter.larder == 1
+  expect player.app.winter.team.interest == 13 and player.app.winter.larder == 1
 }
 
 test "the last pace of a short night is enough to walk home, but not to sweep" {
-  var app = racing_dusk(7)
-  expect screen_after(edit app, "w" + ".".repeat(55)).dark() == 1
-  refused = screen_after(edit app, " s")
+  var player = racing_dusk(7)
+  expect player.press("w" + ".".repeat(55)).dark() == 1
+  refused = player.press(" s")
   expect refused.contains("isn't enough night left") and refused.dark() == 1
-  expect screen_after(edit app, " s").dark() == 0 and app.winter.is_home()
+  expect player.press(" s").dark() == 0 and player.app.winter.is_home()
 }
 
 test "she can get home on the last pace of the winter" {
-  var app = racing_dusk(12)
-  expect screen_after(edit app, "").gauge("Dark") == ["Dark", "████████····", "42"]
-  home = screen_after(edit app, ".".repeat(12) + racing_nights[11])
+  var player = racing_dusk(12)
+  expect player.look().gauge("Dark") == ["Dark", "████████····", "42"]
+  home = player.press(".".repeat(12) + racing_nights[11])
   expect home.dark() == 0 and home.contains("You've stolen a tin of cocoa! Press Enter to sleep.")
-  expect finish_night(edit app, "").contains("SPRING!")
+  expect player.finish_night("").contains("SPRING!")
 }
 
 test "one wait too many on the last night starves her, and she's warned" {
-  var app = racing_dusk(12)
-  in_camp = screen_after(edit app, ".".repeat(13) + "wwawawawwwaaaww")
-  expect app.winter.yeti == app.winter.team.site.camp and in_camp.dark() == 14
+  var player = racing_dusk(12)
+  in_camp = player.press(".".repeat(13) + "wwawawawwwaaaww")
+  expect player.app.winter.yeti == player.app.winter.team.site.camp and in_camp.dark() == 14
   expect in_camp.contains("You can't get home before dawn.")
 
-  caught = screen_after(edit app, "ssdsdsdsdsdsds")
+  caught = player.press("ssdsdsdsdsdsds")
   expect caught.contains("Dawn!") and caught.contains("1 step away")
   expect caught.contains("You'll starve")
-  morning = finish_night(edit app, "")
+  morning = player.finish_night("")
   expect morning.contains("You bolted home, and dropped a tin of cocoa.")
   expect morning.contains("STARVED OUT")
 }
@@ -721,17 +696,17 @@ const luring_nights = [
 ]
 
 test "if the camp is too far for a short night, the dark has just the paces for a raid" {
-  var app = App.new(27)
+  var player = in_valley(27)
   for keys in luring_nights {
-    hurry(edit app, keys)
-    _ = finish_night(edit app, "")
+    player.hurry(keys)
+    _ = player.finish_night("")
   }
 
-  dusk = screen_after(edit app, "u")
+  dusk = player.press("u")
   expect dusk.contains("Night 11 of 12") and dusk.dark() == 46
   expect dusk.gauge("Alarm") == ["Alarm", "2→1", "0", "lanterns"]
-  expect screen_after(edit app, "ddddddsdsdsdsdsdsdsdsds").contains("23 steps away")
-  home = screen_after(edit app, "aaaaawawawwwwaaaawawawa")
-  expect home.dark() == 0 and home.contains("You've stolen") and app.winter.is_home()
-  sleep_and_look(edit app)
+  expect player.press("ddddddsdsdsdsdsdsdsdsds").contains("23 steps away")
+  home = player.press("aaaaawawawwwwaaaawawawa")
+  expect home.dark() == 0 and home.contains("You've stolen") and player.app.winter.is_home()
+  sleep_and_look(edit player)
 }
