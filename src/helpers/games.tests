@@ -25,3 +25,19 @@ pub const valley_1_raid = valley_1_way_out + valley_1_way_back
 // Random winters are short. This is the way through valley 1 that test/run.py takes, one night to a
 // line. It brings out all three lanterns, and fills their map.
 pub const winning_nights: Str = embed "../../test/winning_nights.txt"
+
+// Another way through valley 1, with no sweeping. Each line is one night's keys.
+pub const racing_nights: List<Text> = [
+  "aaawawawwwwdddsdssssds",
+  "aaawwawasdsdsddd",
+  "aasawwsddd",
+  "",
+  "aasawwwawassddsddd",
+  "aaawwawaaasasaddddddsddd",
+  "..",
+  "awwaawawwwwaawsssssssdsddddd",
+  "wwwwawawawaaawwsssdsdsdsdsdsds",
+  "aaasawdwwddsds",
+  "..awwaaddsds",
+  "wwawawawwwaaawwssdsdsdsdsdsdss",
+]

@@ -2,7 +2,7 @@
 import extra/term_ui as ui
 import ../app { App }
 import ../view
-import ./games { bare_winter }
+import ./games { bare_winter, racing_nights, valley_1_raid }
 import ./reading { Screen }
 import ./steps { Move, moves_in }
 
@@ -56,4 +56,20 @@ pub fn Player.play_night(edit self, keys: Str) -> Screen {
 pub fn Player.finish_night(edit self, keys: Str) -> Screen {
   _ = @play_night(keys)
   @press("\r")
+}
+
+// Two raids in valley 1 bring out its first lantern.
+pub fn night_3() -> Player {
+  var player = in_valley(1)
+  night_2 = player.press(valley_1_raid + to_next_night)
+  expect night_2.gauge("Alarm") == ["Alarm", "1→0", "0", "lanterns"]
+  _ = player.press("wawawawadsdsdsds" + to_next_night)
+  player
+}
+
+// The start of one of the `racing_nights`, counted from 1.
+pub fn racing_dusk(night: Int) -> Player {
+  var player = in_valley(1)
+  for keys in racing_nights[..night - 1] { _ = player.finish_night(keys) }
+  player
 }
