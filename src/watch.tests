@@ -3,7 +3,7 @@
 import random
 import ./helpers/checking { expect_watch, sleep_and_look }
 import ./helpers/games { paces_by_night, winning_nights }
-import ./helpers/playing { Player, in_valley, night_3, sleep_question, to_next_night }
+import ./helpers/playing { Player, in_valley, night_3, sleep_question, through, to_next_night }
 import ./helpers/steps { key_for }
 
 const bare = Valley.bare()
@@ -199,7 +199,7 @@ test "raids that are timed to miss the light bring out a second lantern" {
 
 test "a lantern stays in bed for the sake of a cave that isn't hers" {
   var player = in_valley(226)
-  nights = "wwawawwaawasdddsssdsds" + to_next_night + "wwwawawadsssdsds" + to_next_night
+  nights = through(["wwawawwaawasdddsssdsds", "wwwawawadsssdsds"])
   expect player.press(nights).gauge("Alarm") == ["Alarm", "2→1", "0", "lanterns"]
   (land, site) = (player.app.winter.valley, player.app.winter.team.site)
   unfair = Cave.all.filter(cave => Watch.post(land, site, [cave], 2, 60).size() == 0)

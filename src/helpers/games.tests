@@ -41,3 +41,13 @@ pub const racing_nights: List<Text> = [
   "..awwaaddsds",
   "wwawawawwwaaawwssdsdsdsdsdsdss",
 ]
+
+// In valley 1154, these nights get cave F searched, and move the camp onto an old photo's spot.
+pub const searching_nights: List<Text> = [
+  "ssssssssssssd wwwwwww a wwwww",
+  "sssdssssssssa wwwwwwwwwww",
+  "ssssdssssda wwww a wwww",
+]
+
+// This brings out the first lantern in valley 1.
+pub const two_raids: List<Text> = [valley_1_raid, "wawawawadsdsdsds"]

@@ -2,12 +2,15 @@
 import extra/term_ui as ui
 import ../app { App }
 import ../view
-import ./games { bare_winter, racing_nights, valley_1_raid }
+import ./games { bare_winter, racing_nights, two_raids }
 import ./reading { Screen }
 import ./steps { Move, moves_in }
 
 // Enter sleeps, skips the morning's replay, and goes on.
 pub const to_next_night = "\r\r\r"
+
+// The keys that play each of these nights and go on to the next. Each needs a step in it.
+pub fn through(nights: [Text]) -> Text { nights.map(keys => keys + to_next_night).join("") }
 
 // If she has taken no step, it asks first.
 pub const sleep_question = "Sleep through the night?"
@@ -58,12 +61,12 @@ pub fn Player.finish_night(edit self, keys: Str) -> Screen {
   @press("\r")
 }
 
-// Two raids in valley 1 bring out its first lantern.
+// The start of the night after the `two_raids`.
 pub fn night_3() -> Player {
   var player = in_valley(1)
-  night_2 = player.press(valley_1_raid + to_next_night)
+  night_2 = player.press(two_raids[0] + to_next_night)
   expect night_2.gauge("Alarm") == ["Alarm", "1→0", "0", "lanterns"]
-  _ = player.press("wawawawadsdsdsds" + to_next_night)
+  _ = player.press(two_raids[1] + to_next_night)
   player
 }
 
