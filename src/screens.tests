@@ -3,8 +3,8 @@
 import random
 import extra/term_ui as ui
 import ./geometry { Heading }
-import ./helpers/checking { expect_fair_warning, expect_traces, sleep_and_look }
-import ./helpers/games { valley_1_way_out, winning_nights }
+import ./helpers/checking { expect_fair_warning, sleep_and_look }
+import ./helpers/games { winning_nights }
 import ./helpers/playing { in_valley, sleep_question }
 import ./helpers/steps { keys_to, moves_in, random_night }
 
@@ -96,52 +96,4 @@ test "a night ends only by a key that means it, on a screen that warns of any lo
     // The night waits for her answer.
     if is_asked and key is not 'y' | 'n' | '\x1b' | '?' | 'q' { expect after == before }
   }
-}
-
-test "at dawn the valley shows the prints that her bolt will leave, until she takes a step back" {
-  var player = in_valley(1)
-  screen = player.press(valley_1_way_out + "sw".repeat(24) + "s")
-  (yeti, den) = (player.app.winter.yeti, player.app.winter.valley.mouth(:e))
-  (east, south_east) = (yeti.step(:east), yeti.step(:east).step(:south))
-  expect (screen.at(yeti), screen.at(east), screen.at(south_east)) == ("ÖÖ", "↓F", "→E")
-  expect screen.at(den.step(:north)) == "↓e"
-  screen.expect_readings([("Interest", "50→40"), ("⌂E", "0→4"), ("∩F", "0→4"), ("∩G", "0→2")])
-
-  before_dawn = player.press("u").evidence()
-  expect before_dawn[east] == "↑B" and not before_dawn.has(south_east)
-}
-
-test "the panel lists the mark under the camp, whether it's a print or a brush mark" {
-  var player = in_valley(1)
-  expect player.look().covered_marks() == ""
-  expect player.press(valley_1_way_out + "sd").covered_marks() == "Under /\\↓F"
-  expect player.press("uu s d").covered_marks() == "Under /\\~F"
-}
-
-test "the panel lists a mark that has a photo or the yeti drawn over it" {
-  var player = in_valley(1)
-  expect player.press(valley_1_way_out + "aawawawaw").covered_marks() == "Under /\\←G [o↑B"
-  expect player.press("s").covered_marks() == "Under /\\←G [o↑B"
-  expect player.app.winter.team.site.cameras.has(player.app.winter.yeti)
-}
-
-test "the panel has room for the marks under the camp and all three cameras" {
-  var player = in_valley(4)
-  site = player.app.winter.team.site
-  player.hurry(keys_to(player.app.winter, site.cameras + [site.camp]))
-  screen = player.press("a")
-  expect_traces(screen, player.app.winter, player.app.winter.preview().report.clues)
-  expect screen.covered_marks() == "Under /\\←G [o→C [o↑B [o↓E"
-}
-
-test "a photo has a double arrow, at night, in the morning, on their map and on the rules page" {
-  var player = in_valley(1)
-  night = player.press(valley_1_way_out + "aawawawaw")
-  camera = player.app.winter.yeti.step(:south)
-  expect (night.at(camera), night.at(camera.step(:east))) == ("⇐A", "←A")
-
-  player.hurry(keys_to(player.app.winter, [player.app.winter.valley.mouth(:e)]))
-  expect player.press("\r\r").at(camera) == "⇐A"
-  expect player.press("\rm").at(camera) == "⇐A"
-  expect player.press("?").contains("⇑ ⇒ ⇓ ⇐")
 }

@@ -1,8 +1,54 @@
 // What the valley shows at night, in the morning and on their map. src/paint.tests has its colors.
-import ./helpers/games { searching_nights }
-import ./helpers/playing { through }
+import ./helpers/games { bare_stroll, searching_nights, valley_1_way_out }
+import ./helpers/playing { in_bare_valley, in_valley, through, to_next_night }
 import ./helpers/reading { spot }
+import ./helpers/steps { keys_to }
 import ./main { last_screen }
+
+test "the screen shows every cave, and which is the den" {
+  expect in_bare_valley().press("d").contains(each("∩A", "∩B", "∩C", "∩D", "∩E", "∩F", "⌂G"))
+}
+
+test "rock and ice that a camera watches are marked, and not only by color" {
+  expect in_valley(3).look().contains(each("*:", "*="))
+}
+
+test "at dawn the valley shows the prints that her bolt will leave, until she takes a step back" {
+  var player = in_valley(1)
+  screen = player.press(valley_1_way_out + "sw".repeat(24) + "s")
+  (yeti, den) = (player.app.winter.yeti, player.app.winter.valley.mouth(:e))
+  (east, south_east) = (yeti.step(:east), yeti.step(:east).step(:south))
+  expect (screen.at(yeti), screen.at(east), screen.at(south_east)) == ("ÖÖ", "↓F", "→E")
+  expect screen.at(den.step(:north)) == "↓e"
+  screen.expect_readings([("Interest", "50→40"), ("⌂E", "0→4"), ("∩F", "0→4"), ("∩G", "0→2")])
+
+  before_dawn = player.press("u").evidence()
+  expect before_dawn[east] == "↑B" and not before_dawn.has(south_east)
+}
+
+test "a photo has a double arrow, at night, in the morning, on their map and on the rules page" {
+  var player = in_valley(1)
+  night = player.press(valley_1_way_out + "aawawawaw")
+  camera = player.app.winter.yeti.step(:south)
+  expect (night.at(camera), night.at(camera.step(:east))) == ("⇐A", "←A")
+
+  player.hurry(keys_to(player.app.winter, [player.app.winter.valley.mouth(:e)]))
+  expect player.press("\r\r").at(camera) == "⇐A"
+  expect player.press("\rm").at(camera) == "⇐A"
+  expect player.press("?").contains("⇑ ⇒ ⇓ ⇐")
+}
+
+test "the morning's map leaves out prints that they didn't reach" {
+  screen = in_bare_valley().press("ddaa\r\r")
+  expect screen.contains("They find nothing new") and not screen.contains("←")
+}
+
+test "their map has yesterday's clues, and none of tonight's prints" {
+  expect in_bare_valley().press("wwddddddddm").contains("with 0 clues")
+  expect not in_bare_valley().press("wwddddddddm").contains("↑")
+  screen = in_bare_valley().press(bare_stroll + to_next_night + "m")
+  expect screen.contains("with 9 clues") and screen.contains("⌂G" + "←G".repeat(9))
+}
 
 test "their map shows the camp over an old photo, which still counts, and shows once it moves on"
     with main {

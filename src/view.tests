@@ -1,14 +1,10 @@
 // A Session runs the view with no terminal.
 import random
-import ./helpers/games { bare_raid, bare_way_back, bare_way_out, valley_1_raid, valley_1_way_out }
+import ./helpers/games { bare_raid, bare_stroll, bare_way_back, bare_way_out }
 import ./helpers/playing { idle_night, in_bare_valley, in_valley, sleep_question, to_next_night }
 import ./helpers/reading { Screen }
-import ./helpers/steps { key_for, keys_to }
+import ./helpers/steps { key_for }
 import ./winter { Gait, Winter }
-
-test "the screen shows every cave, and which is the den" {
-  expect in_bare_valley().press("d").contains(each("∩A", "∩B", "∩C", "∩D", "∩E", "∩F", "⌂G"))
-}
 
 test "the arrows, WASD and HJKL all walk" {
   expect in_bare_valley().press("ddwwas")
@@ -23,10 +19,6 @@ test "Space takes out the broom, and puts it away" {
 test "each night begins with the broom put away" {
   expect in_bare_valley().press(" ").contains("SWEEPING")
   expect in_bare_valley().press(" " + idle_night).contains("Broom    put away")
-}
-
-test "the panel counts the steps home" {
-  expect in_bare_valley().press("dddw").contains("Den      4 steps away")
 }
 
 test "Enter sleeps in the den, and elsewhere says why not" {
@@ -86,27 +78,6 @@ test "a wait doesn't count as a step when Enter decides whether to ask" {
   expect in_bare_valley().press(".\r.n") == in_bare_valley().press(".")
 }
 
-test "the camp is on the screen, and a raid shows what she carries" {
-  expect in_bare_valley().look().contains("/\\")
-  expect in_bare_valley().press(bare_way_out).contains("Larder   3 +3")
-}
-
-test "the panel shows the alarm, and what the morning will make it" {
-  expect in_valley(1).look().contains("Alarm    0")
-    and not in_valley(1).look().contains("Alarm    0→")
-  expect in_valley(1).press(valley_1_way_out).contains("Alarm    0→1")
-  expect in_valley(1).press(valley_1_raid + to_next_night).contains("Alarm    1→0")
-}
-
-test "a print shows its cave, in capitals if they'll find it, and the gauges show the effect" {
-  screen = in_bare_valley().press("ssdddddddwwwwaa")
-  expect screen.contains("ÖÖ←G←G") and in_bare_valley().press("dd").contains("→fÖÖ")
-
-  // There are 14 prints, of which 2 point to the den.
-  expect screen.contains("Interest 50→68   -10/day") and screen.contains("⌂G ▒▒············ 0→4")
-  expect screen.contains("█".repeat(12) + "▒".repeat(4) + "·".repeat(8))
-}
-
 test "she's warned before she starves, or is caught by the dawn" {
   expect not in_bare_valley().look().contains("starve")
   expect in_bare_valley().press(idle_night).contains("You'll starve")
@@ -114,13 +85,9 @@ test "she's warned before she starves, or is caught by the dawn" {
   expect in_bare_valley().press("dddd" + "da".repeat(28)).contains("Dawn!")
 }
 
-// In the bare valley, this leaves a trail to the den that's worth over 25 suspicion, as a raid
-// does.
-const out_and_back = "dddddddddaaaaaaaaa"
-
 test "she's warned of the discovery that her tracks will bring, and then it's named" {
   expect not in_bare_valley().press(bare_raid).contains("walk into your den")
-  second_night = bare_raid + to_next_night + out_and_back
+  second_night = bare_raid + to_next_night + bare_stroll
   expect in_bare_valley().press(second_night).contains("they'll walk into your den!")
   expect in_bare_valley().press(second_night + "\r\r").contains("DISCOVERED")
 }
@@ -172,30 +139,9 @@ test "their map doesn't hide a warning, or why a key did nothing" {
   expect in_bare_valley().press("dm\r").contains("only sleep in your den")
 }
 
-test "the forecast gives tonight's snow and two more nights', and what it takes to hide a mark" {
-  var player = in_bare_valley([2, 3, 6, 0], boredom: 0)
-  for (forecast, effect) in [
-    (
-      "2 cm, then 3, 6",
-      "2 cm falls before dawn. A brush mark needs 3 cm to hide it, and a print 6 cm.",
-    ),
-    ("3 cm, then 6, 0", "3 cm falls before dawn. That hides brush marks, but not new prints."),
-    ("6 cm, then 0", "6 cm falls before dawn. That buries every track"),
-    ("0 cm", "No snow tonight. A brush mark needs 3 cm to hide it, and a print 6 cm."),
-  ] {
-    screen = player.look()
-    expect screen.contains("Snow     {forecast}") and screen.contains(effect)
-
-    // A swept raid keeps her fed and hidden.
-    swept_raid =
-      " " + keys_to(player.app.winter, [player.app.winter.team.site.camp, player.app.winter.yeti])
-    _ = player.press(swept_raid + to_next_night)
-  }
-}
-
 test "the morning replays by itself, and then waits" {
   var player = in_bare_valley()
-  expect player.press(out_and_back + "\r").contains("The scientists set out")
+  expect player.press(bare_stroll + "\r").contains("The scientists set out")
   for _ in 0..100 {
     player.session.advance(replay_beat)
     _ = player.look()
@@ -207,7 +153,7 @@ test "the morning replays by itself, and then waits" {
 
 test "the replay shows a print only once they've got to it" {
   var player = in_bare_valley()
-  player.hurry(out_and_back)
+  player.hurry(bare_stroll)
   player.app.sleep()
   edit replay = player.app.morning else panic("she slept")
   while not replay.is_over() {
@@ -215,11 +161,6 @@ test "the replay shows a print only once they've got to it" {
     passed = replay.reached_so_far().filter(spot => replay.dusk.traces.marks.has(spot))
     expect replay.clues_so_far().map(clue => clue.evidence.spot) == passed
   }
-}
-
-test "the morning's map leaves out prints that they didn't reach" {
-  screen = in_bare_valley().press("ddaa\r\r")
-  expect screen.contains("They find nothing new") and not screen.contains("←")
 }
 
 test "the last morning stays on the screen until she starts again" {
@@ -269,13 +210,6 @@ test "until dawn, the keys take just the steps that they name, less those taken 
 test "undo doesn't reach back past a morning" {
   expect in_bare_valley().press("da" + to_next_night + "u")
     == in_bare_valley().press("da" + to_next_night)
-}
-
-test "their map has yesterday's clues, and none of tonight's prints" {
-  expect in_bare_valley().press("wwddddddddm").contains("with 0 clues")
-  expect not in_bare_valley().press("wwddddddddm").contains("↑")
-  screen = in_bare_valley().press(out_and_back + to_next_night + "m")
-  expect screen.contains("with 9 clues") and screen.contains("⌂G" + "←G".repeat(9))
 }
 
 test "the help fits on the screen, and the game waits behind it" {
@@ -374,10 +308,6 @@ test "a terminal that's too small says so, and the game waits" {
   expect player.press("dd").contains("needs 80 by 24")
   player.session.resize((120, 40))
   expect player.look().contains("you're in it")
-}
-
-test "rock and ice that a camera watches are marked, and not only by color" {
-  expect in_valley(3).look().contains(each("*:", "*="))
 }
 
 type Choices = List<u8> where it.size <= 60

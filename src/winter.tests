@@ -1,4 +1,6 @@
-import ./helpers/games { bare_raid, bare_way_back, bare_way_out, bare_winter, paces_by_night }
+import ./helpers/games {
+  bare_raid, bare_stroll, bare_way_back, bare_way_out, bare_winter, paces_by_night,
+}
 import ./helpers/steps { Move, go, keys_to, make_move }
 import ./traces { Sign }
 
@@ -165,7 +167,7 @@ fn last_ending(is_hungry: Bool, is_tracked_home: Bool, is_bored: Bool) -> Ending
   _ = winter.sleep()
   winter.outlooks[1].boredom = if is_bored { 999 } else { 0 }
   if is_hungry { winter.larder = 1 }
-  if is_tracked_home { go(edit winter, "dddddddddaaaaaaaaa") }
+  if is_tracked_home { go(edit winter, bare_stroll) }
   report = winter.sleep()
   expect (report.entered == :g) == is_tracked_home and (winter.team.interest == 0) == is_bored
   winter.ending

@@ -17,7 +17,10 @@ pub const bare_way_out = "wwdddddddddd"
 pub const bare_way_back = "ssaaaaaaaaaa"
 pub const bare_raid = bare_way_out + bare_way_back
 
-// The same in valley 1, where the den is E, at (18, 15).
+// This leaves a trail to that den that's worth over 25 suspicion, as a raid does.
+pub const bare_stroll = "dddddddddaaaaaaaaa"
+
+// From valley 1's den to its first camp, and home. The den is E, at (18, 15).
 pub const valley_1_way_out = "wwawawawawa"
 pub const valley_1_way_back = "sdsdsdsdsds"
 pub const valley_1_raid = valley_1_way_out + valley_1_way_back
