@@ -1,29 +1,23 @@
-// How the bytes that a terminal sends are read as keys: arrows in pieces, and Backspace.
-import ./helpers/reading { Screen, spot }
+// Arrow keys whose bytes arrive apart, as they may over a slow link.
 import ./main { last_screen, play }
 
 with main
-
-// Expects her at this spot, with this much of the dark left.
-fn expect_yeti(screen: Screen, x: Int, y: Int, dark: Int) {
-  expect screen.at(spot(x, y)) == "ÖÖ" and screen.dark() == dark
-}
 
 test "an arrow whose bytes arrive apart steps its own way" {
   (last, x, y) = each(("A", 18, 13), ("B", 18, 15), ("C", 19, 14), ("D", 17, 14))
   middle = each("[", "O")
   (front, back) = each(("\x1b{middle}", "{last}"), ("\x1b", "{middle}{last}"))
-  expect_yeti(last_screen(1, ["\rw", front, back], pause: each(80ms, 300ms, 2s)), x, y, dark: 58)
+  last_screen(1, ["\rw", front, back], pause: each(80ms, 300ms, 2s)).expect_yeti(x, y, dark: 58)
 }
 
 test "a capital that doesn't end an arrow is still a letter" {
   screen = last_screen(1, [each("\rw", "\rw\x1b", "\rw["), "D"], pause: 300ms)
-  expect_yeti(screen, 19, 14, dark: 58)
+  screen.expect_yeti(19, 14, dark: 58)
 }
 
 test "an arrow whose last byte is late turns the rules' page, and Esc alone closes them" {
   expect last_screen(1, ["\x1b[", "C"], pause: 300ms).contains("THE NIGHT WATCH")
-  expect_yeti(last_screen(1, ["\x1b[", "C", "\x1b"], pause: 300ms), 18, 15, dark: 60)
+  last_screen(1, ["\x1b[", "C", "\x1b"], pause: 300ms).expect_yeti(18, 15, dark: 60)
 }
 
 test "on every screen, an arrow that arrives in pieces does just what a whole one does" {
@@ -109,12 +103,4 @@ test "however keys are spaced, just the arrows are read as arrows" (keys: List<T
 
   screens = play(1, typing)
   expect screens[screens.size - 1].text == last_screen(1, [plain]).text
-}
-
-test "Backspace undoes on a terminal that sends it as Ctrl-H" {
-  Env.vars["TERM"] = each("vt100", "xterm-256color")
-  expect_yeti(last_screen(1, ["\rw.", "\x08"]), 18, 14, dark: 59)
-  dusk = last_screen(1, ["\rw.", "\x08\x08"])
-  expect_yeti(dusk, 18, 15, dark: 60)
-  expect last_screen(1, ["\rw.", "\x08\x08\x08"]).text == dusk.text
 }

@@ -103,10 +103,3 @@ test "the scientists find just the new marks that lie where they walked" (seed: 
     expect game.team.notebook.clues.size == dusk.team.notebook.clues.size + report.clues.size
   }
 }
-
-test "if she leaves no evidence, the scientists do the same wherever she lives" (seed: u32) {
-  game = Winter.new(seed)
-  var first = Winter.begin(game.valley, :a, game.outlooks)
-  var second = Winter.begin(game.valley, :e, game.outlooks)
-  expect first.sleep() == second.sleep() and first.team.site == second.team.site
-}

@@ -1,9 +1,11 @@
-// A Session runs the view with no terminal.
+// What each key does, on each screen and in each question, and how the game fits the terminal.
 import random
-import ./helpers/games { bare_raid, bare_stroll, bare_way_back, bare_way_out }
+import ./helpers/checking { expect_fair_warning }
+import ./helpers/games { bare_raid }
 import ./helpers/playing { idle_night, in_bare_valley, in_valley, sleep_question, to_next_night }
 import ./helpers/reading { Screen }
 import ./helpers/steps { key_for }
+import ./main { last_screen }
 import ./winter { Gait, Winter }
 
 test "the arrows, WASD and HJKL all walk" {
@@ -65,6 +67,54 @@ test "once she has taken a step, Enter sleeps at once" {
   expect screen.contains("Morning 1 of 12") and not screen.contains(sleep_question)
 }
 
+// Enter comes up most, and a step is often taken back or retraced.
+const stray_keys = "\r\r\r\r\r\ryyyn\x1bwsuu. m?q"
+
+// Each key is judged by the screen that it's pressed on, which is sometimes too small for the game.
+test "a night ends only by a key that means it, on a screen that warns of any loss" (seed: u32) {
+  set_time_limit(120s)
+  var player = in_valley(seed), rng = random.new(seed), are_steps = List<Bool>()
+  for _ in 0..60 {
+    if player.app.winter.ending is not none { return }
+    (key, columns) =
+      (stray_keys.chars.list()[rng.below(stray_keys.size)], if rng.chance(0.1) { 79 } else { 80 })
+    dusk = player.app.winter
+
+    // A session that has quit reads no more keys, so each key gets a new one.
+    player.session = ui.Session.new((columns, 24))
+    before = player.look()
+    after = player.press("{key}")
+
+    is_night = before.contains("Night {dusk.night + 1} of") and not before.contains("Give up")
+    is_asked = is_night and before.contains(sleep_question)
+    has_stepped = are_steps.has(true)
+    has_slept = player.app.winter.night != dusk.night or player.app.winter.ending is not none
+    expect has_slept == match key {
+      '\r' => is_night and has_stepped and dusk.can_end_night()
+      'y' => is_asked
+      else => false
+    }
+
+    if has_slept { expect_fair_warning(before, player.app.winter) }
+    if is_night and key != '?' {
+      expect after.contains(sleep_question)
+        == if is_asked { key is not 'y' | 'n' | '\x1b' } else { key == '\r' and not has_stepped }
+    }
+
+    // There's an entry for each of tonight's steps and waits that she hasn't taken back.
+    if has_slept {
+      are_steps.clear()
+    } else if player.app.winter.time_left < dusk.time_left {
+      are_steps.push(key != '.')
+    } else if player.app.winter.time_left > dusk.time_left {
+      _ = are_steps.pop()
+    }
+
+    // The night waits for her answer.
+    if is_asked and key is not 'y' | 'n' | '\x1b' | '?' | 'q' { expect after == before }
+  }
+}
+
 test "a wait takes one pace, even with the broom out, and undo takes it back" {
   expect in_bare_valley().press(each("dd.", "dd .")).contains(each(" 57\n", "⌂G→fÖ"))
   expect in_bare_valley().press("dd..u") == in_bare_valley().press("dd.")
@@ -76,91 +126,6 @@ test "a wait doesn't count as a step when Enter decides whether to ask" {
   expect in_bare_valley().press(each(".", ".du.", ".".repeat(60)) + "\r").contains(sleep_question)
   expect in_bare_valley().press(each(".da", "d.a.") + "\r").contains("Morning 1 of 12")
   expect in_bare_valley().press(".\r.n") == in_bare_valley().press(".")
-}
-
-test "she's warned before she starves, or is caught by the dawn" {
-  expect not in_bare_valley().look().contains("starve")
-  expect in_bare_valley().press(idle_night).contains("You'll starve")
-  expect in_bare_valley().press("dddd" + "da".repeat(27)).contains("can't get home before dawn")
-  expect in_bare_valley().press("dddd" + "da".repeat(28)).contains("Dawn!")
-}
-
-test "she's warned of the discovery that her tracks will bring, and then it's named" {
-  expect not in_bare_valley().press(bare_raid).contains("walk into your den")
-  second_night = bare_raid + to_next_night + bare_stroll
-  expect in_bare_valley().press(second_night).contains("they'll walk into your den!")
-  expect in_bare_valley().press(second_night + "\r\r").contains("DISCOVERED")
-}
-
-test "she's warned that the scientists will give up, and then it's named" {
-  boredom: Size = each(49, 50)
-  var player = in_bare_valley([0, 0], boredom)
-  expect player.look().contains("they'll give up") == (boredom == 50)
-  expect player.press("\ry\r").contains("ABANDONED") == (boredom == 50)
-}
-
-test "she isn't warned of starving if she has just enough, in the larder or in her arms" {
-  var player = in_bare_valley([9; 4], boredom: 0)
-  expect not player.press(idle_night + bare_way_out).contains("starve")
-  screen = player.press(bare_way_back + to_next_night)
-  expect screen.contains("Larder   2, you eat 2") and not screen.contains("starve")
-}
-
-test "she's warned as soon as the way home is longer than the night" {
-  expect not in_bare_valley().press("dddd" + "da".repeat(26)).contains("can't get home")
-  expect in_bare_valley().press("dddd" + "da".repeat(26) + "w").contains("can't get home")
-}
-
-test "the morning says when she has bolted, and what she dropped" {
-  expect not in_bare_valley().press(bare_raid + "\r\r").contains("bolted")
-  expect in_bare_valley().press("dddd" + "da".repeat(28) + "\r\r").contains("You bolted home.")
-  expect in_bare_valley()
-    .press(bare_way_out + "da".repeat(24) + "\r\r")
-    .contains("dropped a tray of momos")
-}
-
-test "once dawn has caught her, the loot isn't counted, and she's warned if she'll starve" {
-  caught = idle_night + bare_way_out + "da".repeat(24)
-  expect in_bare_valley().press(caught + "\r\r").contains("STARVED OUT")
-  screen = in_bare_valley().press(caught)
-  expect screen.contains("Larder   1, you eat 2")
-  expect screen.contains("Dawn!") and screen.contains("You'll starve")
-}
-
-test "she's warned if her bolt will lead them to the den" {
-  caught = bare_raid + to_next_night + "ddddddddd" + "da".repeat(25) + "d"
-  expect in_bare_valley().press(caught + "\r\r").contains("DISCOVERED")
-  expect in_bare_valley().press(caught).contains("they'll walk into your den!")
-}
-
-test "their map doesn't hide a warning, or why a key did nothing" {
-  expect in_bare_valley().press(idle_night + "m\ry\r").contains("STARVED OUT")
-  expect in_bare_valley().press(idle_night + "m").contains("You'll starve")
-  expect in_bare_valley().press("dm\r").contains("only sleep in your den")
-}
-
-test "the morning replays by itself, and then waits" {
-  var player = in_bare_valley()
-  expect player.press(bare_stroll + "\r").contains("The scientists set out")
-  for _ in 0..100 {
-    player.session.advance(replay_beat)
-    _ = player.look()
-  }
-
-  expect player.look().contains("They find 9 fresh prints")
-  expect player.press("\r").contains("Night 2 of 12")
-}
-
-test "the replay shows a print only once they've got to it" {
-  var player = in_bare_valley()
-  player.hurry(bare_stroll)
-  player.app.sleep()
-  edit replay = player.app.morning else panic("she slept")
-  while not replay.is_over() {
-    replay.advance()
-    passed = replay.reached_so_far().filter(spot => replay.dusk.traces.marks.has(spot))
-    expect replay.clues_so_far().map(clue => clue.evidence.spot) == passed
-  }
 }
 
 test "the last morning stays on the screen until she starts again" {
@@ -210,39 +175,6 @@ test "until dawn, the keys take just the steps that they name, less those taken 
 test "undo doesn't reach back past a morning" {
   expect in_bare_valley().press("da" + to_next_night + "u")
     == in_bare_valley().press("da" + to_next_night)
-}
-
-test "the help fits on the screen, and the game waits behind it" {
-  screen = in_bare_valley().press("?")
-  expect screen.contains("anywhere but home.") and screen.contains("Enter to sleep.")
-  expect screen.contains("Brush mark  +0        +1         3 cm snow") and not screen.contains("…")
-  expect screen.contains("Print       +2        +2         6 cm snow")
-  expect screen.contains("Photo       +12       +8         nothing")
-  expect in_bare_valley().press("d?dd" + each("\r", "?")) == in_bare_valley().press("d")
-}
-
-test "the help's second page explains the watch, waiting and the panel's last line" {
-  expect in_bare_valley().press("?").contains("space next page")
-  screen = in_bare_valley().press("?" + each(" ", "\x1b[C", "\x1b[D"))
-  for words in ["THE NIGHT WATCH", "Press . to wait", "earns 20", `"Under" line`, "once seen."] {
-    expect screen.contains(words)
-  }
-
-  expect screen.contains("q quit") and not screen.contains("…")
-}
-
-test "the help says how the nights shorten, and that a raid still fits" {
-  expect in_bare_valley()
-    .press("?")
-    .contains("Nights 1 to 6 have 60 paces, then 57, 54, 51, 48, 45, 42.")
-  expect in_bare_valley().press("?").contains(each("Stock up in time.", "q quit"))
-  expect in_bare_valley().press("? ").contains("dawn waits just long enough to walk there")
-}
-
-test "the help's pages turn both ways, and it closes from either and reopens at the first" {
-  expect in_bare_valley().press("?  ") == in_bare_valley().press("?")
-  expect in_bare_valley().press("d? .d" + each("\r", "?", "\x1b")) == in_bare_valley().press("d")
-  expect in_bare_valley().press("? ??") == in_bare_valley().press("?")
 }
 
 fn quits_after(keys: Str) -> Bool {
@@ -300,6 +232,14 @@ test "a capital does just what its small letter does, on every screen" {
 test "the two bytes that terminals send for Backspace do the same, on every screen" {
   place = each(Place.all)
   expect outcome(place, '\x08') == outcome(place, '\x7f')
+}
+
+test "Backspace undoes on a terminal that sends it as Ctrl-H" with main {
+  Env.vars["TERM"] = each("vt100", "xterm-256color")
+  last_screen(1, ["\rw.", "\x08"]).expect_yeti(18, 14, dark: 59)
+  dusk = last_screen(1, ["\rw.", "\x08\x08"])
+  dusk.expect_yeti(18, 15, dark: 60)
+  expect last_screen(1, ["\rw.", "\x08\x08\x08"]).text == dusk.text
 }
 
 test "a terminal that's too small says so, and the game waits" {

@@ -1,3 +1,4 @@
+// The rules of a night and its morning, with no screen.
 import ./helpers/games {
   bare_raid, bare_stroll, bare_way_back, bare_way_out, bare_winter, paces_by_night,
 }
@@ -321,6 +322,13 @@ test "every night has an unseen raid from every unsearched cave, however high th
     winter.raid_unseen()
     _ = winter.sleep()
   }
+}
+
+test "if she leaves no evidence, the scientists do the same wherever she lives" (seed: u32) {
+  game = Winter.new(seed)
+  var first = Winter.begin(game.valley, :a, game.outlooks)
+  var second = Winter.begin(game.valley, :e, game.outlooks)
+  expect first.sleep() == second.sleep() and first.team.site == second.team.site
 }
 
 test "with the same evidence, the scientists do the same wherever she lives" (seed: u32) {

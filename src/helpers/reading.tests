@@ -132,3 +132,8 @@ pub fn Screen.covered_marks(self) -> Text { @panel_line(valley.height - 1) }
 pub fn Screen.expect_readings(self, readings: [(Str, Str)]) {
   for (name, reading) in readings { expect @gauge(name).has(reading) }
 }
+
+// Expects her at this spot, with this much of the dark left.
+pub fn Screen.expect_yeti(self, x: Int, y: Int, dark: Int) {
+  expect @at(spot(x, y)) == "ÖÖ" and @dark() == dark
+}
