@@ -15,6 +15,11 @@ test "a capital that doesn't end an arrow is still a letter" {
   screen.expect_yeti(19, 14, dark: 58)
 }
 
+test "Ctrl-Left does nothing if it arrives whole, but if it's split its D is read as a capital" {
+  last_screen(1, ["\rw", "\x1b[1;5D"]).expect_yeti(18, 14, dark: 59)
+  last_screen(1, ["\rw", "\x1b[", "1;5D"], pause: 300ms).expect_yeti(19, 14, dark: 58)
+}
+
 test "an arrow whose last byte is late turns the rules' page, and Esc alone closes them" {
   expect last_screen(1, ["\x1b[", "C"], pause: 300ms).contains("THE NIGHT WATCH")
   last_screen(1, ["\x1b[", "C", "\x1b"], pause: 300ms).expect_yeti(18, 15, dark: 60)

@@ -26,3 +26,8 @@ test "it says so if there's no terminal" {
   Terminal.attached = false
   expect main() == 1 and Log.lines.any(line => line.contains("can't use the terminal"))
 }
+
+test "a seed that isn't a valley's number is refused" {
+  Env.arguments = ["--seed", each("x", "4294967296")]
+  expect main() == 2 and Log.lines.any(line => line.contains("--seed"))
+}

@@ -29,6 +29,31 @@ test "a photo doesn't look like a print, with color or without" {
   expect main.main() == 0 and has_shown("⇐A←A")
 }
 
+// Each row has a spot, its glyph, its (ink, paper) with 256 colors and with 16, and whether it's
+// lit.
+const sighting_colors = [
+  (spot(17, 12), "ÖÖ", (19, 228), (4, 11), true),
+  (spot(17, 11), "☼↓", (130, 220), (5, 11), true),
+  (spot(18, 11), "⇑C", (90, 228), (5, 11), true),
+  (spot(17, 13), "↓E", (160, 226), (1, 11), true),
+  (spot(15, 11), "==", (74, 228), (12, 11), true),
+  (spot(16, 12), "/\\", (16, 228), (0, 11), true),
+  (spot(18, 14), "↓E", (160, 218), (1, 10), false),
+]
+
+test "each thing in the light has its own colors, with 256 and with 16" {
+  has_256 = each(true, false)
+  Env.vars["TERM"] = if has_256 { "xterm-256color" } else { "xterm" }
+  screen = last_screen(1, ["\r", through(two_raids), "wwaw"])
+  expect screen.contains("You've been seen!")
+  squares = screen.squares()
+  for (place, glyph, with_256, with_16, is_lit) in sighting_colors {
+    look = squares[place].look
+    expect squares[place].glyph == glyph and look.is_reversed == is_lit
+    expect (look.ink, look.paper) == if has_256 { with_256 } else { with_16 }
+  }
+}
+
 // These have 16 colors, as long as COLORTERM, TMUX and NO_COLOR aren't set.
 const plain_terminals: List<Text> = ["xterm", "screen", "linux"]
 

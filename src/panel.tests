@@ -1,7 +1,10 @@
 // The panel's gauges, and the marks that it lists.
 import ./helpers/checking { expect_traces }
 import ./helpers/games { bare_way_out, valley_1_raid, valley_1_way_out }
-import ./helpers/playing { in_bare_valley, in_valley, to_next_night }
+import ./helpers/playing {
+  in_bare_valley, in_valley, night_3, racing_dusk, searching_morning, to_next_night,
+}
+import ./helpers/reading { Screen }
 import ./helpers/steps { keys_to }
 
 test "the panel counts the steps home" {
@@ -48,6 +51,38 @@ test "the panel shows the alarm, and what the morning will make it" {
     and not in_valley(1).look().contains("Alarm    0→")
   expect in_valley(1).press(valley_1_way_out).contains("Alarm    0→1")
   expect in_valley(1).press(valley_1_raid + to_next_night).contains("Alarm    1→0")
+}
+
+test "the morning's panel has no dark, broom, snow or lanterns" {
+  morning = searching_morning(2)
+  expect List.filled_by(6, line => morning.panel_line(line))
+    == ["", "Den      z z Z", "", "Larder   3", "", ""]
+  expect morning.gauge("Alarm") == ["Alarm", "1→2"] and morning.gauge("∩F").last() == "20→57"
+}
+
+const red = 1
+const green = 2
+const blue = 4
+
+// The colors of the filled cells of the bar on this line.
+fn bar_inks(screen: Screen, line: Int) -> Set<Int> {
+  Set.of(
+    screen.panel_cells(line).filter(cell => cell.symbol is '█' | '▒').map(cell => cell.look.ink)
+  )
+}
+
+test "the interest's bar turns red when the morning would leave less than 25" {
+  (enough, low) = (night_3().look(), racing_dusk(4).look())
+  expect enough.gauge("Interest")[1] == "47→25" and bar_inks(enough, 7) == Set.of([green])
+  expect low.gauge("Interest")[1] == "45→22" and bar_inks(low, 7) == Set.of([red])
+}
+
+test "the dark's bar turns red once she can't get home" {
+  var player = in_valley(1)
+  enough = player.press("ww" + ".".repeat(56))
+  expect enough.dark() == 2 and bar_inks(enough, 0) == Set.of([blue])
+  late = player.press(".")
+  expect late.dark() == 1 and bar_inks(late, 0) == Set.of([red])
 }
 
 test "the panel lists the mark under the camp, whether it's a print or a brush mark" {

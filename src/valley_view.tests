@@ -1,6 +1,6 @@
 // What the valley shows at night, in the morning and on their map. src/paint.tests has its colors.
 import ./helpers/games { bare_stroll, searching_nights, valley_1_way_out }
-import ./helpers/playing { in_bare_valley, in_valley, through, to_next_night }
+import ./helpers/playing { in_bare_valley, in_valley, searching_morning, through, to_next_night }
 import ./helpers/reading { spot }
 import ./helpers/steps { keys_to }
 import ./main { last_screen }
@@ -41,6 +41,12 @@ test "a photo has a double arrow, at night, in the morning, on their map and on 
 test "the morning's map leaves out prints that they didn't reach" {
   screen = in_bare_valley().press("ddaa\r\r")
   expect screen.contains("They find nothing new") and not screen.contains("←")
+}
+
+test "the search party stands beside the cave that it searches, which is crossed off the next day" {
+  (searching, after) = (searching_morning(2), searching_morning(3))
+  expect searching.at(spot(11, 14)) == "@@" and searching.at(spot(11, 15)) == "∩F"
+  expect not after.contains("@@") and after.at(spot(11, 15)) == "×F"
 }
 
 test "their map has yesterday's clues, and none of tonight's prints" {

@@ -136,6 +136,15 @@ test "the last morning stays on the screen until she starts again" {
   expect in_bare_valley().press(lost + "n").contains("valley 2 ")
 }
 
+test "the valley after the last one is valley 0" {
+  var player = in_valley(4294967295)
+  expect player.press(idle_night.repeat(2)).contains("STARVED OUT")
+  next = player.press("n")
+  expect next.contains("valley 0 ")
+    and next.contains("Night 1 of 12")
+    and next == in_valley(0).look()
+}
+
 test "undo takes back steps, with their prints, photos and loot" {
   there = "wwwdddsddddddd"
   expect in_bare_valley().press(there).contains("You've stolen")
@@ -248,6 +257,14 @@ test "a terminal that's too small says so, and the game waits" {
   expect player.press("dd").contains("needs 80 by 24")
   player.session.resize((120, 40))
   expect player.look().contains("you're in it")
+}
+
+test "a larger terminal has the same text, in its middle" {
+  var player = in_valley(1)
+  usual = player.look().text.trim_end().lines().map(line => "{line}")
+  player.session.resize((100, 30))
+  moved = usual.map(line => "\n" + (" ".repeat(10) + line).trim_end()).join("")
+  expect player.look().text.trim_end() == "\n\n" + moved
 }
 
 type Choices = List<u8> where it.size <= 60

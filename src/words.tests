@@ -1,6 +1,8 @@
 // The warnings at night, and the news in the morning.
-import ./helpers/games { bare_raid, bare_stroll, bare_way_back, bare_way_out }
-import ./helpers/playing { idle_night, in_bare_valley, to_next_night }
+import ./helpers/games { bare_raid, bare_stroll, bare_way_back, bare_way_out, racing_nights }
+import ./helpers/playing {
+  idle_night, in_bare_valley, in_valley, racing_dusk, searching_morning, to_next_night,
+}
 
 test "she's warned before she starves, or is caught by the dawn" {
   expect not in_bare_valley().look().contains("starve")
@@ -61,4 +63,22 @@ test "the morning says when she has bolted, and what she dropped" {
   expect in_bare_valley()
     .press(bare_way_out + "da".repeat(24) + "\r\r")
     .contains("dropped a tray of momos")
+}
+
+test "the camp gossips, until their interest is low" {
+  var player = racing_dusk(3)
+  expect player.play_night(racing_nights[2]).contains("The student has named you Margaret.")
+  _ = player.press("\r")
+  morning = player.play_night("")
+  expect morning.gauge("Interest")[1] == "45→22"
+  expect morning.contains("Someone is reading the bus timetable aloud.")
+}
+
+test "they play cards on a morning that brings them nothing" {
+  expect in_valley(1).play_night("").contains("They play cards, and nobody mentions yetis.")
+}
+
+test "the morning says when her den is their likeliest cave" {
+  expect searching_morning(3)
+    .contains("Professor Holt draws a ring around cave B. That's your cave.")
 }

@@ -2,7 +2,7 @@
 import extra/term_ui as ui
 import ../app { App }
 import ../view
-import ./games { bare_winter, racing_nights, two_raids }
+import ./games { bare_winter, racing_nights, searching_nights, two_raids }
 import ./reading { Screen }
 import ./steps { Move, moves_in }
 
@@ -75,4 +75,11 @@ pub fn racing_dusk(night: Int) -> Player {
   var player = in_valley(1)
   for keys in racing_nights[..night - 1] { _ = player.finish_night(keys) }
   player
+}
+
+// The morning after one of the `searching_nights`, counted from 1.
+pub fn searching_morning(night: Int) -> Screen {
+  var player = in_valley(1154)
+  for keys in searching_nights[..night - 1] { _ = player.finish_night(keys) }
+  player.play_night(searching_nights[night - 1])
 }
