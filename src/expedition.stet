@@ -19,6 +19,9 @@ pub const stamina = 10
 // The interest that it earns if the watch has seen her.
 pub const sighting_interest = 20
 
+// Whether they're close to going home.
+pub fn is_low_interest(interest: Int) -> Bool { interest < max_interest / 4 }
+
 // One morning's work. `reached` is in the order that they got there.
 pub data Report { reached: List<Spot>, clues: List<Clue>, entered: Cave? }
 

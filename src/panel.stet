@@ -1,17 +1,154 @@
 // The gauges beside the valley: the yeti's night above, and the scientists' state of mind below.
+import colors { ColorSupport }
 import extra/tui { Color, Frame, Run, Style }
 import ./almanac { longest_night }
-import ./expedition { certainty, max_interest }
+import ./expedition { certainty, is_low_interest, max_interest }
+import ./morning { Morning }
 import ./notebook { Clue }
 import ./valley { Cave }
-import ./winter { Gait, Winter, appetite }
+import ./valley_view
+import ./winter { Gait, Preview, Winter, appetite }
 
 pub const width = 25
 
 const label_style = Style { dim: true }
 const forecast_nights = 3
 
+type Line = List<Run>
+
+const blank: Line = []
+
+// The night's panel, from top to bottom. It's just as tall as the valley.
+pub fn draw_night(
+  edit frame: Frame,
+  palette: ColorSupport,
+  game: Winter,
+  preview: Preview,
+  gait: Gait,
+) {
+  steps_home = game.way_home().size
+  var lines: List<Line> = [
+    dark_line(game, steps_home),
+    den_line(steps_home),
+    broom_line(gait),
+    larder_line(game),
+    snow_line(game),
+    sighting_line(valley_view.sighting_mark(palette, game, preview)),
+    interest_line(game, preview.interest),
+    interest_bar(game, preview.interest),
+    alarm_line(game.alarm, game.next_alarm(), game.watch.size().with_noun("lantern", "lanterns")),
+    suspicion_heading(),
+  ]
+  for cave in Cave.all { lines.push(cave_line(game, cave, preview.report.clues)) }
+  lines.push(covered_marks_line(valley_view.covered_marks(palette, game, preview)))
+  draw(edit frame, lines)
+}
+
+// The morning's panel, from top to bottom. The blanks keep each line where it is at night. `after`
+// is the game after the morning, whose interest and alarm show once the replay is over.
+pub fn draw_morning(edit frame: Frame, replay: Morning, after: Winter) {
+  (game, clues) = (replay.dusk, replay.clues_so_far())
+  so_far = if replay.is_over() { after } else { game }
+  var lines: List<Line> = [
+    blank,
+    labeled("Den", "z z Z"),
+    blank,
+    labeled("Larder", "{after.larder}"),
+    blank,
+    blank,
+    interest_line(game, so_far.team.interest),
+    interest_bar(game, so_far.team.interest),
+    alarm_line(game.alarm, so_far.alarm, lanterns: ""),
+    suspicion_heading(),
+  ]
+  for cave in Cave.all { lines.push(cave_line(game, cave, clues)) }
+  draw(edit frame, lines)
+}
+
+fn draw(edit frame: Frame, lines: [Line]) {
+  for row, line in lines { frame.put_row(0, row, line) }
+}
+
+fn dark_line(game: Winter, steps_home: Int) -> Line {
+  spare_time = game.time_left - steps_home
+  color: Color = if spare_time < 0 { :red } else { :blue }
+  dark = bar(spare_time.clamp(0, longest_night), game.time_left, longest_night, 12, color)
+  [label("Dark")] + dark + [Run { text: " {game.time_left}" }]
+}
+
+fn den_line(steps_home: Int) -> Line {
+  if steps_home == 0 { return labeled("Den", "you're in it") }
+  labeled("Den", "{steps_home.with_noun("step", "steps")} away")
+}
+
+fn broom_line(gait: Gait) -> Line {
+  match gait {
+    :walking => labeled("Broom", "put away")
+    :sweeping => [label("Broom"), Run { text: "SWEEPING", style: Style { reverse: true } }]
+  }
+}
+
+fn larder_line(game: Winter) -> Line {
+  loot = if game.loot() > 0 { " +{game.loot()}" } else { "" }
+  labeled("Larder", "{game.larder}{loot}, you eat {appetite}")
+}
+
+fn snow_line(game: Winter) -> Line {
+  snowfalls =
+    game.outlooks[game.night..].first_items(forecast_nights).map(each => "{each.snowfall}")
+  later = if snowfalls.size > 1 { ", then {snowfalls[1..].join(", ")}" } else { "" }
+  labeled("Snow", "{snowfalls[0]} cm{later}")
+}
+
+fn sighting_line(mark: Run?) -> Line {
+  if mark is some(shown) { [label("Seen on"), shown] } else { blank }
+}
+
+fn interest_line(game: Winter, next: Int) -> Line {
+  boredom = Run { text: "-{game.tonight().boredom}/day", style: label_style }
+  labeled("Interest", change(game.team.interest, next).pad_end(8)) + [boredom]
+}
+
+fn interest_bar(game: Winter, next: Int) -> Line {
+  color: Color = if is_low_interest(next) { :red } else { :green }
+  bar(game.team.interest, next, max_interest, width - 1, color)
+}
+
+fn alarm_line(now: Int, next: Int, lanterns: Str) -> Line {
+  labeled("Alarm", change(now, next).pad_end(6) + lanterns)
+}
+
+fn suspicion_heading() -> Line {
+  [Run { text: "Suspicion (search at {certainty})", style: label_style }]
+}
+
+// A cave's suspicion, and where these new clues would leave it.
+fn cave_line(game: Winter, cave: Cave, clues: [Clue]) -> Line {
+  (notes, is_den) = (game.team.notebook, cave == game.den)
+  color: Color = if is_den { :red } else { :yellow }
+  name = Run {
+    text: "{if is_den { "⌂" } else { "∩" }}{cave.letter} ",
+    style: Style { color, bold: is_den },
+  }
+
+  if notes.ruled_out.has(cave) { return [name, Run { text: "searched", style: label_style }] }
+
+  now = notes.suspicion(cave)
+  next = now + notebook.weight_on(cave, clues)
+  [name] + bar(now, next, certainty, 14, color) + [Run { text: " {change(now, next)}" }]
+}
+
+// Lists each (landmark, mark). The camp and three cameras just fill the line.
+fn covered_marks_line(covered: [(Run, Run)]) -> Line {
+  if covered.is_empty() { return blank }
+  var line: Line = [Run { text: "Under", style: label_style }]
+  for (landmark, mark) in covered { line.extend([Run { text: " " }, landmark, mark]) }
+  line
+}
+
 fn label(text: Str) -> Run { Run { text: text.pad_end(9), style: label_style } }
+
+fn labeled(name: Str, text: Str) -> Line { [label(name), Run { text }] }
 
 // A bar that's solid up to the smaller of `now` and `next`, and shaded from there to the larger.
 // Any amount at all shows, and a bar is only full at `full`.
@@ -37,95 +174,4 @@ test bar_cells {
 
 fn change(now: Int, next: Int) -> Text {
   if now == next { "{now}" } else { "{now}→{next}" }
-}
-
-pub fn draw_yeti(edit frame: Frame, game: Winter, gait: Gait) {
-  steps_home = game.way_home().size
-  spare_time = game.time_left - steps_home
-  dark = bar(
-    spare_time.clamp(0, longest_night),
-    game.time_left,
-    longest_night,
-    12,
-    if spare_time < 0 { :red } else { :blue },
-  )
-  home = if game.is_home() {
-    "you're in it"
-  } else {
-    "{steps_home.with_noun("step", "steps")} away"
-  }
-
-  broom = if gait is :sweeping {
-    Run { text: "SWEEPING", style: Style { reverse: true } }
-  } else {
-    Run { text: "put away" }
-  }
-
-  loot = if game.loot() > 0 { " +{game.loot()}" } else { "" }
-  snowfalls =
-    game.outlooks[game.night..].first_items(forecast_nights).map(each => "{each.snowfall}")
-  later = if snowfalls.size > 1 { ", then {snowfalls[1..].join(", ")}" } else { "" }
-
-  frame.put_row(0, 0, [label("Dark")] + dark + [Run { text: " {game.time_left}" }])
-  frame.put_row(0, 1, [label("Den"), Run { text: home }])
-  frame.put_row(0, 2, [label("Broom"), broom])
-  frame.put_row(0, 3, [label("Larder"), Run { text: "{game.larder}{loot}, you eat {appetite}" }])
-  frame.put_row(0, 4, [label("Snow"), Run { text: "{snowfalls[0]} cm{later}" }])
-}
-
-pub fn draw_sighting(edit frame: Frame, mark: Run) { frame.put_row(0, 5, [label("Seen on"), mark]) }
-
-pub fn draw_sleeper(edit frame: Frame, larder: Int) {
-  frame.put_row(0, 1, [label("Den"), Run { text: "z z Z" }])
-  frame.put_row(0, 3, [label("Larder"), Run { text: "{larder}" }])
-}
-
-// Shows where the scientists stand in `game`, and where these clues and this `interest` would leave
-// them.
-pub fn draw_team(edit frame: Frame, game: Winter, clues: [Clue], interest: Int) {
-  (team, den) = (game.team, game.den)
-  boredom = Run { text: "-{game.tonight().boredom}/day", style: label_style }
-  frame.put_row(0, 6, [
-    label("Interest"),
-    Run { text: change(team.interest, interest).pad_end(8) },
-    boredom,
-  ])
-  mood: Color = if interest < max_interest / 4 { :red } else { :green }
-  frame.put_row(0, 7, bar(team.interest, interest, max_interest, width - 1, mood))
-
-  frame.put(0, 9, "Suspicion (search at {certainty})", label_style)
-  for index, cave in Cave.all {
-    color: Color = if cave == den { :red } else { :yellow }
-    name = Run {
-      text: "{if cave == den { "⌂" } else { "∩" }}{cave.letter} ",
-      style: Style { color, bold: cave == den },
-    }
-
-    now = team.notebook.suspicion(cave)
-    next = now + notebook.weight_on(cave, clues)
-    gauge = if team.notebook.ruled_out.has(cave) {
-      [Run { text: "searched", style: label_style }] + List<Run>()
-    } else {
-      bar(now, next, certainty, 14, color) + [Run { text: " {change(now, next)}" }]
-    }
-
-    frame.put_row(0, 10 + index, [name] + gauge)
-  }
-}
-
-pub fn draw_alarm(edit frame: Frame, now: Int, next: Int) {
-  frame.put_row(0, 8, [label("Alarm"), Run { text: change(now, next) }])
-}
-
-// This shares the alarm's line.
-pub fn draw_lanterns(edit frame: Frame, count: Int) {
-  frame.put(15, 8, count.with_noun("lantern", "lanterns"), Style {})
-}
-
-// Lists each (landmark, mark) on the last line. The camp and three cameras just fill it.
-pub fn draw_covered_marks(edit frame: Frame, covered: [(Run, Run)]) {
-  if covered.is_empty() { return }
-  var line: List<Run> = [Run { text: "Under", style: label_style }]
-  for (landmark, mark) in covered { line.extend([Run { text: " " }, landmark, mark]) }
-  frame.put_row(0, 17, line)
 }

@@ -45,7 +45,7 @@ fn roam(edit game: Winter, edit diary: List<Entry>, edit rng: Rng) {
 // Whether they could have walked to every spot from the camp or a sighting, without leaving the
 // spots they list.
 fn is_one_walk(dusk: Winter, report: Report) -> Bool {
-  var walked = [dusk.team.site.camp] + List<Spot>(), done = 0
+  var walked: List<Spot> = [dusk.team.site.camp], done = 0
   if dusk.sighting is some(sighting) { walked.push_unique(sighting.spot) }
   while done < walked.size {
     for heading in Heading.all {

@@ -118,17 +118,7 @@ fn night_screen(app: App, palette: ColorSupport) {
     } else {
       valley_view.draw_night(edit frame, palette, game, preview, app.gait)
     },
-    (edit frame) => {
-      panel.draw_yeti(edit frame, game, app.gait)
-      if valley_view.sighting_mark(palette, game, preview) is some(mark) {
-        panel.draw_sighting(edit frame, mark)
-      }
-
-      panel.draw_team(edit frame, game, preview.report.clues, preview.interest)
-      panel.draw_alarm(edit frame, game.alarm, game.next_alarm())
-      panel.draw_lanterns(edit frame, game.watch.size())
-      panel.draw_covered_marks(edit frame, valley_view.covered_marks(palette, game, preview))
-    },
+    (edit frame) => panel.draw_night(edit frame, palette, game, preview, app.gait),
   )
 
   // Every key still works while the map is up, so it only takes the weather's line.
@@ -172,16 +162,11 @@ fn sleep_question_keys(edit app: App) {
 
 fn morning_screen(app: App, replay: Morning, palette: ColorSupport) {
   (dusk, dawn) = (replay.dusk, app.winter)
-  so_far = if replay.is_over() { dawn } else { dusk }
   board(
     app.seed,
     "Morning {dusk.night + 1} of {dusk.outlooks.size}",
     (edit frame) => valley_view.draw_morning(edit frame, palette, replay),
-    (edit frame) => {
-      panel.draw_sleeper(edit frame, dawn.larder)
-      panel.draw_team(edit frame, dusk, replay.clues_so_far(), so_far.team.interest)
-      panel.draw_alarm(edit frame, dusk.alarm, so_far.alarm)
-    },
+    (edit frame) => panel.draw_morning(edit frame, replay, dawn),
   )
 
   if not replay.is_over() { return ui.label("The scientists set out...") }

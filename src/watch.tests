@@ -63,7 +63,7 @@ fn light_by_pace(land: Valley, site: Site, lanterns: Int) -> List<Set<Spot>> {
   var light = List.filled(61, Set<Spot>())
   for camera in site.cameras.sorted_by(each => 100 * each.x + each.y)[..lanterns] {
     out = land.path(site.camp, camera)
-    var walk = [site.camp] + List<Spot>()
+    var walk: List<Spot> = [site.camp]
     while walk.size < light.size { walk += out + out.reversed()[1..] + [site.camp] }
     for paces, edit lit in light {
       for near in with_neighbors(land, walk[paces]) { lit.extend(with_neighbors(land, near)) }

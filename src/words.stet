@@ -114,7 +114,7 @@ pub fn camp_news(dusk: Winter, report: Report, dawn: Winter) -> Text {
     return "Professor Holt draws a ring around cave {dawn.den.letter}. That's your cave."
   }
 
-  if dawn.team.interest < expedition.max_interest / 4 {
+  if expedition.is_low_interest(dawn.team.interest) {
     return "Someone is reading the bus timetable aloud."
   }
 
