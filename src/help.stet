@@ -6,8 +6,8 @@ import ./almanac
 import ./expedition
 import ./notebook { interest_in, weight_of }
 import ./traces { Sign }
-import ./valley_view
-import ./watch { alarm_per_lantern }
+import ./valley_view { Swatch }
+import ./watch { alarm_per_lantern, light_range }
 import ./winter
 
 const portrait = [
@@ -50,7 +50,7 @@ fn basics(palette: ColorSupport) {
     })
   })
 
-  legend(valley_view.legend(palette))
+  legend(palette, [:yeti, :camp, :round, :camera, :photo, :print, :brush_mark, :ice])
   ui.label("            Interest  Suspicion  Hidden by  Points to the nearest cave", style: Style {
     dim: true,
   })
@@ -88,7 +88,7 @@ fn night_watch(palette: ColorSupport) {
   )
 
   ui.label("")
-  legend(valley_view.watch_legend(palette))
+  legend(palette, [:lantern, :light])
   ui.label("")
   ui.text(
     "A lantern starts in the camp, and takes one step for each pace of yours: out to its camera, "
@@ -113,8 +113,26 @@ fn night_watch(palette: ColorSupport) {
   )
 }
 
-fn legend(entries: [(Run, Text)]) {
-  for (swatch, meaning) in entries { ui.styled_text([swatch, Run { text: " {meaning}" }]) }
+fn legend(palette: ColorSupport, swatches: [Swatch]) {
+  for swatch in swatches {
+    ui.styled_text([swatch.run(palette), Run { text: " {meaning(swatch)}" }])
+  }
+}
+
+fn meaning(swatch: Swatch) -> Text {
+  match swatch {
+    :yeti => "You. Your den is the cave marked ⌂, and the ones marked ∩ are your decoys."
+    :camp => "The camp. Step in to steal dinner. Each day it moves toward the top suspect."
+    :round => "Their morning round. They examine all of it, and follow trails out of it."
+    :camera => "A camera. It takes one photo a night, as you step onto a * around it."
+    :photo => "A photo, which lies at its camera. It has a double arrow: ⇑ ⇒ ⇓ ⇐."
+    :print => "A print that points to cave B. It's →b if they won't find it tomorrow."
+    :brush_mark => "A brush mark, which is what sweeping leaves in place of a print."
+    :ice => "Ice takes no prints, and nor does rock, ::. Pines, ▲▲, are in the way."
+    :lantern => "A lantern, and the way that it will step next. It blocks nothing."
+    :light =>
+      "Its light reaches a {light_range}-step walk, so pines give shade. Caves are never lit."
+  }
 }
 
 fn evidence_row(name: Str, sign: Sign, hidden_by: Str, direction: Str) {

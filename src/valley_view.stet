@@ -273,38 +273,23 @@ pub fn draw_morning(edit frame: Frame, palette: ColorSupport, replay: Morning) {
 // The last spot before `goal` on the way from the camp.
 fn beside(game: Winter, goal: Spot) -> Spot { game.valley.path(goal, game.team.site.camp)[0] }
 
-pub fn legend(palette: ColorSupport) -> List<(Run, Text)> {
-  entries = [
-    (
-      yeti_tile(:walking),
-      "You. Your den is the cave marked ⌂, and the ones marked ∩ are your decoys.",
-    ),
-    (camp_tile, "The camp. Step in to steal dinner. Each day it moves toward the top suspect."),
-    (round_tile, "Their morning round. They examine all of it, and follow trails out of it."),
-    (camera_tile, "A camera. It takes one photo a night, as you step onto a * around it."),
-    (
-      tile("⇒B", :white, :camera),
-      "A photo, which lies at its camera. It has a double arrow: ⇑ ⇒ ⇓ ⇐.",
-    ),
-    (
-      tile("→B", :black, :snow),
-      "A print that points to cave B. It's →b if they won't find it tomorrow.",
-    ),
-    (tile("~B", :black, :snow), "A brush mark, which is what sweeping leaves in place of a print."),
-    (ground_tile(:ice), "Ice takes no prints, and nor does rock, ::. Pines, ▲▲, are in the way."),
-  ]
-  entries.map(((shown, meaning)) => (shown.run(palette), "{meaning}"))
-}
+// What the rules pages show a sample of.
+pub type Swatch = yeti | camp | round | camera | photo | print | brush_mark | ice | lantern | light
 
-pub fn watch_legend(palette: ColorSupport) -> List<(Run, Text)> {
-  var lantern = lantern_tile(:east), snow = ground_tile(:snow)
-  lantern.light()
-  snow.light()
-  [
-    (lantern.run(palette), "A lantern, and the way that it will step next. It blocks nothing."),
-    (
-      snow.run(palette),
-      "Its light reaches a {watch.light_range}-step walk, so pines give shade. Caves are never lit.",
-    ),
-  ]
+pub fn Swatch.run(self, palette: ColorSupport) -> Run {
+  var shown = match self {
+    :yeti => yeti_tile(:walking)
+    :camp => camp_tile
+    :round => round_tile
+    :camera => camera_tile
+    :photo => tile("⇒B", :white, :camera)
+    :print => tile("→B", :black, :snow)
+    :brush_mark => tile("~B", :black, :snow)
+    :ice => ground_tile(:ice)
+    :lantern => lantern_tile(:east)
+    :light => ground_tile(:snow)
+  }
+
+  if self is :lantern | :light { shown.light() }
+  shown.run(palette)
 }
