@@ -6,8 +6,8 @@ import ./geometry { Heading, Spot }
 import ./morning { Morning }
 import ./notebook { Clue }
 import ./paint { Paint }
-import ./site
-import ./traces { Evidence, Sign }
+import ./site { Site, can_see }
+import ./traces { Evidence, Mark, Sign }
 import ./valley { Cave, Ground }
 import ./watch { Lantern }
 import ./winter { Gait, Preview, Winter }
@@ -43,12 +43,6 @@ fn Tile.style(self, palette: ColorSupport) -> Style {
 
 fn Tile.run(self, palette: ColorSupport) -> Run { Run { text: @glyph, style: @style(palette) } }
 
-fn Tile.shade_as_round(edit self) {
-  proved require is_readable(@glyph, @ink, :round)
-
-  if @glyph.is_blank() { self = round_tile } else { @paper = :round }
-}
-
 // The round and a camera's view each keep a tint of their own.
 fn Tile.light(edit self) {
   @ink = lit_ink(@ink, @paper)
@@ -61,20 +55,27 @@ fn Tile.light(edit self) {
   @is_lit = true
 }
 
-const camp_tile = tile("/\\", :black, :camp)
-const round_tile = tile("· ", :round_dot, :round)
-const camera_tile = tile("[o", :white, :camera)
+// The background of whatever lies in the open: the ground, a mark or a lantern.
+table Backdrop | paper: Paint {
+  night        | :snow
+  daylight     | :daylit_snow
+  round        | :round
+  camera_view  | :watched
+}
 
-fn den_tile(den: Cave) -> Tile { tile("⌂{den.letter}", :white, :home) }
-
-fn ground_tile(ground: Ground) -> Tile {
-  match ground {
-    :snow => tile("  ", :black, :snow)
-    :ice => tile("==", :ice_glint, :ice)
-    :rock => tile("::", :rock_grain, :rock)
-    :pine => tile("▲▲", :pine, :snow)
-    :cliff => tile("▒▒", :cliff_shading, :cliff)
-  }
+// A camera's view has a * and the round has a dot, so that they show without color.
+table ground_tile(ground: Ground, backdrop: Backdrop) -> Tile {
+  :snow  | :camera_view => tile("* ", :camera, :watched)
+  :ice   | :camera_view => tile("*=", :camera, :watched)
+  :rock  | :camera_view => tile("*:", :camera, :watched)
+  :snow  | :round       => tile("· ", :round_dot, :round)
+  :snow  | :daylight    => tile("  ", :black, :daylit_snow)
+  :pine  | :daylight    => tile("▲▲", :pine, :daylit_snow)
+  :snow  | _            => tile("  ", :black, :snow)
+  :pine  | _            => tile("▲▲", :pine, :snow)
+  :ice   | _            => tile("==", :ice_glint, :ice)
+  :rock  | _            => tile("::", :rock_grain, :rock)
+  :cliff | _            => tile("▒▒", :cliff_shading, :cliff)
 }
 
 table symbol(sign: Sign) -> Str {
@@ -94,43 +95,62 @@ claim every a: Sign, b: Sign {
   if a != b { symbol(a) != symbol(b) }
 }
 
-// Evidence that the scientists get to is bold, with a capital for the cave that it points to.
-fn clue_tile(clue: Clue, den: Cave, is_found: Bool) -> Tile {
-  letter = clue.cave?.letter else " "
-  glyph = symbol(clue.evidence.sign) + if is_found { "{letter}" } else { letter.lower_ascii() }
-  ink: Paint = match (clue.cave == den, is_found) {
-    (true, true) => :home
-    (true, false) => :faint_home
-    (false, true) => :black
-    (false, false) => :faint_mark
-  }
+// What the scientists make of a piece of evidence, and the cave that it points to, if any. It's
+// `missed` if they won't get to it in the morning, and `stale` once an earlier morning has.
+type Reading = found(Cave?) | missed(Cave?) | stale
 
-  Tile { glyph, ink, paper: :snow, is_bold: is_found }
-}
-
-// Once evidence has been examined, it's just a dent in the snow.
-fn evidence_tile(game: Winter, evidence: Evidence, found: [Clue]) -> Tile {
+fn read_tonight(game: Winter, preview: Preview, evidence: Evidence) -> Reading {
   notes = game.team.notebook
-  if notes.has(evidence) {
-    return tile("{symbol(evidence.sign)} ", :examined_mark, :snow)
+  if notes.has(evidence) { return :stale }
+  cave = notes.interpret(evidence, game.valley).cave
+  is_found = preview.report.clues.any(clue => clue.evidence == evidence)
+  if is_found { :found(cave) } else { :missed(cave) }
+}
+
+fn evidence_glyph(sign: Sign, reading: Reading) -> Text {
+  match reading {
+    :found(cave) => symbol(sign) + (cave?.letter else " ")
+    :missed(cave) => symbol(sign) + (cave?.letter else " ").lower_ascii()
+    :stale => symbol(sign) + " "
+  }
+}
+
+fn mark_tile(sign: Sign, reading: Reading, den: Cave, backdrop: Backdrop) -> Tile {
+  ink: Paint = match reading {
+    :found(cave) => if cave == den { :home } else { :black }
+    :missed(cave) => if cave == den { :faint_home } else { :faint_mark }
+    :stale => :examined_mark
   }
 
-  is_found = found.any(clue => clue.evidence == evidence)
-  clue_tile(notes.interpret(evidence, game.valley), game.den, is_found)
+  glyph = evidence_glyph(sign, reading)
+  Tile { glyph, ink, paper: backdrop.paper, is_bold: reading is :found(_) }
 }
+
+fn tonights_mark_tile(game: Winter, preview: Preview, mark: Mark, backdrop: Backdrop) -> Tile {
+  mark_tile(mark.evidence.sign, read_tonight(game, preview, mark.evidence), game.den, backdrop)
+}
+
+// A photo lies at its camera, and has a camera's colors.
+fn photo_tile(sign: Sign, reading: Reading) -> Tile {
+  tile(evidence_glyph(sign, reading), :white, :camera)
+}
+
+const camp_tile = tile("/\\", :black, :camp)
+const camera_tile = tile("[o", :white, :camera)
+const search_party_tile = tile("@@", :black, :camp)
 
 fn yeti_tile(gait: Gait) -> Tile {
   glyph = if gait is :sweeping { "ÖΨ" } else { "ÖÖ" }
   Tile { glyph, ink: :white, paper: :yeti, is_bold: true }
 }
 
-fn lantern_tile(heading: Heading) -> Tile {
+fn lantern_tile(heading: Heading, backdrop: Backdrop) -> Tile {
   glyph = "☼{symbol(:print(heading))}"
-  Tile { glyph, ink: :lantern, paper: :snow, is_bold: true }
+  Tile { glyph, ink: :lantern, paper: backdrop.paper, is_bold: true }
 }
 
 fn cave_tile(game: Winter, cave: Cave) -> Tile {
-  if cave == game.den { return den_tile(cave) }
+  if cave == game.den { return tile("⌂{cave.letter}", :white, :home) }
   if game.team.notebook.ruled_out.has(cave) {
     return tile("×{cave.letter}", :searched_letter, :searched_cave)
   }
@@ -138,67 +158,61 @@ fn cave_tile(game: Winter, cave: Cave) -> Tile {
   tile("∩{cave.letter}", :white, :black)
 }
 
-// The caves, the camp and the cameras, which are drawn in place of the ground.
-fn landmark_tile(game: Winter, spot: Spot) -> Tile? {
+// What a spot shows at night, from the top down: the first thing that's there hides all the rest.
+fn night_tile(game: Winter, preview: Preview, gait: Gait, lanterns: [Lantern], spot: Spot) -> Tile {
+  if spot == game.yeti { return yeti_tile(gait) }
+  if preview.traces.photos.get(spot) is some(photo) {
+    return photo_tile(photo.sign, read_tonight(game, preview, photo))
+  }
+
   if game.valley.cave_at(spot) is some(cave) { return cave_tile(game, cave) }
   if spot == game.team.site.camp { return camp_tile }
   if game.team.site.cameras.has(spot) { return camera_tile }
-  none
-}
-
-fn night_tile(game: Winter, preview: Preview, lanterns: [Lantern], spot: Spot) -> Tile {
-  found = preview.report.clues
-  if preview.traces.photos.get(spot) is some(photo) {
-    return tile(evidence_tile(game, photo, found).glyph, :white, :camera)
-  }
-
-  if landmark_tile(game, spot) is some(landmark) { return landmark }
 
   ground = game.valley.ground_at(spot)
-  is_watched =
-    ground.is_walkable and game.team.site.cameras.any(camera => site.can_see(camera, spot))
-  var shown = if preview.traces.marks.get(spot) is some(mark) {
-    evidence_tile(game, mark.evidence, found)
-  } else if lanterns.first_where(each => each.spot == spot) is some(lantern) {
-    lantern_tile(lantern.heading)
-  } else if is_watched {
-    tile("*" + ground_tile(ground).glyph.last_bytes(1), :camera, :watched)
-  } else {
-    ground_tile(ground)
+  backdrop = night_backdrop(game.team.site, ground, spot)
+  if preview.traces.marks.get(spot) is some(mark) {
+    return tonights_mark_tile(game, preview, mark, backdrop)
   }
 
-  if is_watched {
-    shown.paper = :watched
-  } else if ground is :snow and game.team.site.round.has(spot) {
-    shown.shade_as_round()
+  if lanterns.first_where(each => each.spot == spot) is some(lantern) {
+    return lantern_tile(lantern.heading, backdrop)
   }
 
-  shown
+  ground_tile(ground, backdrop)
 }
 
-// The scientists' map has only these clues on it, and shades the ground that they covered.
-fn map_tile(game: Winter, clues: [Clue], covered: [Spot], spot: Spot) -> Tile {
+// A camera's view is over the round, which only shows on snow.
+fn night_backdrop(site: Site, ground: Ground, spot: Spot) -> Backdrop {
+  if ground.is_walkable and site.cameras.any(camera => can_see(camera, spot)) {
+    return :camera_view
+  }
+
+  if ground is :snow and site.round.has(spot) { :round } else { :night }
+}
+
+// The same for the scientists' map, which has only these clues on it, and shades the snow that
+// they've `reached`.
+fn map_tile(game: Winter, clues: [Clue], reached: [Spot], spot: Spot) -> Tile {
   // The map always shows the camp, and nothing else looks like it.
   claim (result.glyph == "/\\") == (spot == game.team.site.camp)
 
-  if spot == game.team.site.camp { return camp_tile }
-  clue = clues.last_where(each => each.evidence.spot == spot)
-  if clue is some(found) and found.evidence.sign is :photo(_) {
-    return tile(clue_tile(found, game.den, true).glyph, :white, :camera)
-  }
-
-  if clue is none and landmark_tile(game, spot) is some(landmark) { return landmark }
-
   ground = game.valley.ground_at(spot)
-  var shown = if clue is some(found) {
-    clue_tile(found, game.den, true)
-  } else {
-    ground_tile(ground)
+  backdrop: Backdrop = if ground is :snow and reached.has(spot) { :round } else { :daylight }
+
+  if spot == game.team.site.camp { return camp_tile }
+  if clues.last_where(each => each.evidence.spot == spot) is some(clue) {
+    (sign, reading) = (clue.evidence.sign, Reading.found(clue.cave))
+    return if sign is :photo(_) {
+      photo_tile(sign, reading)
+    } else {
+      mark_tile(sign, reading, game.den, backdrop)
+    }
   }
 
-  if ground is :snow | :pine { shown.paper = :daylit_snow }
-  if ground is :snow and covered.has(spot) { shown.shade_as_round() }
-  shown
+  if game.valley.cave_at(spot) is some(cave) { return cave_tile(game, cave) }
+  if game.team.site.cameras.has(spot) { return camera_tile }
+  ground_tile(ground, backdrop)
 }
 
 fn put(edit frame: Frame, palette: ColorSupport, spot: Spot, shown: Tile) {
@@ -213,7 +227,8 @@ fn fill(edit frame: Frame, palette: ColorSupport, tile_at: fn(Spot) -> Tile) {
   }
 }
 
-// The marks and photos come from the same preview as the gauges, so that the two agree.
+// The marks and photos come from the same preview as the gauges, so that the two agree. The light
+// falls on top of everything.
 pub fn draw_night(
   edit frame: Frame,
   palette: ColorSupport,
@@ -223,12 +238,7 @@ pub fn draw_night(
 ) {
   lanterns = game.lanterns()
   fill(edit frame, palette, spot => {
-    var shown = if spot == game.yeti {
-      yeti_tile(gait)
-    } else {
-      night_tile(game, preview, lanterns, spot)
-    }
-
+    var shown = night_tile(game, preview, gait, lanterns, spot)
     if game.is_lit(spot) { shown.light() }
     shown
   })
@@ -237,18 +247,17 @@ pub fn draw_night(
 // Each mark that `draw_night` hides under the camp or a camera, as (landmark, mark). The camp is
 // first, and then the cameras from left to right.
 pub fn covered_marks(palette: ColorSupport, game: Winter, preview: Preview) -> List<(Run, Run)> {
-  cameras = game.team.site.cameras_from_left()
-  ([game.team.site.camp] + cameras).filter_map(spot => {
+  cameras = game.team.site.cameras_from_left().map(camera => (camera, camera_tile))
+  ([(game.team.site.camp, camp_tile)] + cameras).filter_map(((spot, landmark)) => {
     mark = try preview.traces.marks.get(spot)
-    landmark = try landmark_tile(game, spot)
-    (landmark.run(palette), evidence_tile(game, mark.evidence, preview.report.clues).run(palette))
+    (landmark.run(palette), tonights_mark_tile(game, preview, mark, :night).run(palette))
   })
 }
 
 // The print that her bolt leaves where she was seen, which `draw_night` hides under her.
 pub fn sighting_mark(palette: ColorSupport, game: Winter, preview: Preview) -> Run? {
   mark = try preview.traces.marks.get(try game.sighting?.spot)
-  evidence_tile(game, mark.evidence, preview.report.clues).run(palette)
+  tonights_mark_tile(game, preview, mark, :night).run(palette)
 }
 
 // Every clue of the winter so far, including those that have since been swept or buried.
@@ -257,17 +266,18 @@ pub fn draw_map(edit frame: Frame, palette: ColorSupport, game: Winter) {
 }
 
 pub fn draw_morning(edit frame: Frame, palette: ColorSupport, replay: Morning) {
-  (game, clues, covered) = (replay.dusk, replay.clues_so_far(), replay.reached_so_far())
-  fill(edit frame, palette, spot => map_tile(game, clues, covered, spot))
+  (game, clues, reached) = (replay.dusk, replay.clues_so_far(), replay.reached_so_far())
+  fill(edit frame, palette, spot => map_tile(game, clues, reached, spot))
 
-  // They finish at the cave that they search, or else back in the camp.
+  // The search party is drawn over the map. They finish at the cave that they search, or else back
+  // in the camp.
   party = if not replay.is_over() {
-    covered.last()
+    reached.last()
   } else {
     replay.report.entered.map(cave => beside(game, game.valley.mouth(cave)))
   }
 
-  if party is some(spot) { put(edit frame, palette, spot, tile("@@", :black, :camp)) }
+  if party is some(spot) { put(edit frame, palette, spot, search_party_tile) }
 }
 
 // The last spot before `goal` on the way from the camp.
@@ -280,14 +290,14 @@ pub fn Swatch.run(self, palette: ColorSupport) -> Run {
   var shown = match self {
     :yeti => yeti_tile(:walking)
     :camp => camp_tile
-    :round => round_tile
+    :round => ground_tile(:snow, :round)
     :camera => camera_tile
-    :photo => tile("⇒B", :white, :camera)
+    :photo => photo_tile(:photo(:east), :found(:b))
     :print => tile("→B", :black, :snow)
     :brush_mark => tile("~B", :black, :snow)
-    :ice => ground_tile(:ice)
-    :lantern => lantern_tile(:east)
-    :light => ground_tile(:snow)
+    :ice => ground_tile(:ice, :night)
+    :lantern => lantern_tile(:east, :night)
+    :light => ground_tile(:snow, :night)
   }
 
   if self is :lantern | :light { shown.light() }
