@@ -68,7 +68,7 @@ pub fn App.sleep_or_ask(edit self) {
 pub fn App.sleep(edit self) {
   @refusal = none
   @is_confirming_sleep = false
-  dusk = @winter
+  bedtime = @winter
   report = @winter.sleep() catch refusal {
     @refusal = refusal
     return
@@ -77,7 +77,7 @@ pub fn App.sleep(edit self) {
   @gait = :walking
   @earlier.clear()
   @is_reading_map = false
-  @morning = Morning.new(dusk, report)
+  @morning = Morning.new(bedtime, report)
 }
 
 // Skips to the end of the morning, or from there to the next night. The last morning stays.

@@ -7,12 +7,13 @@ import ./winter { Winter }
 // The replay covers this many spots at each beat.
 const spots_per_beat = 3
 
-// `dusk` is the game just before she slept, and `shown` counts the spots that have been replayed.
-pub type Morning { pub readonly dusk: Winter, pub readonly report: Report, shown: Size }
+// `bedtime` is the game just before she slept, and `shown` counts the spots that have been
+// replayed.
+pub type Morning { pub readonly bedtime: Winter, pub readonly report: Report, shown: Size }
   claim @shown <= @report.reached.size
 
-pub fn Morning.new(take dusk: Winter, take report: Report) -> Morning {
-  Morning { dusk, report, shown: 0 }
+pub fn Morning.new(take bedtime: Winter, take report: Report) -> Morning {
+  Morning { bedtime, report, shown: 0 }
 }
 
 pub fn Morning.is_over(self) -> Bool { @shown == @report.reached.size }

@@ -21,7 +21,7 @@ test "the replay shows a print only once they've got to it" {
   edit replay = player.app.morning else panic("she slept")
   while not replay.is_over() {
     replay.advance()
-    passed = replay.reached_so_far().filter(spot => replay.dusk.traces.marks.has(spot))
+    passed = replay.reached_so_far().filter(spot => replay.bedtime.traces.marks.has(spot))
     expect replay.clues_so_far().map(clue => clue.evidence.spot) == passed
   }
 }

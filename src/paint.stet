@@ -20,10 +20,10 @@ pub table Paint   | of_256: u8 | of_16: u8 {
   cliff_shading   | 238        | 8
   round           | 223        | 14
   round_dot       | 137        | 0
-  watched         | 218        | 10
+  camera_view     | 218        | 10
   light           | 228        | 11
   lit_round       | 226        | 11
-  lit_watched     | 220        | 11
+  lit_camera_view | 220        | 11
   yeti            | 19         | 4
   camp            | 208        | 9
   camera          | 90         | 5

@@ -47,7 +47,7 @@ pub fn draw_night(
 // The morning's panel, from top to bottom. The blanks keep each line where it is at night. `after`
 // is the game after the morning, whose interest and alarm show once the replay is over.
 pub fn draw_morning(edit frame: Frame, replay: Morning, after: Winter) {
-  (game, clues) = (replay.dusk, replay.clues_so_far())
+  (game, clues) = (replay.bedtime, replay.clues_so_far())
   so_far = if replay.is_over() { after } else { game }
   var lines: List<Line> = [
     blank,

@@ -44,13 +44,13 @@ fn roam(edit game: Winter, edit diary: List<Entry>, edit rng: Rng) {
 
 // Whether they could have walked to every spot from the camp or a sighting, without leaving the
 // spots they list.
-fn is_one_walk(dusk: Winter, report: Report) -> Bool {
-  var walked: List<Spot> = [dusk.team.site.camp], done = 0
-  if dusk.sighting is some(sighting) { walked.push_unique(sighting.spot) }
+fn is_one_walk(bedtime: Winter, report: Report) -> Bool {
+  var walked: List<Spot> = [bedtime.team.site.camp], done = 0
+  if bedtime.sighting is some(sighting) { walked.push_unique(sighting.spot) }
   while done < walked.size {
     for heading in Heading.all {
       next = walked[done].step(heading)
-      if report.reached.has(next) and dusk.valley.ground_at(next).is_walkable {
+      if report.reached.has(next) and bedtime.valley.ground_at(next).is_walkable {
         walked.push_unique(next)
       }
     }
@@ -66,7 +66,7 @@ test "the scientists find just the new marks that lie where they walked" (seed: 
   var game = Winter.new(seed), diary = List<Entry>(), rng = random.new(seed)
   while game.ending is none {
     roam(edit game, edit diary, edit rng)
-    dusk = game
+    bedtime = game
     var spot = game.yeti
     for heading in game.way_home() {
       note_step(edit diary, game, spot, heading, :walking)
@@ -74,14 +74,14 @@ test "the scientists find just the new marks that lie where they walked" (seed: 
     }
 
     report = game.sleep()
-    expect is_one_walk(dusk, report)
-    preview = dusk.preview()
+    expect is_one_walk(bedtime, report)
+    preview = bedtime.preview()
     expect (preview.report, preview.interest, preview.ending)
       == (report, game.team.interest, game.ending)
 
     var expected = Set<(Spot, Sign)>(), prints = 0
     for edit entry in diary {
-      entry.snow += dusk.tonight().snowfall
+      entry.snow += bedtime.tonight().snowfall
       if entry.is_visible() and not entry.was_examined and report.reached.has(entry.spot) {
         entry.was_examined = true
         expected.add((entry.spot, entry.sign))
@@ -96,10 +96,10 @@ test "the scientists find just the new marks that lie where they walked" (seed: 
     expect game.traces.marks.size == diary.count(entry => entry.is_visible())
 
     photos = report.clues.size - marks.size
-    sightings = if dusk.sighting is none { 0 } else { 1 }
+    sightings = if bedtime.sighting is none { 0 } else { 1 }
     interest =
-      dusk.team.interest + 2 * prints + 12 * photos + 20 * sightings - dusk.tonight().boredom
+      bedtime.team.interest + 2 * prints + 12 * photos + 20 * sightings - bedtime.tonight().boredom
     expect game.team.interest == interest.clamp(0, 100)
-    expect game.team.notebook.clues.size == dusk.team.notebook.clues.size + report.clues.size
+    expect game.team.notebook.clues.size == bedtime.team.notebook.clues.size + report.clues.size
   }
 }

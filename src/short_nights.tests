@@ -21,8 +21,8 @@ test "the dark begins at each night's paces, and at 60 again in the next winter"
 
 test "a short night begins with its lantern in the camp, and undo goes no further back" {
   var player = racing_dusk(7)
-  (dusk, camp) = (player.look(), player.app.winter.team.site.camp)
-  expect dusk.gauge("Dark") == ["Dark", "███████████·", "57"]
+  (at_dusk, camp) = (player.look(), player.app.winter.team.site.camp)
+  expect at_dusk.gauge("Dark") == ["Dark", "███████████·", "57"]
   expect player.app.winter.lanterns().map(lantern => lantern.spot) == [camp]
 
   screen = player.press(".")
@@ -30,14 +30,14 @@ test "a short night begins with its lantern in the camp, and undo goes no furthe
   expect player.app.winter.lanterns() == [Lantern { spot: camp.step(:west), heading: :south }]
   expect_watch(screen, player.app.winter)
 
-  expect player.press("uu") == dusk
+  expect player.press("uu") == at_dusk
   expect player.app.winter.lanterns().map(lantern => lantern.spot) == [camp]
 }
 
 test "she can wait out a short night, and no longer" {
   var player = racing_dusk(7)
-  dawn = player.press(".".repeat(57))
-  expect dawn.dark() == 0 and not dawn.contains("isn't enough night left")
+  at_dawn = player.press(".".repeat(57))
+  expect at_dawn.dark() == 0 and not at_dawn.contains("isn't enough night left")
   expect player.press(".").contains("isn't enough night left")
   expect player.press("\r").contains(sleep_question)
   night_8 = player.press("y\r\r")
@@ -96,9 +96,9 @@ test "if the camp is too far for a short night, the dark has just the paces for 
     _ = player.finish_night("")
   }
 
-  dusk = player.press("u")
-  expect dusk.contains("Night 11 of 12") and dusk.dark() == 46
-  expect dusk.gauge("Alarm") == ["Alarm", "2→1", "0", "lanterns"]
+  at_dusk = player.press("u")
+  expect at_dusk.contains("Night 11 of 12") and at_dusk.dark() == 46
+  expect at_dusk.gauge("Alarm") == ["Alarm", "2→1", "0", "lanterns"]
   expect player.press("ddddddsdsdsdsdsdsdsdsds").contains("23 steps away")
   home = player.press("aaaaawawawwwwaaaawawawa")
   expect home.dark() == 0 and home.contains("You've stolen") and player.app.winter.is_home()

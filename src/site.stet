@@ -8,8 +8,8 @@ pub const camera_count = 3
 const camp_pace = 3
 const camp_clearance = 5
 
-// A camera is this far from the camp, the caves and the other cameras, so that it sees none of
-// them.
+// A camera is this far from the camp, the caves and the other cameras, so that none of them is
+// in its view.
 const camera_clearance = 3
 
 // The round covers this many steps from the camp, and from the path to each camera.
@@ -86,8 +86,8 @@ pub spec fn is_on_or_beside(camera: Spot, spot: Spot) -> Bool {
   camera.x - 1 <= spot.x <= camera.x + 1 and camera.y - 1 <= spot.y <= camera.y + 1
 }
 
-// A camera sees its own spot, and the eight around it.
-pub fn can_see(camera: Spot, spot: Spot) -> Bool {
+// A camera's view is its own spot, and the eight around it.
+pub fn has_in_view(camera: Spot, spot: Spot) -> Bool {
   claim result == is_on_or_beside(camera, spot)
 
   (spot.x - camera.x).abs() <= 1 and (spot.y - camera.y).abs() <= 1

@@ -32,7 +32,7 @@ test "on a morning with no trail, the third camera stays where it is" {
 
 type Leads = List<Cave> where it.size <= 6
 
-test "wherever they go, the pantry can be reached, and no camera watches it or a cave" (
+test "wherever they go, the pantry can be reached, and neither it nor a cave is in a camera's view" (
   seed: u32,
   leads: Leads,
 ) {
@@ -44,8 +44,8 @@ test "wherever they go, the pantry can be reached, and no camera watches it or a
     expect land.ground_at(site.camp).is_walkable and land.cave_at(site.camp) is none
     expect site.cameras.size == camera_count
     for camera in site.cameras {
-      expect site.round.has(camera) and not can_see(camera, site.camp)
-      expect not Cave.all.any(cave => can_see(camera, land.mouth(cave)))
+      expect site.round.has(camera) and not has_in_view(camera, site.camp)
+      expect not Cave.all.any(cave => has_in_view(camera, land.mouth(cave)))
     }
   }
 }

@@ -84,16 +84,16 @@ fn Traces.mark(edit self, spot: Spot, sign: Sign) {
   @next_id += 1
 }
 
-// Whether the photo at `spot` is the one that was there `before`, or else shows a step that was
-// seen.
+// Whether the photo at `spot` is the one that was there `before`, or else shows a step that the
+// camera had in shot.
 pub spec fn Traces.photo_follows(
   self,
   before: Traces,
   spot: Spot,
   heading: Heading,
-  is_seen: Bool,
+  is_in_shot: Bool,
 ) -> Bool {
-  if is_seen and not before.photos.has(spot) {
+  if is_in_shot and not before.photos.has(spot) {
     @photos.get(spot) is some(photo) and photo.sign == :photo(heading)
   } else {
     @photos.get(spot) == before.photos.get(spot)
@@ -104,7 +104,7 @@ pub spec fn Traces.photo_follows(
 pub fn Traces.photograph(edit self, camera: Spot, heading: Heading) {
   claim identical(@marks, old @marks)
   claim every spot: Spot {
-    @photo_follows(old self, spot, heading, is_seen: spot == camera)
+    @photo_follows(old self, spot, heading, is_in_shot: spot == camera)
   }
 
   if @photos.has(camera) { return }

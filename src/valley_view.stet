@@ -6,7 +6,7 @@ import ./geometry { Heading, Spot }
 import ./morning { Morning }
 import ./notebook { Clue }
 import ./paint { Paint }
-import ./site { Site, can_see }
+import ./site { Site, has_in_view }
 import ./traces { Evidence, Mark, Sign }
 import ./valley { Cave, Ground }
 import ./watch { Lantern }
@@ -47,7 +47,7 @@ fn Tile.run(self, palette: ColorSupport) -> Run { Run { text: @glyph, style: @st
 fn Tile.light(edit self) {
   @ink = lit_ink(@ink, @paper)
   @paper = match @paper {
-    :watched => :lit_watched
+    :camera_view => :lit_camera_view
     :round => :lit_round
     else => :light
   }
@@ -60,14 +60,14 @@ table Backdrop | paper: Paint {
   night        | :snow
   daylight     | :daylit_snow
   round        | :round
-  camera_view  | :watched
+  camera_view  | :camera_view
 }
 
 // A camera's view has a * and the round has a dot, so that they show without color.
 table ground_tile(ground: Ground, backdrop: Backdrop) -> Tile {
-  :snow  | :camera_view => tile("* ", :camera, :watched)
-  :ice   | :camera_view => tile("*=", :camera, :watched)
-  :rock  | :camera_view => tile("*:", :camera, :watched)
+  :snow  | :camera_view => tile("* ", :camera, :camera_view)
+  :ice   | :camera_view => tile("*=", :camera, :camera_view)
+  :rock  | :camera_view => tile("*:", :camera, :camera_view)
   :snow  | :round       => tile("· ", :round_dot, :round)
   :snow  | :daylight    => tile("  ", :black, :daylit_snow)
   :pine  | :daylight    => tile("▲▲", :pine, :daylit_snow)
@@ -184,7 +184,7 @@ fn night_tile(game: Winter, preview: Preview, gait: Gait, lanterns: [Lantern], s
 
 // A camera's view is over the round, which only shows on snow.
 fn night_backdrop(site: Site, ground: Ground, spot: Spot) -> Backdrop {
-  if ground.is_walkable and site.cameras.any(camera => can_see(camera, spot)) {
+  if ground.is_walkable and site.cameras.any(camera => has_in_view(camera, spot)) {
     return :camera_view
   }
 
@@ -266,7 +266,7 @@ pub fn draw_map(edit frame: Frame, palette: ColorSupport, game: Winter) {
 }
 
 pub fn draw_morning(edit frame: Frame, palette: ColorSupport, replay: Morning) {
-  (game, clues, reached) = (replay.dusk, replay.clues_so_far(), replay.reached_so_far())
+  (game, clues, reached) = (replay.bedtime, replay.clues_so_far(), replay.reached_so_far())
   fill(edit frame, palette, spot => map_tile(game, clues, reached, spot))
 
   // The search party is drawn over the map. They finish at the cave that they search, or else back

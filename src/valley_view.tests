@@ -9,7 +9,7 @@ test "the screen shows every cave, and which is the den" {
   expect in_bare_valley().press("d").contains(each("∩A", "∩B", "∩C", "∩D", "∩E", "∩F", "⌂G"))
 }
 
-test "rock and ice that a camera watches are marked, and not only by color" {
+test "rock and ice in a camera's view are marked, and not only by color" {
   expect in_valley(3).look().contains(each("*:", "*="))
 }
 

@@ -122,7 +122,7 @@ fn night_screen(app: App, palette: ColorSupport) {
   )
 
   // Every key still works while the map is up, so it only takes the weather's line.
-  ui.label(words.errand(game), style: if game.is_caught_by_dawn() { urgent } else { Style {} })
+  ui.label(words.errand(game), style: if game.must_bolt() { urgent } else { Style {} })
   if app.is_reading_map {
     ui.label(words.map_caption(game))
   } else {
@@ -161,18 +161,18 @@ fn sleep_question_keys(edit app: App) {
 }
 
 fn morning_screen(app: App, replay: Morning, palette: ColorSupport) {
-  (dusk, dawn) = (replay.dusk, app.winter)
+  (bedtime, after) = (replay.bedtime, app.winter)
   board(
     app.seed,
-    "Morning {dusk.night + 1} of {dusk.outlooks.size}",
+    "Morning {bedtime.night + 1} of {bedtime.outlooks.size}",
     (edit frame) => valley_view.draw_morning(edit frame, palette, replay),
-    (edit frame) => panel.draw_morning(edit frame, replay, dawn),
+    (edit frame) => panel.draw_morning(edit frame, replay, after),
   )
 
   if not replay.is_over() { return ui.label("The scientists set out...") }
-  if words.bolting(dusk) is some(mishap) { ui.label(mishap) }
+  if words.bolting(bedtime) is some(mishap) { ui.label(mishap) }
   ui.label(words.findings(replay.report))
-  ending = dawn.ending else return ui.label(words.camp_news(dusk, replay.report, dawn))
+  ending = after.ending else return ui.label(words.camp_news(bedtime, replay.report, after))
   (headline, story) = words.verdict(ending)
   ui.label(
     headline,

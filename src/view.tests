@@ -78,19 +78,19 @@ test "a night ends only by a key that means it, on a screen that warns of any lo
     if player.app.winter.ending is not none { return }
     (key, columns) =
       (stray_keys.chars.list()[rng.below(stray_keys.size)], if rng.chance(0.1) { 79 } else { 80 })
-    dusk = player.app.winter
+    game = player.app.winter
 
     // A session that has quit reads no more keys, so each key gets a new one.
     player.session = ui.Session.new((columns, 24))
     before = player.look()
     after = player.press("{key}")
 
-    is_night = before.contains("Night {dusk.night + 1} of") and not before.contains("Give up")
+    is_night = before.contains("Night {game.night + 1} of") and not before.contains("Give up")
     is_asked = is_night and before.contains(sleep_question)
     has_stepped = are_steps.has(true)
-    has_slept = player.app.winter.night != dusk.night or player.app.winter.ending is not none
+    has_slept = player.app.winter.night != game.night or player.app.winter.ending is not none
     expect has_slept == match key {
-      '\r' => is_night and has_stepped and dusk.can_end_night()
+      '\r' => is_night and has_stepped and game.can_end_night()
       'y' => is_asked
       else => false
     }
@@ -104,9 +104,9 @@ test "a night ends only by a key that means it, on a screen that warns of any lo
     // There's an entry for each of tonight's steps and waits that she hasn't taken back.
     if has_slept {
       are_steps.clear()
-    } else if player.app.winter.time_left < dusk.time_left {
+    } else if player.app.winter.time_left < game.time_left {
       are_steps.push(key != '.')
-    } else if player.app.winter.time_left > dusk.time_left {
+    } else if player.app.winter.time_left > game.time_left {
       _ = are_steps.pop()
     }
 
@@ -246,9 +246,9 @@ test "the two bytes that terminals send for Backspace do the same, on every scre
 test "Backspace undoes on a terminal that sends it as Ctrl-H" with main {
   Env.vars["TERM"] = each("vt100", "xterm-256color")
   last_screen(1, ["\rw.", "\x08"]).expect_yeti(18, 14, dark: 59)
-  dusk = last_screen(1, ["\rw.", "\x08\x08"])
-  dusk.expect_yeti(18, 15, dark: 60)
-  expect last_screen(1, ["\rw.", "\x08\x08\x08"]).text == dusk.text
+  at_dusk = last_screen(1, ["\rw.", "\x08\x08"])
+  at_dusk.expect_yeti(18, 15, dark: 60)
+  expect last_screen(1, ["\rw.", "\x08\x08\x08"]).text == at_dusk.text
 }
 
 test "a terminal that's too small says so, and the game waits" {

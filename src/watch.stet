@@ -28,17 +28,23 @@ pub type Watch { beats: List<Beat> }
 pub fn Watch.in_bed() -> Watch { Watch { beats: [] } }
 
 // Brings out as many lanterns as the alarm calls for, less any that would be unfair to a yeti in
-// one of the `open_caves`. They all count alike, so the watch says nothing about the den. `dawn` is
-// the number of paces in a night.
-pub fn Watch.post(land: Valley, site: Site, open_caves: [Cave], alarm: Size, dawn: Size) -> Watch {
+// one of the `open_caves`, who has `max_paces` for her raid. The caves all count alike, so the
+// watch says nothing about the den.
+pub fn Watch.post(
+  land: Valley,
+  site: Site,
+  open_caves: [Cave],
+  alarm: Size,
+  max_paces: Size,
+) -> Watch {
   claim result.size() <= called_out(alarm)
-  claim every cave in open_caves { result.is_fair_to(cave, land, site.camp, dawn) }
+  claim every cave in open_caves { result.is_fair_to(cave, land, site.camp, max_paces) }
 
   cameras = site.cameras_from_left()
   wanted = cameras.first_items(min(alarm / alarm_per_lantern, camera_count))
   beats = wanted.map(camera => Beat { path: [site.camp] + land.path(site.camp, camera) })
   var watch = Watch { beats }
-  while not open_caves.all(cave => watch.is_fair_to(cave, land, site.camp, dawn)) {
+  while not open_caves.all(cave => watch.is_fair_to(cave, land, site.camp, max_paces)) {
     _ = watch.beats.pop()
   }
 
@@ -75,8 +81,8 @@ fn shines(land: Valley, lantern: Spot, spot: Spot) -> Bool {
 }
 
 // With no lanterns there's nothing to search for, since her night always has time for the walk.
-pub fn Watch.is_fair_to(self, cave: Cave, land: Valley, camp: Spot, dawn: Size) -> Bool {
-  @beats.is_empty() or @find_raid(land, land.mouth(cave), camp, dawn) is not none
+pub fn Watch.is_fair_to(self, cave: Cave, land: Valley, camp: Spot, max_paces: Size) -> Bool {
+  @beats.is_empty() or @find_raid(land, land.mouth(cave), camp, max_paces) is not none
 }
 
 // Whether each pace of `walk` is a wait or a step that ends on open ground and in the dark.
@@ -90,12 +96,12 @@ spec fn Watch.misses(self, walk: [Spot], land: Valley) -> Bool {
 
 // A way from `home` into the camp and back, unseen, as her spot at dusk and after each pace. This
 // heads straight for its goal, and backs out of each dead end until it has tried every way.
-pub fn Watch.find_raid(self, land: Valley, home: Spot, camp: Spot, dawn: Size) -> List<Spot>? {
+pub fn Watch.find_raid(self, land: Valley, home: Spot, camp: Spot, max_paces: Size) -> List<Spot>? {
   claim if result is some(walk) {
     walk.first() == home
       and walk.has(camp)
       and walk.last() == home
-      and walk.size - 1 <= dawn
+      and walk.size - 1 <= max_paces
       and @misses(walk, land)
   }
 
@@ -105,16 +111,16 @@ pub fn Watch.find_raid(self, land: Valley, home: Spot, camp: Spot, dawn: Size) -
     invariant walk.is_empty() or walk[0] == home
 
     // Any start of an unseen walk is unseen too, so backing out of a dead end keeps this true.
-    invariant walk.size - 1 <= dawn and @misses(walk, land)
+    invariant walk.size - 1 <= max_paces and @misses(walk, land)
 
     (paces, has_raided) = (walk.size, walk.has(camp))
     if has_raided and spot == home { return walk }
 
-    var best: Spot? = none, fewest = dawn - paces + 1
+    var best: Spot? = none, fewest = max_paces - paces + 1
     for next in Heading.all.map(heading => spot.step(heading)) + [spot] {
-      invariant fewest <= dawn - paces + 1
+      invariant fewest <= max_paces - paces + 1
       invariant if best is some(way) {
-        paces <= dawn
+        paces <= max_paces
           and steps_apart(spot, way) <= 1
           and land.ground_at(way).is_walkable
           and not @lights(land, way, paces)

@@ -117,26 +117,31 @@ test "a lantern stays in bed only if some open cave would have no unseen raid" (
   set_time_limit(120s)
   (land, site) = random_site(seed)
   var rng = random.new(seed)
-  (open_caves, dawn) = (Cave.all.filter(_ => rng.chance(0.7)), each(40, 60))
+  (open_caves, max_paces) = (Cave.all.filter(_ => rng.chance(0.7)), each(40, 60))
   var lanterns = 3
   while lanterns > 0 {
     light = light_by_pace(land, site, lanterns)
-    if open_caves.all(cave => can_raid(land, site.camp, land.mouth(cave), light[..=dawn])) { break }
+    if open_caves.all(cave => can_raid(land, site.camp, land.mouth(cave), light[..=max_paces])) {
+      break
+    }
+
     lanterns -= 1
   }
 
-  watch = Watch.post(land, site, open_caves, 6, dawn)
-  expect watch.beats == Watch.post(land, site, [], 6, dawn).beats[..lanterns]
+  watch = Watch.post(land, site, open_caves, 6, max_paces)
+  expect watch.beats == Watch.post(land, site, [], 6, max_paces).beats[..lanterns]
 }
 
 test "a raid may end on the last pace of the night, and a searched cave needs none" {
   (site, mouth) = (crossroads(), bare.mouth(:a))
   light = light_by_pace(bare, site, 1)
-  dawn = List.filled_by(61, paces => can_raid(bare, site.camp, mouth, light[..=paces])).find(true)
+  max_paces = List
+      .filled_by(61, paces => can_raid(bare, site.camp, mouth, light[..=paces]))
+      .find(true)
     else panic("there's a raid from A")
-  expect Watch.post(bare, site, [:a], 2, dawn).size() == 1
-  expect Watch.post(bare, site, [:a, :b], 2, dawn - 1).size() == 0
-  expect Watch.post(bare, site, [:b], 2, dawn - 1).size() == 1
+  expect Watch.post(bare, site, [:a], 2, max_paces).size() == 1
+  expect Watch.post(bare, site, [:a, :b], 2, max_paces - 1).size() == 0
+  expect Watch.post(bare, site, [:b], 2, max_paces - 1).size() == 1
 }
 
 // What follows is played on the screen.

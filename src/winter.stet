@@ -108,13 +108,14 @@ pub fn Winter.is_home(self) -> Bool { @yeti == @valley.mouth(@den) }
 
 pub fn Winter.way_home(self) -> List<Heading> { @valley.route(@yeti, @valley.mouth(@den)) }
 
-pub fn Winter.is_caught_by_dawn(self) -> Bool { @time_left == 0 and not @is_home() }
+// Dawn has caught her outside, or the watch has seen her.
+pub fn Winter.must_bolt(self) -> Bool { @time_left == 0 and not @is_home() }
 
 pub fn Winter.can_end_night(self) -> Bool { @is_home() or @time_left == 0 }
 
-// The meals that she's carrying. She drops them if dawn catches her outside.
+// The meals that she's carrying. She drops them if she must bolt.
 pub fn Winter.loot(self) -> Size {
-  if @has_raided and not @is_caught_by_dawn() { @tonight().dish.meals } else { 0 }
+  if @has_raided and not @must_bolt() { @tonight().dish.meals } else { 0 }
 }
 
 // The lanterns go by this, so they stop when she's seen.
@@ -219,8 +220,8 @@ spec fn Winter.has_spent(self, paces: Int, time_before: Int) -> Bool {
 
 spec fn Winter.photos_follow(self, before: Traces, heading: Heading) -> Bool {
   every spot: Spot {
-    is_seen = @team.site.cameras.has(spot) and site.is_on_or_beside(spot, @yeti)
-    @traces.photo_follows(before, spot, heading, is_seen)
+    is_in_shot = @team.site.cameras.has(spot) and site.is_on_or_beside(spot, @yeti)
+    @traces.photo_follows(before, spot, heading, is_in_shot)
   }
 }
 
@@ -235,29 +236,29 @@ fn Winter.move(edit self, heading: Heading, gait: Gait) {
 
   @yeti = @yeti.step(heading)
   for camera in @team.site.cameras {
-    if site.can_see(camera, @yeti) { @traces.photograph(camera, heading) }
+    if site.has_in_view(camera, @yeti) { @traces.photograph(camera, heading) }
   }
 }
 
-// What the morning would bring if she left no more traces, other than in a bolt that dawn has
-// forced.
+// What the morning would bring if she left no more traces, other than in a bolt that she
+// can no longer avoid.
 pub fn Winter.preview(self) -> Preview {
   // Whenever she can sleep, this is the same search that `sleep` claims to bring.
   claim if (@is_home() or @time_left == 0)
-      and @bolted() returns dawn
-      and dawn.next_search() returns search {
+      and @bolted() returns home
+      and home.next_search() returns search {
     result.report == search.report and result.interest == search.team.interest
   }
 
   // Whenever she can sleep, it has just the ending that the morning brings.
-  claim if @slept() returns dawn { result.ending == dawn.ending }
+  claim if @slept() returns after { result.ending == after.ending }
 
-  // Until dawn, it supposes no bolt.
+  // While she has paces left, it supposes no bolt.
   claim if @time_left > 0 and @next_search() returns search { result.report == search.report }
 
-  // Its traces are tonight's, with the bolt's once dawn has come, and every find is among them.
+  // Its traces are tonight's, with the bolt's once she has none, and every find is among them.
   claim if @time_left > 0 { identical(result.traces, @traces) }
-  claim if @time_left == 0 and @bolted() returns dawn { identical(result.traces, dawn.traces) }
+  claim if @time_left == 0 and @bolted() returns home { identical(result.traces, home.traces) }
   claim every clue in result.report.clues { result.traces.has(clue.evidence) }
 
   var trial = copy self
@@ -306,7 +307,7 @@ fn Winter.break_day(edit self) -> Report {
   @team.search(@valley, @traces, @tonight().boredom, @sighting?.spot)
 }
 
-// Ends the night, and plays out the morning. If dawn has caught her outside, she bolts for home
+// Ends the night, and plays out the morning. If she must bolt, she runs for home
 // without sweeping, and drops her loot.
 pub fn Winter.sleep(edit self) -> Report {
   claim fails == (old @ending is not none or (not (old self).is_home() and old @time_left > 0))

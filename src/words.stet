@@ -32,7 +32,7 @@ pub fn warning(game: Winter, preview: Preview) -> Text? {
 }
 
 pub fn errand(game: Winter) -> Text {
-  if game.is_caught_by_dawn() {
+  if game.must_bolt() {
     cause = if game.sighting is none { "Dawn!" } else { "You've been seen!" }
     return "{cause} Press Enter to bolt for home, unswept and empty-handed."
   }
@@ -79,11 +79,11 @@ pub fn findings(report: Report) -> Text {
   if found.is_empty() { "They find nothing new." } else { "They find {found.join(", ")}." }
 }
 
-pub fn bolting(dusk: Winter) -> Text? {
-  if dusk.is_home() { return none }
-  cause = if dusk.sighting is none { "" } else { "You were seen by the watch. " }
-  if dusk.has_raided {
-    "{cause}You bolted home, and dropped {dusk.tonight().dish.title}."
+pub fn bolting(bedtime: Winter) -> Text? {
+  if bedtime.is_home() { return none }
+  cause = if bedtime.sighting is none { "" } else { "You were seen by the watch. " }
+  if bedtime.has_raided {
+    "{cause}You bolted home, and dropped {bedtime.tonight().dish.title}."
   } else {
     "{cause}You bolted home."
   }
@@ -104,25 +104,25 @@ const gossip = [
   "The cook has taken to laying an extra place.",
 ]
 
-// A line from the camp, which also says how things stand. `dawn` is the game after the morning.
-pub fn camp_news(dusk: Winter, report: Report, dawn: Winter) -> Text {
+// A line from the camp, which also says how things stand. `after` is the game after the morning.
+pub fn camp_news(bedtime: Winter, report: Report, after: Winter) -> Text {
   if report.entered is some(cave) {
     return "They creep into cave {cave.letter}, startle a marmot, and cross it off their map."
   }
 
-  if dawn.team.notebook.suspects().first() == dawn.den {
-    return "Professor Holt draws a ring around cave {dawn.den.letter}. That's your cave."
+  if after.team.notebook.suspects().first() == after.den {
+    return "Professor Holt draws a ring around cave {after.den.letter}. That's your cave."
   }
 
-  if expedition.is_low_interest(dawn.team.interest) {
+  if expedition.is_low_interest(after.team.interest) {
     return "Someone is reading the bus timetable aloud."
   }
 
-  if expedition.earned(report.clues) == 0 and dusk.sighting is none {
+  if expedition.earned(report.clues) == 0 and bedtime.sighting is none {
     return "They play cards, and nobody mentions yetis."
   }
 
-  gossip[dusk.night]
+  gossip[bedtime.night]
 }
 
 pub table verdict(ending: Ending) -> (Str, Str) {
