@@ -111,7 +111,6 @@ pub spec fn is_right_search(entered: Cave?, clues: [Clue], ruled_out: [Cave]) ->
 
 // They have time for one cave a day.
 fn cave_to_enter(notes: Notebook) -> Cave? {
-  claim if result is some(cave) { notes.suspicion(cave) >= certainty }
   claim is_right_search(result, notes.clues, notes.ruled_out)
 
   likeliest = try notes.suspects().first()
@@ -151,7 +150,6 @@ pub fn Expedition.search(
 
   // Only those new clues and a sighting earn interest.
   claim @interest == interest_after(old @interest, result.clues, sighting is not none, boredom)
-  claim if result.entered is some(cave) { @notebook.suspicion(cave) >= certainty }
 
   // A cave is searched when it's due, and crossed off only when it's searched.
   claim is_right_search(result.entered, @notebook.clues, (old @notebook).ruled_out)

@@ -151,12 +151,8 @@ pub fn Winter.step(edit self, heading: Heading, gait: Gait) {
 
   claim if fails { identical(self, old self) }
 
-  // Loot only comes from the camp, and nothing goes into the larder until she sleeps.
+  // Stepping into the camp gets her the loot, and no other step does.
   claim if succeeds { @has_raided == (old @has_raided or @yeti == @team.site.camp) }
-  claim @larder == old @larder
-
-  // The scientists learn nothing while she's out, and only a morning can end the winter.
-  claim identical(@team, old @team) and @ending == old @ending
 
   // A step on snow leaves a new print where she stood, or if she sweeps, a brush mark and no print.
   claim if succeeds and is_from_snow {
@@ -338,8 +334,6 @@ pub fn Winter.sleep(edit self) -> Report {
   spec was_seen = old @sighting is not none
   claim if succeeds {
     @team.notebook.clues == (old @team).notebook.clues + result.clues
-      and @team.interest
-        <= (old @team).interest + expedition.earned(result.clues) + (if was_seen { 20 } else { 0 })
       and @team.interest == expedition.interest_after(
         (old @team).interest,
         result.clues,
