@@ -303,119 +303,21 @@ fn Winter.break_day(edit self) -> Report {
   @team.search(@valley, @traces, @tonight().boredom, @sighting?.spot)
 }
 
-// Ends the night, and plays out the morning. If she must bolt, she runs for home
-// without sweeping, and drops her loot.
+// Ends the night, and plays out the morning. If she must bolt, she runs for home without sweeping,
+// and drops her loot.
 pub fn Winter.sleep(edit self) -> Report {
   claim fails == (old @ending is not none or (not (old self).is_home() and old @time_left > 0))
   claim if fails { identical(self, old self) }
-  claim if succeeds { @is_home() }
-  spec meals = old @larder
-    + if (old self).is_home() and old @has_raided { (old self).tonight().dish.meals } else { 0 }
-  claim if succeeds { @larder == max(meals - appetite, 0) and not @has_raided }
-  claim if succeeds { @sighting is none }
 
-  // Only a step into the camp raises the alarm, and a bolt through it doesn't.
-  claim if succeeds {
-    @alarm == old @alarm + if old @has_raided { 1 } else if old @alarm > 0 { -1 } else { 0 }
-  }
-
-  // Just the forecast snow falls, on the marks as she left them. No photo is kept for another day.
-  claim if succeeds {
-    traces.is_after_snow(
-      @traces.marks,
-      (old self).bolted().traces.marks,
-      @outlooks[old @night].snowfall,
-    )
-  }
-
-  claim if succeeds and @ending is none { @traces.photos.is_empty() }
-
-  // The morning's finds and any sighting are all that the scientists gain.
-  spec was_seen = old @sighting is not none
-  claim if succeeds {
-    @team.notebook.clues == (old @team).notebook.clues + result.clues
-      and @team.interest == expedition.interest_after(
-        (old @team).interest,
-        result.clues,
-        was_seen,
-        @outlooks[old @night].boredom,
-      )
-  }
-
-  claim if succeeds {
-    every clue in result.clues { (old @team).notebook.is_right_reading(clue, @valley) }
-  }
-
-  claim if succeeds {
-    expedition.is_right_search(result.entered, @team.notebook.clues, (old @team).notebook.ruled_out)
-  }
-
-  // Every mark in a spot that they reached is itself in the notebook, and not just its id.
-  claim if succeeds {
-    every spot in result.reached {
-      if @traces.marks.get(spot) is some(mark) {
-        any clue in @team.notebook.clues { clue.evidence == mark.evidence }
-      }
-    }
-  }
-
-  // They never peek: all that they do follows from the land, the traces and any sighting.
-  spec search = (old self).bolted().next_search()
-  claim if succeeds {
-    result == search.report
-      and identical(
-        @team,
-        if @ending is none { moved_on(search.team, @valley, result) } else { search.team },
-      )
-  }
-
-  // Nor does the watch: it follows from the land, the alarm, the date and what the scientists know.
-  claim if succeeds and @ending is none {
-    identical(@watch, posted(@team, @valley, @alarm, @night))
-  }
-
-  // The next night has its usual paces, whatever was left of this one, unless they're too few to
-  // walk to the camp and back. Then it has just enough, which never changes the first six nights.
-  claim if succeeds and @ending is none {
-    round_trip = 2 * @valley.commute(@den, @team.site.camp)
-    @time_left == @night_length
-      and round_trip <= @time_left
-      and usual_paces(@night) <= @time_left
-      and (@time_left == usual_paces(@night) or @time_left == round_trip)
-  }
-
-  claim if succeeds and @ending is none and @night < 6 { @time_left == 60 }
-
-  // They can't cross off her den without finding her, so the watch always leaves her a raid.
-  claim if succeeds and @ending is none and not (old @team).notebook.ruled_out.has(@den) {
-    not @team.notebook.ruled_out.has(@den)
-      and @watch.is_fair_to(@den, @valley, @team.site.camp, usual_paces(@night))
-  }
-
-  // She loses only for one of these reasons.
-  claim if succeeds {
-    match @ending {
-      some(:starved) => meals < appetite
-      some(:abandoned) => @team.interest == 0
-      some(:discovered) => @team.notebook.suspicion(@den) >= expedition.certainty
-      else => meals >= appetite and @team.interest > 0 and result.entered != @den
-    }
-  }
-
-  // Starving comes first, then discovery, then abandonment, and spring only after the last night.
-  claim if succeeds {
-    if meals < 2 {
-      @ending == :starved
-    } else if result.entered == @den {
-      @ending == :discovered
-    } else if @team.interest == 0 {
-      @ending == :abandoned
-    } else if old @night == @outlooks.size - 1 {
-      @ending == :spring
-    } else {
-      @ending is none and @night == old @night + 1
-    }
-  }
+  // Each of these is spelled out below, in the same order.
+  claim if succeeds { @has_settled_after(old self) }
+  claim if succeeds { @has_weathered_after(old self) }
+  claim if succeeds { @has_searched_after(old self, result) }
+  claim if succeeds { @has_noted_every_mark(result) }
+  claim if succeeds { @has_not_peeked_after(old self, result) }
+  claim if succeeds { @has_ended_rightly_after(old self, result) }
+  claim if succeeds and @ending is none { @has_its_paces() }
+  claim if succeeds and @ending is none { @has_fair_watch_after(old self) }
 
   if @ending is not none { fail Refusal.winter_is_over }
   if not @can_end_night() { fail Refusal.far_from_home }
@@ -423,6 +325,10 @@ pub fn Winter.sleep(edit self) -> Report {
   food = @food()
   @bolt()
   report = @break_day()
+
+  // The search notes each mark's id, and no other evidence has that id.
+  prove every clue in @team.notebook.clues { @traces.has_issued(clue.evidence) }
+  prove @has_noted_every_mark(report)
 
   @larder = max(food - appetite, 0)
   @alarm = @next_alarm()
@@ -462,7 +368,115 @@ fn posted(team: Expedition, land: Valley, alarm: Size, night: Size) -> Watch {
   Watch.post(land, team.site, team.notebook.open_caves(), alarm, usual_paces(night))
 }
 
-// What follows is only for the claims above, which can't call a method that edits its receiver.
+// What `sleep` claims, by subject. `self` is the game after the morning, and `bedtime` is the game
+// just before she slept.
+
+// She's home and has eaten. Only a step into the camp raises the alarm, and a bolt through it
+// doesn't.
+spec fn Winter.has_settled_after(self, bedtime: Winter) -> Bool {
+  alarm_change = if bedtime.has_raided { 1 } else if bedtime.alarm > 0 { -1 } else { 0 }
+  @is_home()
+    and @sighting is none
+    and not @has_raided
+    and @larder == max(meals_at(bedtime) - appetite, 0)
+    and @alarm == bedtime.alarm + alarm_change
+}
+
+// The dish only counts if she has brought it home.
+spec fn meals_at(bedtime: Winter) -> Int {
+  bedtime.larder
+    + if bedtime.is_home() and bedtime.has_raided { bedtime.tonight().dish.meals } else { 0 }
+}
+
+// Just the forecast snow falls, on the marks as she left them. No photo is kept for another day.
+spec fn Winter.has_weathered_after(self, bedtime: Winter) -> Bool {
+  snowfall = @outlooks[bedtime.night].snowfall
+  traces.is_after_snow(@traces.marks, bedtime.bolted().traces.marks, snowfall)
+    and (@ending is not none or @traces.photos.is_empty())
+}
+
+// The morning's finds and any sighting are all that the scientists gain, and they read them
+// rightly.
+spec fn Winter.has_searched_after(self, bedtime: Winter, report: Report) -> Bool {
+  (notes, old_notes) = (@team.notebook, bedtime.team.notebook)
+  (was_seen, boredom) = (bedtime.sighting is not none, @outlooks[bedtime.night].boredom)
+  notes.clues == old_notes.clues + report.clues
+    and (every clue in report.clues { old_notes.is_right_reading(clue, @valley) })
+    and @team.interest
+      == expedition.interest_after(bedtime.team.interest, report.clues, was_seen, boredom)
+    and expedition.is_right_search(report.entered, notes.clues, old_notes.ruled_out)
+}
+
+// Every mark in a spot that they reached is itself in the notebook, and not just its id.
+spec fn Winter.has_noted_every_mark(self, report: Report) -> Bool {
+  every spot in report.reached {
+    if @traces.marks.get(spot) is some(mark) {
+      any clue in @team.notebook.clues { clue.evidence == mark.evidence }
+    }
+  }
+}
+
+// All that the scientists do follows from the land, the traces and any sighting. The watch follows
+// from the land, the alarm, the date and what they know.
+spec fn Winter.has_not_peeked_after(self, bedtime: Winter, report: Report) -> Bool {
+  search = bedtime.bolted().next_search()
+  report == search.report
+    and if @ending is none {
+      identical(@team, moved_on(search.team, @valley, report))
+        and identical(@watch, posted(@team, @valley, @alarm, @night))
+    } else {
+      identical(@team, search.team)
+    }
+}
+
+spec fn Winter.has_ended_rightly_after(self, bedtime: Winter, report: Report) -> Bool {
+  meals = meals_at(bedtime)
+
+  // Starving comes first, then discovery, then abandonment, and spring only after the last night.
+  is_in_order = if meals < 2 {
+    @ending == :starved
+  } else if report.entered == @den {
+    @ending == :discovered
+  } else if @team.interest == 0 {
+    @ending == :abandoned
+  } else if bedtime.night == @outlooks.size - 1 {
+    @ending == :spring
+  } else {
+    @ending is none and @night == bedtime.night + 1
+  }
+
+  // She loses only for a reason that she could see. No proof needs this, but the order above reads
+  // like the code, and could share its mistakes.
+  has_reason = match @ending {
+    some(:starved) => meals < appetite
+    some(:abandoned) => @team.interest == 0
+    some(:discovered) => @team.notebook.suspicion(@den) >= expedition.certainty
+    else => meals >= appetite and @team.interest > 0 and report.entered != @den
+  }
+
+  is_in_order and has_reason
+}
+
+// The next night has its usual paces, whatever was left of this one, unless they're too few to walk
+// to the camp and back. Then it has just enough, which never changes the first six nights.
+spec fn Winter.has_its_paces(self) -> Bool {
+  (usual, round_trip) = (usual_paces(@night), 2 * @valley.commute(@den, @team.site.camp))
+  @time_left == @night_length
+    and round_trip <= @time_left
+    and usual <= @time_left
+    and (@time_left == usual or @time_left == round_trip)
+    and (@night >= 6 or @time_left == 60)
+}
+
+// They can't cross off her den without finding her, so the watch always leaves her a raid.
+spec fn Winter.has_fair_watch_after(self, bedtime: Winter) -> Bool {
+  if not bedtime.team.notebook.ruled_out.has(@den) {
+    not @team.notebook.ruled_out.has(@den)
+      and @watch.is_fair_to(@den, @valley, @team.site.camp, usual_paces(@night))
+  }
+}
+
+// What follows is only for the claims, which can't call a method that edits its receiver.
 
 fn Winter.bolted(self) -> Winter {
   var after = self
