@@ -82,3 +82,12 @@ test "the morning says when her den is their likeliest cave" {
   expect searching_morning(3)
     .contains("Professor Holt draws a ring around cave B. That's your cave.")
 }
+
+test "the first night in README.md goes as it says" {
+  var player = in_valley(1)
+  expect player.press("wwawawawawa").contains("You've stolen a birthday cake!")
+  morning = player.play_night("sdsdsdsdsds")
+  expect morning.contains("\nThey find 5 fresh prints.\n")
+  expect morning.contains("\nProfessor Holt draws a ring around cave E. That's your cave.\n")
+  expect morning.evidence().count((_, glyph) => glyph.ends_with("E")) == 2
+}
